@@ -1,0 +1,65 @@
+// A proposed rule table, and which of its rows a case belongs to.
+
+// A fact that was known when a decision was made. One that had no value is `:blank`.
+pub type Value = number(F64) | text(Text) | blank
+
+pub type Facts = Map<Text, Value>
+
+// A test of one fact, which is named first. A blank fact passes only `:is_blank`.
+pub type Condition =
+  | equals(Text, Text)
+  | one_of(Text, List<Text>)
+  | at_least(Text, F64)
+  | above(Text, F64)
+  | at_most(Text, F64)
+  | below(Text, F64)
+  | is_blank(Text)
+
+// A row matches a case if all of its conditions hold.
+pub data Row { name: Text, when: List<Condition>, action: Text }
+
+// A case belongs to the first row that matches it, or else to the default.
+pub data RuleTable { rows: List<Row>, default_action: Text }
+
+// Returns the position of the row that a case belongs to. The default's is `rows.size`.
+pub fn RuleTable.row_for(self, facts: Facts) -> Size {
+  claim result <= @rows.size
+  claim if result < @rows.size {
+    every test in @rows[result].when { test.holds(facts) }
+  }
+
+  claim every earlier in @rows[..result] {
+    any test in earlier.when { not test.holds(facts) }
+  }
+
+  @rows.find_where(row => row.when.all(test => test.holds(facts))) else @rows.size
+}
+
+// Returns the action of the row at a position that `row_for` gave.
+pub fn RuleTable.action_at(self, row: Size) -> Str {
+  require row <= @rows.size
+
+  if row < @rows.size { @rows[row].action } else { @default_action }
+}
+
+fn Condition.holds(self, facts: Facts) -> Bool {
+  value = facts.get(@fact()) else return false
+  match self {
+    :equals(_, wanted) => value is :text(text) and text == wanted
+    :one_of(_, wanted) => value is :text(text) and wanted.has(text)
+    :at_least(_, bound) => value is :number(number) and number >= bound
+    :above(_, bound) => value is :number(number) and number > bound
+    :at_most(_, bound) => value is :number(number) and number <= bound
+    :below(_, bound) => value is :number(number) and number < bound
+    :is_blank(_) => value is :blank
+  }
+}
+
+fn Condition.fact(self) -> Str {
+  match self {
+    :equals(fact, _) => fact
+    :one_of(fact, _) => fact
+    :at_least(fact, _) | :above(fact, _) | :at_most(fact, _) | :below(fact, _) => fact
+    :is_blank(fact) => fact
+  }
+}
