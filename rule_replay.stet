@@ -3,6 +3,7 @@
 
 pub module
 
+import ./src/cases
 import ./src/rules
 
 pub type RuleTable = rules.RuleTable
@@ -10,3 +11,7 @@ pub type Row = rules.Row
 pub type Condition = rules.Condition
 pub type Facts = rules.Facts
 pub type Value = rules.Value
+
+pub type Case = cases.Case
+pub type InvalidCase = cases.InvalidCase
+pub type CaseFault = cases.CaseFault

@@ -55,7 +55,19 @@ fn Condition.holds(self, facts: Facts) -> Bool {
   }
 }
 
-fn Condition.fact(self) -> Str {
+// Returns false if a comparison meets anything but a number, or a test of text meets a number.
+pub fn Condition.can_test(self, value: Value) -> Bool {
+  if value is :blank { return true }
+  match self {
+    :equals(_, _) | :one_of(_, _) => value is :text(_)
+    :at_least(_, _) | :above(_, _) | :at_most(_, _) | :below(_, _) => {
+      value is :number(number) and not number.is_nan()
+    }
+    :is_blank(_) => true
+  }
+}
+
+pub fn Condition.fact(self) -> Str {
   match self {
     :equals(fact, _) => fact
     :one_of(fact, _) => fact

@@ -1,0 +1,74 @@
+// A logged decision, and what makes one unusable.
+import ./rules { Facts, RuleTable }
+
+// Rewards and weights are multiplied and squared. Up to this size, that can't overflow an F64.
+const largest_number = 1e100
+
+// Lets 0.33 + 0.33 + 0.33 count as 0.01 from 1, though in an F64 it's a little further.
+const rounding_slack = 1e-9
+
+pub data Case {
+  facts: Facts,
+  action: Text,                   // What the old rules did.
+  reward: F64,                    // What came of it. More is better.
+  probabilities: Map<Text, F64>,  // The chance that each action had. One that's absent had none.
+}
+
+pub type CaseFault =
+  | missing_fact(Text)
+  | wrong_kind_of_fact(Text)
+  | bad_reward(F64)
+  | bad_probability(Text)
+  | bad_total(F64)
+  | impossible_action(Text)
+
+// `position` counts from 0, among the cases that were accepted before it.
+pub data InvalidCase { position: Size, fault: CaseFault }
+
+pub InvalidCase is Shown {
+  fn text(self) -> Text {
+    reason = match @fault {
+      :missing_fact(fact) => "the table tests \"{fact}\", which the case doesn't have"
+      :wrong_kind_of_fact(fact) => "\"{fact}\" isn't the kind of value that the table tests it as"
+      :bad_reward(reward) => "the reward is {reward}, and has to be within {largest_number} of 0"
+      :bad_probability(action) => "the probability of \"{action}\" isn't from 0 to 1"
+      :bad_total(total) => "the probabilities add up to {total}, not 1 (see probability_tolerance)"
+      :impossible_action(action) => "\"{action}\" was taken, but its probability is 0 or nearly so"
+    }
+
+    "case {@position}: {reason}"
+  }
+}
+
+pub fn Case.chance_of(self, action: Str) -> F64 { @probabilities.get(action) else 0.0 }
+
+// Returns the reason that a case can't be used to judge a table, if there is one.
+pub fn Case.fault(self, rules: RuleTable, probability_tolerance: F64) -> CaseFault? {
+  if not (@reward.abs() <= largest_number) { return :bad_reward(@reward) }
+  @probability_fault(probability_tolerance) else @fact_fault(rules)
+}
+
+fn Case.probability_fault(self, tolerance: F64) -> CaseFault? {
+  var total = 0.0
+  for action, probability in @probabilities {
+    if not (0.0 <= probability <= 1.0) { return :bad_probability(action) }
+    total += probability
+  }
+
+  // If some of the probability is missing, an absent action may have had a chance after all.
+  if (total - 1.0).abs() > tolerance + rounding_slack { return :bad_total(total) }
+  if @chance_of(@action) < 1.0 / largest_number { return :impossible_action(@action) }
+  none
+}
+
+// Without this check, a misspelled fact would quietly send a row's cases to the rows below it.
+fn Case.fact_fault(self, rules: RuleTable) -> CaseFault? {
+  for row in rules.rows {
+    for test in row.when {
+      value = @facts.get(test.fact()) else return :missing_fact(test.fact())
+      if not test.can_test(value) { return :wrong_kind_of_fact(test.fact()) }
+    }
+  }
+
+  none
+}
