@@ -1,9 +1,12 @@
 // Estimates how a proposed rule table would have performed, from logged decisions and their
-// probabilities.
+// probabilities. Start with `evaluate`, or with `Replay` for a log that's read a case at a time.
 
 pub module
 
 import ./src/cases
+import ./src/options
+import ./src/replay
+import ./src/report
 import ./src/rules
 
 pub type RuleTable = rules.RuleTable
@@ -15,3 +18,19 @@ pub type Value = rules.Value
 pub type Case = cases.Case
 pub type InvalidCase = cases.InvalidCase
 pub type CaseFault = cases.CaseFault
+
+pub type Options = options.Options
+pub type InvalidSetup = options.InvalidSetup
+pub type Replay = replay.Replay
+
+pub type Report = report.Report
+pub type RowReport = report.RowReport
+pub type Counts = report.Counts
+
+// Judges a table by a whole log. It fails at the first case that can't be used.
+pub fn evaluate(proposal: RuleTable, log: [Case], chosen: Options = Options {}) -> Report
+    fails InvalidSetup | InvalidCase {
+  var run = Replay.new(proposal, chosen)
+  for case in log { run.add(case) }
+  run.report()
+}

@@ -75,3 +75,10 @@ pub fn Condition.fact(self) -> Str {
     :is_blank(fact) => fact
   }
 }
+
+pub fn Condition.has_nan_bound(self) -> Bool {
+  match self {
+    :at_least(_, bound) | :above(_, bound) | :at_most(_, bound) | :below(_, bound) => bound.is_nan()
+    :equals(_, _) | :one_of(_, _) | :is_blank(_) => false
+  }
+}

@@ -1,0 +1,77 @@
+// Sorts a log's cases into a table's rows, and reports on each.
+import ./cases { Case, InvalidCase }
+import ./options { InvalidSetup, Options, check_setup }
+import ./report { Counts, Report, RowReport }
+import ./rules { RuleTable }
+
+// What's kept of a case in which the proposed action had a chance.
+data Observation { position: Size, chance: F64, agrees: Bool, reward: F64 }
+
+// One row's cases. Only the position of an unsupported case is kept, so no estimate can use it.
+data Group { observations: List<Observation> = [], unsupported: List<Size> = [] }
+
+// Takes a log one case at a time, so that the whole of it needn't be in memory.
+pub type Replay { rules: RuleTable, options: Options, groups: List<Group>, size: Size }
+  where groups.size == rules.rows.size + 1
+
+pub fn Replay.new(take rules: RuleTable, options: Options = Options {}) -> Replay
+    fails InvalidSetup {
+  check_setup(rules, options)
+  groups = List.filled(rules.rows.size + 1, Group {})
+  Replay { rules, options, groups, size: 0 }
+}
+
+// Adds the log's next case. One that's refused changes nothing.
+pub fn Replay.add(edit self, case: Case) fails InvalidCase {
+  position = @size
+  if case.fault(@rules, @options.probability_tolerance) is some(fault) {
+    fail InvalidCase { position, fault }
+  }
+
+  row = @rules.row_for(case.facts)
+  proposed = @rules.action_at(row)
+  chance = case.chance_of(proposed)
+  if chance > 0.0 {
+    agrees = case.action == proposed
+    @groups[row].observations.push(Observation { position, chance, agrees, reward: case.reward })
+  } else {
+    @groups[row].unsupported.push(position)
+  }
+
+  @size += 1
+}
+
+// Reports on the cases that have been added so far.
+pub fn Replay.report(self) -> Report {
+  rows = List.filled_by(@groups.size, row => @row_report(row))
+  Report { counts: total_counts(rows), rows }
+}
+
+fn Replay.row_report(self, row: Size) -> RowReport {
+  group = @groups[row]
+  RowReport {
+    name: if row < @rules.rows.size { @rules.rows[row].name } else { "(default)" },
+    action: @rules.action_at(row),
+    counts: group.counts(),
+    unsupported_cases: group.unsupported,
+  }
+}
+
+fn Group.counts(self) -> Counts {
+  agreed = @observations.count(seen => seen.agrees)
+  Counts {
+    cases: @observations.size + @unsupported.size,
+    agreed,
+    disagreed: @observations.size - agreed,
+    unsupported: @unsupported.size,
+  }
+}
+
+fn total_counts(rows: [RowReport]) -> Counts {
+  Counts {
+    cases: rows.sum(row => row.counts.cases),
+    agreed: rows.sum(row => row.counts.agreed),
+    disagreed: rows.sum(row => row.counts.disagreed),
+    unsupported: rows.sum(row => row.counts.unsupported),
+  }
+}
