@@ -26,6 +26,9 @@ pub type Replay = replay.Replay
 pub type Report = report.Report
 pub type RowReport = report.RowReport
 pub type Counts = report.Counts
+pub type Finding = report.Finding
+pub type Gap = report.Gap
+pub type Estimate = report.Estimate
 
 // Judges a table by a whole log. It fails at the first case that can't be used.
 pub fn evaluate(proposal: RuleTable, log: [Case], chosen: Options = Options {}) -> Report

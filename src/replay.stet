@@ -1,14 +1,10 @@
 // Sorts a log's cases into a table's rows, and reports on each.
 import ./cases { Case, InvalidCase }
+import ./estimate { finding_for }
+import ./groups { Group, Observation, counts_of }
 import ./options { InvalidSetup, Options, check_setup }
-import ./report { Counts, Report, RowReport }
+import ./report { Report, RowReport }
 import ./rules { RuleTable }
-
-// What's kept of a case in which the proposed action had a chance.
-data Observation { position: Size, chance: F64, agrees: Bool, reward: F64 }
-
-// One row's cases. Only the position of an unsupported case is kept, so no estimate can use it.
-data Group { observations: List<Observation> = [], unsupported: List<Size> = [] }
 
 // Takes a log one case at a time, so that the whole of it needn't be in memory.
 pub type Replay { rules: RuleTable, options: Options, groups: List<Group>, size: Size }
@@ -44,34 +40,16 @@ pub fn Replay.add(edit self, case: Case) fails InvalidCase {
 // Reports on the cases that have been added so far.
 pub fn Replay.report(self) -> Report {
   rows = List.filled_by(@groups.size, row => @row_report(row))
-  Report { counts: total_counts(rows), rows }
+  Report { counts: counts_of(@groups), finding: finding_for(@groups), rows }
 }
 
 fn Replay.row_report(self, row: Size) -> RowReport {
-  group = @groups[row]
+  alone = @groups[row..row + 1]
   RowReport {
     name: if row < @rules.rows.size { @rules.rows[row].name } else { "(default)" },
     action: @rules.action_at(row),
-    counts: group.counts(),
-    unsupported_cases: group.unsupported,
-  }
-}
-
-fn Group.counts(self) -> Counts {
-  agreed = @observations.count(seen => seen.agrees)
-  Counts {
-    cases: @observations.size + @unsupported.size,
-    agreed,
-    disagreed: @observations.size - agreed,
-    unsupported: @unsupported.size,
-  }
-}
-
-fn total_counts(rows: [RowReport]) -> Counts {
-  Counts {
-    cases: rows.sum(row => row.counts.cases),
-    agreed: rows.sum(row => row.counts.agreed),
-    disagreed: rows.sum(row => row.counts.disagreed),
-    unsupported: rows.sum(row => row.counts.unsupported),
+    counts: counts_of(alone),
+    finding: finding_for(alone),
+    unsupported_cases: @groups[row].unsupported,
   }
 }

@@ -8,12 +8,34 @@ pub data Counts {
   unsupported: Size,  // That action had no chance.
 }
 
+// Rewards are means for one case.
+pub data Estimate {
+  cases: Size,         // How many cases this speaks for.
+  reward: F64,         // What the table would have earned on them.
+  logged_reward: F64,  // What the old rules earned on those same cases.
+  gain: F64,           // The first less the second.
+}
+
+pub type Gap =
+  | no_cases     // No case got here.
+  | unsupported  // The proposed action had no chance in any case.
+  | never_tried  // It had a chance in some, but was never taken.
+
+// A partial estimate leaves out the unsupported cases, and those of any row that has no evidence.
+// They may differ from the rest, so it says nothing about them.
+pub type Finding = complete(Estimate) | partial(Estimate) | no_evidence(Gap)
+
 pub data RowReport {
   name: Text,
   action: Text,
   counts: Counts,
+  finding: Finding,
   unsupported_cases: List<Size>,  // Their positions in the log.
 }
 
 // `rows` has the table's rows in order, and then the default, whose name is "(default)".
-pub data Report { counts: Counts, rows: List<RowReport> }
+pub data Report { counts: Counts, finding: Finding, rows: List<RowReport> }
+
+pub fn Report.rows_without_evidence(self) -> List<RowReport> {
+  @rows.filter(row => row.finding is :no_evidence(_))
+}

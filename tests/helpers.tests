@@ -1,5 +1,5 @@
 // A table and cases that the other tests share.
-import rule_replay { Case, Row, RuleTable, Value }
+import rule_replay { Case, Estimate, Finding, Row, RuleTable, Value }
 
 // Proposes a coupon for the tiers "gold" and "blue", and nothing for the rest.
 pub fn offers() -> RuleTable {
@@ -21,3 +21,12 @@ pub fn logged(tier: Str, coupon_chance: F64, action: Str, reward: F64) -> Case {
     probabilities: Map.of_pairs([("coupon", coupon_chance), ("nothing", 1.0 - coupon_chance)]),
   }
 }
+
+pub fn estimate_in(finding: Finding) -> Estimate {
+  match finding {
+    :complete(estimate) | :partial(estimate) => estimate
+    :no_evidence(gap) => panic("there's no estimate: {gap}")
+  }
+}
+
+pub fn is_close(a: F64, b: F64) -> Bool { (a - b).abs() <= 1e-9 * max(1.0, b.abs()) }

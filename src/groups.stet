@@ -1,0 +1,24 @@
+// What's kept of the cases of one row.
+import ./report { Counts }
+
+// A case in which the proposed action had a chance.
+pub data Observation { position: Size, chance: F64, agrees: Bool, reward: F64 }
+
+// Only the position of an unsupported case is kept, so no estimate can use it.
+pub data Group { observations: List<Observation> = [], unsupported: List<Size> = [] }
+
+// An action that had one chance in four stands for four cases, in three of which it wasn't tried.
+pub fn Observation.weight(self) -> F64 {
+  if @agrees { 1.0 / @chance } else { 0.0 }
+}
+
+pub fn Group.has_evidence(self) -> Bool { @observations.any(seen => seen.agrees) }
+
+pub fn counts_of(groups: [Group]) -> Counts {
+  Counts {
+    cases: groups.sum(group => group.observations.size + group.unsupported.size),
+    agreed: groups.sum(group => group.observations.count(seen => seen.agrees)),
+    disagreed: groups.sum(group => group.observations.count(seen => not seen.agrees)),
+    unsupported: groups.sum(group => group.unsupported.size),
+  }
+}
