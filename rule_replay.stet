@@ -29,6 +29,8 @@ pub type Counts = report.Counts
 pub type Finding = report.Finding
 pub type Gap = report.Gap
 pub type Estimate = report.Estimate
+pub type Figure = report.Figure
+pub type Interval = report.Interval
 
 // Judges a table by a whole log. It fails at the first case that can't be used.
 pub fn evaluate(proposal: RuleTable, log: [Case], chosen: Options = Options {}) -> Report

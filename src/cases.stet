@@ -1,8 +1,6 @@
 // A logged decision, and what makes one unusable.
+import ./options { Options, largest_number }
 import ./rules { Facts, RuleTable }
-
-// Rewards and weights are multiplied and squared. Up to this size, that can't overflow an F64.
-const largest_number = 1e100
 
 // Lets 0.33 + 0.33 + 0.33 count as 0.01 from 1, though in an F64 it's a little further.
 const rounding_slack = 1e-9
@@ -18,6 +16,7 @@ pub type CaseFault =
   | missing_fact(Text)
   | wrong_kind_of_fact(Text)
   | bad_reward(F64)
+  | reward_out_of_range(F64)
   | bad_probability(Text)
   | bad_total(F64)
   | impossible_action(Text)
@@ -31,6 +30,7 @@ pub InvalidCase is Shown {
       :missing_fact(fact) => "the table tests \"{fact}\", which the case doesn't have"
       :wrong_kind_of_fact(fact) => "\"{fact}\" isn't the kind of value that the table tests it as"
       :bad_reward(reward) => "the reward is {reward}, and has to be within {largest_number} of 0"
+      :reward_out_of_range(reward) => "the reward is {reward}, which is outside reward_range"
       :bad_probability(action) => "the probability of \"{action}\" isn't from 0 to 1"
       :bad_total(total) => "the probabilities add up to {total}, not 1 (see probability_tolerance)"
       :impossible_action(action) => "\"{action}\" was taken, but its probability is 0 or nearly so"
@@ -43,9 +43,13 @@ pub InvalidCase is Shown {
 pub fn Case.chance_of(self, action: Str) -> F64 { @probabilities.get(action) else 0.0 }
 
 // Returns the reason that a case can't be used to judge a table, if there is one.
-pub fn Case.fault(self, rules: RuleTable, probability_tolerance: F64) -> CaseFault? {
+pub fn Case.fault(self, rules: RuleTable, options: Options) -> CaseFault? {
   if not (@reward.abs() <= largest_number) { return :bad_reward(@reward) }
-  @probability_fault(probability_tolerance) else @fact_fault(rules)
+  if options.reward_range is some(range) and not (range.low <= @reward <= range.high) {
+    return :reward_out_of_range(@reward)
+  }
+
+  @probability_fault(options.probability_tolerance) else @fact_fault(rules)
 }
 
 fn Case.probability_fault(self, tolerance: F64) -> CaseFault? {

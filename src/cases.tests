@@ -20,7 +20,10 @@ fn sound_case() -> Case {
 }
 
 fn fault_with_chances(a: F64, b: F64) -> CaseFault? {
-  Case { ..sound_case(), probabilities: Map.of_pairs([("a", a), ("b", b)]) }.fault(offers(), 0.01)
+  Case { ..sound_case(), probabilities: Map.of_pairs([("a", a), ("b", b)]) }.fault(
+    offers(),
+    Options {},
+  )
 }
 
 test fault_with_chances {
@@ -43,19 +46,19 @@ test "the probabilities have to add up to 1" {
 
 test "an action that isn't listed had no chance, so it can't have been taken" {
   expect sound_case().chance_of("c") == 0.0
-  expect Case { ..sound_case(), action: "c" }.fault(offers(), 0.01) == :impossible_action("c")
+  expect Case { ..sound_case(), action: "c" }.fault(offers(), Options {}) == :impossible_action("c")
 }
 
 test "a reward has to be a number that can be worked with" {
   reward = each(F64.nan(), F64.infinity(), -1e101)
-  expect Case { ..sound_case(), reward }.fault(offers(), 0.01) is some(:bad_reward(_))
-  expect Case { ..sound_case(), reward: -1e100 }.fault(offers(), 0.01) is none
+  expect Case { ..sound_case(), reward }.fault(offers(), Options {}) is some(:bad_reward(_))
+  expect Case { ..sound_case(), reward: -1e100 }.fault(offers(), Options {}) is none
 }
 
 fn fault_with_fact(fact: Str, value: Value) -> CaseFault? {
   var case = sound_case()
   case.facts[fact] = value
-  case.fault(offers(), 0.01)
+  case.fault(offers(), Options {})
 }
 
 test fault_with_fact {
@@ -70,7 +73,7 @@ test fault_with_fact {
 test "a case needs every fact that the table tests, even if an earlier row takes it" {
   var case = sound_case()
   _ = case.facts.swap_remove("cart")
-  expect case.fault(offers(), 0.01) == :missing_fact("cart")
+  expect case.fault(offers(), Options {}) == :missing_fact("cart")
 }
 
 test "a refusal says which case it was, and why" {

@@ -1,17 +1,29 @@
 // The choices that a caller can make, and what's wrong if a replay can't start.
+import ./report { Interval }
 import ./rules { RuleTable }
 
+// Rewards and weights are multiplied and squared. Up to this size, that can't overflow an F64.
+pub const largest_number = 1e100
+
 pub data Options {
+  // How often an interval should hold the true value.
+  confidence: F64 = 0.95,
+
+  // The least and the most that a reward could be. If it isn't given, it's the range in the log.
+  reward_range: Interval? = none,
+
   // How far from 1 a case's probabilities may add up to, since logs round them.
   probability_tolerance: F64 = 0.01,
 }
 
-pub type InvalidSetup = bad_bound(row: Text) | bad_tolerance
+pub type InvalidSetup = bad_bound(row: Text) | bad_confidence | bad_reward_range | bad_tolerance
 
 pub InvalidSetup is Shown {
   fn text(self) -> Text {
     match self {
       :bad_bound(row) => "the row \"{row}\" compares a fact with NaN"
+      :bad_confidence => "confidence has to be more than 0 and less than 1"
+      :bad_reward_range => "reward_range has to go from low to high, within {largest_number} of 0"
       :bad_tolerance => "probability_tolerance has to be at least 0 and less than 1"
     }
   }
@@ -20,6 +32,12 @@ pub InvalidSetup is Shown {
 pub fn check_setup(rules: RuleTable, options: Options) fails InvalidSetup {
   for row in rules.rows {
     if row.when.any(test => test.has_nan_bound()) { fail :bad_bound(row.name) }
+  }
+
+  if not (0.0 < options.confidence < 1.0) { fail :bad_confidence }
+  if options.reward_range is some(range)
+      and not (-largest_number <= range.low < range.high <= largest_number) {
+    fail :bad_reward_range
   }
 
   if not (0.0 <= options.probability_tolerance < 1.0) { fail :bad_tolerance }

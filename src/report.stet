@@ -8,12 +8,18 @@ pub data Counts {
   unsupported: Size,  // That action had no chance.
 }
 
+pub data Interval { low: F64, high: F64 }
+
+// There's no interval if the log doesn't show how far rewards vary, and `Options.reward_range`
+// doesn't say.
+pub data Figure { value: F64, interval: Interval? }
+
 // Rewards are means for one case.
 pub data Estimate {
   cases: Size,         // How many cases this speaks for.
-  reward: F64,         // What the table would have earned on them.
+  reward: Figure,      // What the table would have earned on them.
   logged_reward: F64,  // What the old rules earned on those same cases.
-  gain: F64,           // The first less the second.
+  gain: Figure,        // The first less the second.
 }
 
 pub type Gap =
@@ -33,8 +39,13 @@ pub data RowReport {
   unsupported_cases: List<Size>,  // Their positions in the log.
 }
 
-// `rows` has the table's rows in order, and then the default, whose name is "(default)".
-pub data Report { counts: Counts, finding: Finding, rows: List<RowReport> }
+pub data Report {
+  counts: Counts,
+  finding: Finding,
+  rows: List<RowReport>,  // The table's rows in order, and then the default, named "(default)".
+  confidence: F64,
+  reward_range: Interval?,  // The intervals assume that every reward is in this range.
+}
 
 pub fn Report.rows_without_evidence(self) -> List<RowReport> {
   @rows.filter(row => row.finding is :no_evidence(_))

@@ -40,6 +40,9 @@ fn Sample.of(observations: [Observation], all_cases: Size) -> Sample {
   }
 }
 
+// Returns a case's part of the whole estimate. The parts of all the samples' cases add up to 1.
+pub fn Sample.share_of(self, seen: Observation) -> F64 { @share * (seen.weight() / @total_weight) }
+
 // Each row counts for its number of cases, however often the log happened to agree with it.
 pub fn mean_reward(samples: [Sample]) -> F64 { samples.sum(row => row.share * row.reward) }
 

@@ -14,14 +14,14 @@ fn gold_cases() -> List<Case> {
 test "a row's estimate is the mean of the cases that agree, weighted by how unlikely each was" {
   :complete(gold) = evaluate(offers(), gold_cases()).rows[0].finding else panic("not complete")
   expect gold.cases == 4
-  expect gold.reward == 6.0 and gold.logged_reward == 4.0 and gold.gain == 2.0
+  expect gold.reward.value == 6.0 and gold.logged_reward == 4.0 and gold.gain.value == 2.0
 }
 
 test "overall, each row counts for its number of cases" {
   log = gold_cases() + [logged("red", 0.9, "nothing", 1.0)]
   :complete(overall) = evaluate(offers(), log).finding else panic("not complete")
   expect overall.cases == 5
-  expect is_close(overall.reward, (4.0 * 6.0 + 1.0) / 5.0)
+  expect is_close(overall.reward.value, (4.0 * 6.0 + 1.0) / 5.0)
   expect is_close(overall.logged_reward, 17.0 / 5.0)
 }
 
@@ -29,7 +29,7 @@ test "an unsupported case makes an estimate partial, and is on neither side of t
   report = evaluate(offers(), gold_cases() + [logged("gold", 0.0, "nothing", 1000.0)])
   :partial(estimate) = each(report.finding, report.rows[0].finding) else panic("not partial")
   expect estimate.cases == 4
-  expect estimate.reward == 6.0 and estimate.logged_reward == 4.0
+  expect estimate.reward.value == 6.0 and estimate.logged_reward == 4.0
 }
 
 test "a row with no evidence is named, says why, and borrows nothing from the other rows" {
@@ -40,7 +40,7 @@ test "a row with no evidence is named, says why, and borrows nothing from the ot
   expect report.rows_without_evidence().map(row => row.name) == ["blue", "(default)"]
 
   :partial(overall) = report.finding else panic("not partial")
-  expect overall.cases == 4 and overall.reward == 6.0 and overall.logged_reward == 4.0
+  expect overall.cases == 4 and overall.reward.value == 6.0 and overall.logged_reward == 4.0
 }
 
 test "an empty log is no evidence for anything" {
@@ -56,7 +56,7 @@ test "a table that does what the old rules always did gains exactly nothing" {
     logged("red", 0.0, "nothing", 0.3),
   ]
 
-  expect estimate_in(evaluate(offers(), log).finding).gain == 0.0
+  expect estimate_in(evaluate(offers(), log).finding).gain.value == 0.0
 }
 
 // Keen shoppers spend 10 and idle ones 0, and a coupon costs 1. The old rules gave coupons mostly
@@ -68,5 +68,5 @@ test "a coupon isn't credited with the keenness of those who were given it" {
     + List.filled(9, logged("gold", 0.1, "nothing", 0.0))
 
   estimate = estimate_in(evaluate(offers(), log).finding)
-  expect is_close(estimate.reward, 4.0) and is_close(estimate.gain, -0.5)
+  expect is_close(estimate.reward.value, 4.0) and is_close(estimate.gain.value, -0.5)
 }

@@ -1,5 +1,5 @@
 // A table and cases that the other tests share.
-import rule_replay { Case, Estimate, Finding, Row, RuleTable, Value }
+import rule_replay { Case, Estimate, Figure, Finding, Interval, Row, RuleTable, Value }
 
 // Proposes a coupon for the tiers "gold" and "blue", and nothing for the rest.
 pub fn offers() -> RuleTable {
@@ -28,5 +28,7 @@ pub fn estimate_in(finding: Finding) -> Estimate {
     :no_evidence(gap) => panic("there's no estimate: {gap}")
   }
 }
+
+pub fn interval_of(figure: Figure) -> Interval { figure.interval else panic("there's no interval") }
 
 pub fn is_close(a: F64, b: F64) -> Bool { (a - b).abs() <= 1e-9 * max(1.0, b.abs()) }

@@ -1,0 +1,66 @@
+import rule_replay { Case, Figure, Interval, InvalidCase, Options, Replay, evaluate }
+import ./helpers { estimate_in, interval_of, is_close, logged, offers }
+
+const zero_to_one = Options { reward_range: Interval { low: 0.0, high: 1.0 } }
+
+fn reward_for(log: [Case], options: Options = Options {}) -> Figure {
+  estimate_in(evaluate(offers(), log, options).finding).reward
+}
+
+// Half of the cases earn 1, and the others 0.
+fn coin_tosses(cases: Size) -> List<Case> {
+  List.filled_by(cases, i => logged("gold", 1.0, "coupon", F64(i % 2)))
+}
+
+test "with even weights, an interval is the textbook one, widened by one more case" {
+  // The standard error is 0.5 / 10, and one more case would move the mean by about 0.5 / 100.
+  half_width = 0.005 + 1.9599639845 * (0.05 * 0.05 + 0.005 * 0.005).sqrt()
+  interval = interval_of(reward_for(coin_tosses(100)))
+  expect is_close(interval.low, 0.5 - half_width) and is_close(interval.high, 0.5 + half_width)
+}
+
+test "more confidence takes a wider interval" {
+  usual = interval_of(reward_for(coin_tosses(100)))
+  surer = interval_of(reward_for(coin_tosses(100), Options { confidence: 0.99 }))
+  expect surer.low < usual.low and usual.high < surer.high
+}
+
+test "a hundred cases with no sale don't show that there will never be one" {
+  log = List.filled(100, logged("gold", 1.0, "coupon", 0.0))
+  interval = interval_of(reward_for(log, zero_to_one))
+  expect interval.low == 0.0 and interval.high.is_near(0.03, 0.001)  // The "rule of three".
+}
+
+test "one agreeing case could mean anything" {
+  log = [logged("gold", 0.5, "coupon", 0.5), logged("gold", 0.5, "nothing", 0.5)]
+  expect reward_for(log, zero_to_one).interval == Interval { low: 0.0, high: 1.0 }
+}
+
+test "there's no interval if the log doesn't show how far rewards vary" {
+  expect reward_for(List.filled(100, logged("gold", 1.0, "coupon", 0.0))).interval is none
+  expect reward_for(coin_tosses(5)).interval is none
+  expect reward_for(coin_tosses(6)).interval is not none
+}
+
+test "the report says what range the intervals assume, which is the whole log's" {
+  log = coin_tosses(6) + [logged("gold", 0.0, "nothing", 7.0)]
+  expect evaluate(offers(), log).reward_range == Interval { low: 0.0, high: 7.0 }
+}
+
+test "a reward outside the given range is refused" {
+  log = [logged("gold", 0.5, "coupon", each(-0.5, 1.5))]
+  expect evaluate(offers(), log, zero_to_one) fails InvalidCase {
+    fault: :reward_out_of_range(_),
+    ..,
+  }
+}
+
+test "a confidence that isn't between 0 and 1 is refused" {
+  confidence = each(0.0, 1.0, 95.0, F64.nan())
+  expect Replay.new(offers(), Options { confidence }) fails :bad_confidence
+}
+
+test "a range that's empty or endless is refused" {
+  reward_range = Interval { low: 0.0, high: each(0.0, -1.0, F64.infinity(), F64.nan()) }
+  expect Replay.new(offers(), Options { reward_range }) fails :bad_reward_range
+}
