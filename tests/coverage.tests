@@ -1,0 +1,98 @@
+// Draws many logs from worlds whose true answers are known, and counts the intervals that miss.
+import random
+import rule_replay { Case, Interval, Options, Row, RuleTable, evaluate }
+import ./helpers { estimate_in, interval_of, logged }
+
+const zero_to_one = Options { reward_range: Interval { low: 0.0, high: 1.0 } }
+
+// A shopper buys with one probability if given a coupon, and with another if not.
+data Kind { coupon_chance: F64, buys_with: F64, buys_without: F64 }
+
+// In each row, each shopper is of any of the kinds, with even odds.
+data World { rows: Size, cases_per_row: Size, kinds: List<Kind> }
+
+data Score {
+  reward_misses: Int = 0,
+  gain_misses: Int = 0,
+  mean_reward: F64 = 0.0,
+  mean_width: F64 = 0.0,
+}
+
+const trials = 200
+
+// At 95%, 10 misses are expected, and 16 is two standard deviations more.
+const most_misses = 16
+
+// Judges a table that gives everyone a coupon.
+fn World.score(self) -> Score {
+  kinds = F64(@kinds.size)
+  true_reward = @kinds.sum(kind => kind.buys_with) / kinds
+  true_gain =
+    @kinds.sum(kind => (1.0 - kind.coupon_chance) * (kind.buys_with - kind.buys_without)) / kinds
+  rows = List.filled_by(@rows, row => Row {
+    name: "{row}",
+    when: [:equals("tier", "{row}")],
+    action: "coupon",
+  })
+
+  rules = RuleTable { rows, default_action: "coupon" }
+
+  var rng = random.new(1), score = Score {}
+  for _ in 0..trials {
+    estimate = estimate_in(evaluate(rules, @draw_log(edit rng), zero_to_one).finding)
+    reward = interval_of(estimate.reward)
+    gain = interval_of(estimate.gain)
+    if not (reward.low <= true_reward <= reward.high) { score.reward_misses += 1 }
+    if not (gain.low <= true_gain <= gain.high) { score.gain_misses += 1 }
+    score.mean_reward += estimate.reward.value / F64(trials)
+    score.mean_width += (reward.high - reward.low) / F64(trials)
+  }
+
+  score
+}
+
+fn World.draw_log(self, edit rng: random.Rng) -> List<Case> {
+  var log = List<Case>()
+  for i in 0..@rows * @cases_per_row {
+    kind = @kinds[rng.below(@kinds.size)]
+    (action, buys) = if rng.chance(kind.coupon_chance) {
+      ("coupon", kind.buys_with)
+    } else {
+      ("nothing", kind.buys_without)
+    }
+
+    log.push(
+      logged("{i % @rows}", kind.coupon_chance, action, if rng.chance(buys) { 1.0 } else { 0.0 })
+    )
+  }
+
+  log
+}
+
+fn kind(coupon_chance: F64, buys_with: F64, buys_without: F64) -> Kind {
+  Kind { coupon_chance, buys_with, buys_without }
+}
+
+test "with plenty of evidence, estimates center on the truth, and intervals are honest but tight" {
+  set_time_limit(120s)
+  kinds: List<Kind> = [kind(0.8, 0.7, 0.6), kind(0.25, 0.3, 0.1)]
+  score = World { rows: 2, cases_per_row: 500, kinds }.score()
+  expect score.mean_reward.is_near(0.5, 0.005)  // With no reweighting, it would be 0.605.
+  expect 1 <= score.reward_misses <= most_misses and 1 <= score.gain_misses <= most_misses
+  expect score.mean_width < 0.115  // The textbook interval's is 0.10.
+}
+
+test "intervals stay honest where the evidence is thin" {
+  set_time_limit(120s)
+  rare_sales = World { rows: 1, cases_per_row: 300, kinds: [kind(0.2, 0.02, 0.01)] }
+  short_log = World { rows: 1, cases_per_row: 20, kinds: [kind(0.5, 0.3, 0.6)] }
+  hidden_half = World { ..rare_sales, kinds: [kind(0.9, 0.1, 0.1), kind(0.002, 0.9, 0.1)] }
+  small_rows = World {
+    rows: 20,
+    cases_per_row: 15,
+    kinds: [kind(0.8, 0.1, 0.1), kind(0.1, 0.9, 0.1)],
+  }
+
+  score = each(rare_sales, short_log, hidden_half, small_rows).score()
+  expect score.reward_misses <= most_misses and score.gain_misses <= most_misses
+}
