@@ -12,6 +12,9 @@ pub data Options {
   // The least and the most that a reward could be. If it isn't given, it's the range in the log.
   reward_range: Interval? = none,
 
+  // An estimate that rests on fewer effective cases than this gets a warning.
+  min_effective_cases: Int = 30,
+
   // How far from 1 a case's probabilities may add up to, since logs round them.
   probability_tolerance: F64 = 0.01,
 }

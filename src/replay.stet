@@ -53,7 +53,7 @@ pub fn Replay.report(self) -> Report {
   yardstick = reward_range.map(range => Yardstick.new(range, @options.confidence))
   Report {
     counts: counts_of(@groups),
-    finding: finding_for(@groups, yardstick),
+    finding: finding_for(@groups, @options, yardstick),
     rows: List.filled_by(@groups.size, row => @row_report(row, yardstick)),
     confidence: @options.confidence,
     reward_range,
@@ -72,7 +72,7 @@ fn Replay.row_report(self, row: Size, yardstick: Yardstick?) -> RowReport {
     name: if row < @rules.rows.size { @rules.rows[row].name } else { "(default)" },
     action: @rules.action_at(row),
     counts: counts_of(alone),
-    finding: finding_for(alone, yardstick),
+    finding: finding_for(alone, @options, yardstick),
     unsupported_cases: @groups[row].unsupported,
   }
 }

@@ -14,12 +14,21 @@ pub data Interval { low: F64, high: F64 }
 // doesn't say.
 pub data Figure { value: F64, interval: Interval? }
 
+pub type Warning =
+  // There are too few effective cases. The one at this position has this share of the weight.
+  | few_cases_dominate(heaviest_case: Size, share: F64)
+  // The weights miss the number of cases by this fraction of it. Either some kind of case was
+  // hardly ever given the proposed action, or the logged probabilities are wrong.
+  | weights_dont_add_up(mismatch: F64)
+
 // Rewards are means for one case.
 pub data Estimate {
-  cases: Size,         // How many cases this speaks for.
-  reward: Figure,      // What the table would have earned on them.
-  logged_reward: F64,  // What the old rules earned on those same cases.
-  gain: Figure,        // The first less the second.
+  cases: Size,           // How many cases this speaks for.
+  reward: Figure,        // What the table would have earned on them.
+  logged_reward: F64,    // What the old rules earned on those same cases.
+  gain: Figure,          // The first less the second.
+  effective_cases: F64,  // How many equally weighted cases would be as good as those that agreed.
+  warnings: List<Warning>,
 }
 
 pub type Gap =

@@ -1,0 +1,55 @@
+import rule_replay { Case, Estimate, Options, evaluate }
+import ./helpers { estimate_in, is_close, logged, offers }
+
+fn overall(log: [Case], options: Options = Options {}) -> Estimate {
+  estimate_in(evaluate(offers(), log, options).finding)
+}
+
+// Cases that all had the same chance of a coupon, of which the first few got one.
+fn batch(tier: Str, cases: Size, chance: F64, coupons: Size) -> List<Case> {
+  List.filled_by(
+    cases,
+    i => logged(tier, chance, if i < coupons { "coupon" } else { "nothing" }, 1.0),
+  )
+}
+
+test "thirty equal cases are enough, and twenty-nine aren't" {
+  expect overall(batch("gold", 300, 0.1, 30)).warnings == []
+  expect overall(batch("gold", 290, 0.1, 29)).warnings is [:few_cases_dominate(0, _)]
+  expect overall(batch("gold", 290, 0.1, 29), Options { min_effective_cases: 29 }).warnings == []
+}
+
+test "one unlikely case among many is named, with its share of the weight" {
+  estimate = overall(batch("gold", 900, 1.0, 900) + batch("gold", 300, 1.0 / 300.0, 1))
+  [:few_cases_dominate(position, share)] = estimate.warnings else panic("{estimate.warnings}")
+  expect position == 900 and is_close(share, 0.25)
+  expect is_close(estimate.effective_cases, 1200.0 * 1200.0 / (900.0 + 300.0 * 300.0))
+}
+
+test "a thin row is warned about, but not the whole table if the row is a small part of it" {
+  report = evaluate(offers(), batch("gold", 1000, 0.5, 500) + batch("blue", 4, 0.5, 2))
+  expect estimate_in(report.rows[1].finding).warnings is [:few_cases_dominate(1000, _)]
+  expect estimate_in(report.rows[0].finding).warnings == []
+  expect estimate_in(report.finding).warnings == []
+}
+
+test "the whole table is warned about if a large row rests on one case" {
+  estimate = overall(batch("gold", 1000, 0.5, 500) + batch("blue", 1000, 0.001, 1))
+  [:few_cases_dominate(position, share)] = estimate.warnings else panic("{estimate.warnings}")
+  expect position == 1000 and is_close(share, 0.5)
+}
+
+test "even weights don't hide that half of a row was never tried" {
+  estimate = overall(batch("gold", 500, 0.5, 250) + batch("gold", 500, 0.0001, 0))
+  expect estimate.warnings == [:weights_dont_add_up(0.5)]
+}
+
+test "probabilities that don't fit what was done are warned about, and ordinary luck isn't" {
+  expect overall(batch("gold", 1000, 0.25, 500)).warnings == [:weights_dont_add_up(1.0)]
+  expect overall(batch("gold", 1000, 0.25, each(225, 275))).warnings == []
+}
+
+test "a row with too much weight doesn't excuse one with too little" {
+  estimate = overall(batch("gold", 1000, 0.5, 750) + batch("blue", 1000, 0.5, 250))
+  expect estimate.warnings == [:weights_dont_add_up(0.5)]
+}
