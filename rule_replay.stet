@@ -32,6 +32,7 @@ pub type Estimate = report.Estimate
 pub type Figure = report.Figure
 pub type Interval = report.Interval
 pub type Warning = report.Warning
+pub type Capping = report.Capping
 
 // Judges a table by a whole log. It fails at the first case that can't be used.
 pub fn evaluate(proposal: RuleTable, log: [Case], chosen: Options = Options {}) -> Report

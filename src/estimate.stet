@@ -1,8 +1,8 @@
 // Decides what the log can say about one row, or about several together.
 import ./groups { Group, counts_of }
 import ./options { Options }
-import ./report { Estimate, Figure, Finding }
-import ./sample { estimated_cases, mean_logged_reward, mean_reward, samples_of }
+import ./report { Capping, Estimate, Figure, Finding, Interval }
+import ./sample { Sample, estimated_cases, mean_logged_reward, mean_reward, samples_of }
 import ./uncertainty { Yardstick }
 import ./warnings { effective_cases, warnings_for }
 
@@ -17,16 +17,44 @@ pub fn finding_for(groups: [Group], options: Options, yardstick: Yardstick?) -> 
 }
 
 fn estimate_for(groups: [Group], options: Options, yardstick: Yardstick?) -> Estimate {
-  samples = samples_of(groups)
+  samples = samples_of(groups, options.weight_cap)
   reward = mean_reward(samples)
   logged_reward = mean_logged_reward(samples)
-  intervals = yardstick.map(known => known.intervals(samples))
+
+  // Capped weights would give a narrower interval around a biased value, and so a false confidence.
+  uncapped = samples_of(groups, none)
+  intervals = yardstick.map(known => known.intervals(uncapped))
+
   Estimate {
     cases: estimated_cases(groups),
-    reward: Figure { value: reward, interval: intervals?.reward },
+    reward: figure(reward, intervals?.reward),
     logged_reward,
-    gain: Figure { value: reward - logged_reward, interval: intervals?.gain },
+    gain: figure(reward - logged_reward, intervals?.gain),
     effective_cases: effective_cases(samples),
-    warnings: warnings_for(samples, options.min_effective_cases),
+    warnings: warnings_for(samples, uncapped, options.min_effective_cases),
+    capping: capping_of(groups, options.weight_cap, samples, uncapped),
+  }
+}
+
+// Stretches the interval to reach the value, which a cap may have moved out of it.
+fn figure(value: F64, interval: Interval?) -> Figure {
+  Figure { value, interval: interval.map(known => known.including(value)) }
+}
+
+fn capping_of(groups: [Group], cap: F64?, samples: [Sample], uncapped: [Sample]) -> Capping? {
+  var cases = List<Size>()
+  for group in groups {
+    for seen in group.observations {
+      if seen.is_capped(cap) { cases.push(seen.position) }
+    }
+  }
+
+  if cases.is_empty() { return none }
+  kept_weight = samples.sum(row => row.total_weight) / uncapped.sum(row => row.total_weight)
+  Capping {
+    cap: try cap,
+    cases,
+    removed_weight: 1.0 - kept_weight,
+    uncapped_reward: mean_reward(uncapped),
   }
 }

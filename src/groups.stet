@@ -12,6 +12,12 @@ pub fn Observation.weight(self) -> F64 {
   if @agrees { 1.0 / @chance } else { 0.0 }
 }
 
+pub fn Observation.is_capped(self, cap: F64?) -> Bool { cap is some(most) and @weight() > most }
+
+pub fn Observation.capped_weight(self, cap: F64?) -> F64 {
+  if cap is some(most) and @weight() > most { most } else { @weight() }
+}
+
 pub fn Group.has_evidence(self) -> Bool { @observations.any(seen => seen.agrees) }
 
 pub fn counts_of(groups: [Group]) -> Counts {

@@ -6,6 +6,9 @@ import ./rules { RuleTable }
 pub const largest_number = 1e100
 
 pub data Options {
+  // The most that one case may weigh. A weight is 1 over the chance of the action that was taken.
+  weight_cap: F64? = none,
+
   // How often an interval should hold the true value.
   confidence: F64 = 0.95,
 
@@ -19,12 +22,18 @@ pub data Options {
   probability_tolerance: F64 = 0.01,
 }
 
-pub type InvalidSetup = bad_bound(row: Text) | bad_confidence | bad_reward_range | bad_tolerance
+pub type InvalidSetup =
+  | bad_bound(row: Text)
+  | bad_weight_cap
+  | bad_confidence
+  | bad_reward_range
+  | bad_tolerance
 
 pub InvalidSetup is Shown {
   fn text(self) -> Text {
     match self {
       :bad_bound(row) => "the row \"{row}\" compares a fact with NaN"
+      :bad_weight_cap => "weight_cap has to be at least 1, since every weight is"
       :bad_confidence => "confidence has to be more than 0 and less than 1"
       :bad_reward_range => "reward_range has to go from low to high, within {largest_number} of 0"
       :bad_tolerance => "probability_tolerance has to be at least 0 and less than 1"
@@ -37,6 +46,7 @@ pub fn check_setup(rules: RuleTable, options: Options) fails InvalidSetup {
     if row.when.any(test => test.has_nan_bound()) { fail :bad_bound(row.name) }
   }
 
+  if options.weight_cap is some(cap) and not (cap >= 1.0) { fail :bad_weight_cap }
   if not (0.0 < options.confidence < 1.0) { fail :bad_confidence }
   if options.reward_range is some(range)
       and not (-largest_number <= range.low < range.high <= largest_number) {

@@ -39,10 +39,7 @@ pub fn Replay.add(edit self, case: Case) fails InvalidCase {
   }
 
   so_far = @rewards_seen else Interval { low: case.reward, high: case.reward }
-  @rewards_seen = Interval {
-    low: min(so_far.low, case.reward),
-    high: max(so_far.high, case.reward),
-  }
+  @rewards_seen = so_far.including(case.reward)
 
   @size += 1
 }
@@ -55,6 +52,7 @@ pub fn Replay.report(self) -> Report {
     counts: counts_of(@groups),
     finding: finding_for(@groups, @options, yardstick),
     rows: List.filled_by(@groups.size, row => @row_report(row, yardstick)),
+    weight_cap: @options.weight_cap,
     confidence: @options.confidence,
     reward_range,
   }

@@ -21,6 +21,14 @@ pub type Warning =
   // hardly ever given the proposed action, or the logged probabilities are wrong.
   | weights_dont_add_up(mismatch: F64)
 
+// A cap steadies an estimate, but biases it toward the cases that the old rules favored.
+pub data Capping {
+  cap: F64,
+  cases: List<Size>,    // The position of each case whose weight was cut to the cap, row by row.
+  removed_weight: F64,  // What was cut, as a fraction of all the weight.
+  uncapped_reward: F64,
+}
+
 // Rewards are means for one case.
 pub data Estimate {
   cases: Size,           // How many cases this speaks for.
@@ -29,6 +37,7 @@ pub data Estimate {
   gain: Figure,          // The first less the second.
   effective_cases: F64,  // How many equally weighted cases would be as good as those that agreed.
   warnings: List<Warning>,
+  capping: Capping?,  // This is none if no weight was cut.
 }
 
 pub type Gap =
@@ -52,8 +61,13 @@ pub data Report {
   counts: Counts,
   finding: Finding,
   rows: List<RowReport>,  // The table's rows in order, and then the default, named "(default)".
+  weight_cap: F64?,
   confidence: F64,
   reward_range: Interval?,  // The intervals assume that every reward is in this range.
+}
+
+pub fn Interval.including(self, value: F64) -> Interval {
+  Interval { low: min(@low, value), high: max(@high, value) }
 }
 
 pub fn Report.rows_without_evidence(self) -> List<RowReport> {

@@ -14,7 +14,12 @@ pub fn effective_cases(samples: [Sample]) -> F64 {
   1.0 / samples.sum(row => math.sum_of(row.observations, seen => row.share_of(seen).powi(2)))
 }
 
-pub fn warnings_for(samples: [Sample], min_effective_cases: Int) -> List<Warning> {
+// `samples` has the weights that the estimate used. Only uncapped weights are meant to add up.
+pub fn warnings_for(
+  samples: [Sample],
+  uncapped: [Sample],
+  min_effective_cases: Int,
+) -> List<Warning> {
   var warnings = List<Warning>()
 
   // It's rounded so that 30 equal weights count as 30 cases, and not as 29.999999.
@@ -23,7 +28,7 @@ pub fn warnings_for(samples: [Sample], min_effective_cases: Int) -> List<Warning
     warnings.push(:few_cases_dominate(heaviest_case, share))
   }
 
-  mismatch = samples.sum(row => row.share * weight_mismatch(row))
+  mismatch = uncapped.sum(row => row.share * weight_mismatch(row))
   if mismatch > harmless_mismatch { warnings.push(:weights_dont_add_up(mismatch)) }
   warnings
 }
