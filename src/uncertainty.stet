@@ -84,11 +84,14 @@ fn allowance_for(samples: [Sample], reward_range: Interval) -> Allowance {
   Allowance { down, up }
 }
 
-// Returns how many cases could easily have gone without any of them agreeing. That's the largest k
-// for which k cases each had at most one chance in k. The largest weight would overstate it, since
-// one very unlikely case is still only one case.
+// Returns the weight of the case that the log may have missed. It's as heavy as any that agreed, or
+// a fluke would leave a narrow interval around its own reward. And if k cases each had at most one
+// chance in k, they could easily all have been missed, so it's at least k. The smallest chance
+// alone would overstate that, since one very unlikely case is still only one case.
 fn missable_weight(observations: [Observation]) -> F64 {
   var chances = observations.map(seen => seen.chance), most = 0.0
+  for seen in observations { most = max(most, seen.weight()) }
+
   chances.sort()
   for rank, chance in chances { most = max(most, min(F64(rank + 1), 1.0 / chance)) }
   most

@@ -36,6 +36,11 @@ test "one agreeing case could mean anything" {
   expect reward_for(log, zero_to_one).interval == Interval { low: 0.0, high: 1.0 }
 }
 
+test "a fluke that outweighs every other case doesn't pin the interval to its own reward" {
+  log = coin_tosses(100) + [logged("gold", 1e-6, "coupon", 0.9)]
+  expect reward_for(log).interval == Interval { low: 0.0, high: 1.0 }
+}
+
 test "there's no interval if the log doesn't show how far rewards vary" {
   expect reward_for(List.filled(100, logged("gold", 1.0, "coupon", 0.0))).interval is none
   expect reward_for(coin_tosses(5)).interval is none
