@@ -1,0 +1,186 @@
+// Compares the package with a slow, plain model on generated logs. The model shares no code with
+// it.
+import random
+import rule_replay { Case, Counts, Finding, Interval, Options, evaluate }
+import ./helpers { estimate_in, interval_of, is_close, logged, offers }
+
+type Tier = gold | blue | red
+
+table Odds     | coupon: F64 {
+  never_given  | 0.0
+  seldom       | 0.0625
+  half         | 0.5
+  mostly       | 0.75
+  always_given | 1.0
+}
+
+data Visit { tier: Tier, odds: Odds, is_lucky: Bool, reward: i8 }
+
+fn Visit.got_coupon(self) -> Bool { @odds.coupon == 1.0 or (@odds.coupon > 0.0 and @is_lucky) }
+
+fn Visit.case(self) -> Case {
+  logged(@tier.name, @odds.coupon, if @got_coupon() { "coupon" } else { "nothing" }, F64(@reward))
+}
+
+fn Visit.chance(self) -> F64 {
+  if @tier == :red { 1.0 - @odds.coupon } else { @odds.coupon }
+}
+
+fn Visit.agrees(self) -> Bool { @got_coupon() == (@tier != :red) }
+
+fn Visit.weight(self, cap: F64) -> F64 {
+  if @agrees() { min(1.0 / @chance(), cap) } else { 0.0 }
+}
+
+fn model_counts(visits: [Visit]) -> Counts {
+  Counts {
+    cases: visits.size,
+    agreed: visits.count(visit => visit.agrees()),
+    disagreed: visits.count(visit => visit.chance() > 0.0 and not visit.agrees()),
+    unsupported: visits.count(visit => visit.chance() == 0.0),
+  }
+}
+
+// The visits that an estimate can speak for.
+fn covered(visits: [Visit]) -> List<Visit> {
+  visits.filter(visit => {
+    visit.chance() > 0.0 and visits.any(other => other.tier == visit.tier and other.agrees())
+  })
+}
+
+// How many of the covered visits this one stands for.
+fn Visit.stands_for(self, visits: [Visit], cap: F64) -> F64 {
+  row = visits.filter(other => other.tier == @tier)
+  F64(row.size) * @weight(cap) / row.sum(other => other.weight(cap))
+}
+
+fn model_reward(visits: [Visit], cap: F64) -> F64 {
+  visits.sum(visit => visit.stands_for(visits, cap) * F64(visit.reward)) / F64(visits.size)
+}
+
+fn expect_as_model(finding: Finding, all: [Visit], cap: F64) {
+  visits = covered(all)
+  if visits.is_empty() {
+    :no_evidence(gap) = finding else panic("there's an estimate with no evidence")
+    expect (gap == :no_cases) == all.is_empty()
+    expect (gap == :never_tried) == all.any(visit => visit.chance() > 0.0)
+    return
+  }
+
+  estimate = estimate_in(finding)
+  size = F64(visits.size)
+  expect (finding is :complete(_)) == (visits.size == all.size) and estimate.cases == visits.size
+  expect is_close(estimate.reward.value, model_reward(visits, cap))
+  expect is_close(estimate.logged_reward, visits.sum(visit => F64(visit.reward)) / size)
+  expect is_close(estimate.gain.value, estimate.reward.value - estimate.logged_reward)
+
+  squares = visits.sum(visit => visit.stands_for(visits, cap).powi(2))
+  expect is_close(estimate.effective_cases, size * size / squares)
+
+  capped = visits.count(visit => visit.agrees() and 1.0 / visit.chance() > cap)
+  expect estimate.capping.map(capping => capping.cases.size)
+    == if capped > 0 { some(capped) } else { none }
+  if estimate.capping is some(capping) {
+    expect is_close(capping.uncapped_reward, model_reward(visits, F64.infinity()))
+  }
+}
+
+test "every count and estimate is the model's" (visits: List<Visit>) {
+  cap = each(1.0, 2.0, F64.infinity())
+  report = evaluate(offers(), visits.map(visit => visit.case()), Options { weight_cap: cap })
+  expect report.counts == model_counts(visits)
+  expect_as_model(report.finding, visits, cap)
+
+  for tier in Tier.all {
+    row = report.rows[Int(tier)]
+    own = visits.filter(visit => visit.tier == tier)
+    expect row.counts == model_counts(own)
+    expect_as_model(row.finding, own, cap)
+    for position, visit in visits {
+      expect row.unsupported_cases.has(position) == (visit.tier == tier and visit.chance() == 0.0)
+    }
+  }
+}
+
+// The model's way to a standard error is to fill in what the table would have earned on each visit.
+fn Visit.filled_in(self, visits: [Visit]) -> F64 {
+  row_mean = model_reward(visits.filter(other => other.tier == @tier), F64.infinity())
+  row_mean + @stands_for(visits, F64.infinity()) * (F64(@reward) - row_mean)
+}
+
+// The root of the sum of the squares of how far each row could be moved toward `extreme`.
+fn model_allowance(visits: [Visit], extreme: F64) -> F64 {
+  var squares = 0.0
+  for _, row in visits.group_by(visit => visit.tier) {
+    missable = row.map(visit => {
+      as_unlikely = row.count(other => other.chance() <= visit.chance())
+      if visit.agrees() {
+        1.0 / visit.chance()
+      } else {
+        min(1.0 / visit.chance(), F64(as_unlikely))
+      }
+    })
+
+    part = min(1.0, (missable.max() else 0.0) / row.sum(visit => visit.weight(F64.infinity())))
+    squares += (F64(row.size) * part * (extreme - model_reward(row, F64.infinity()))).powi(2)
+  }
+
+  squares.sqrt() / F64(visits.size)
+}
+
+fn model_end(values: [F64], allowance: F64, direction: F64) -> F64 {
+  size = F64(values.size)
+  mean = values.sum() / size
+  variance = values.sum(value => (value - mean).powi(2)) / (size * size)
+  mean + direction * (allowance + 1.959963984540054 * (variance + allowance * allowance).sqrt())
+}
+
+test "the overall intervals are the model's" (some_visits: List<Visit>, repeats: u8) {
+  // A short log's intervals mostly reach the ends of the range, which would hide a mistake.
+  var all = List<Visit>()
+  for _ in 0..=repeats % 8 { all.extend(some_visits.first_items(12)) }
+  visits = covered(all)
+  if visits.is_empty() { return }
+
+  options = Options { reward_range: Interval { low: -128.0, high: 127.0 } }
+  estimate = estimate_in(evaluate(offers(), all.map(visit => visit.case()), options).finding)
+  (down, up) = (model_allowance(visits, -128.0), model_allowance(visits, 127.0))
+  rewards = visits.map(visit => visit.filled_in(visits))
+  gains = visits.map(visit => visit.filled_in(visits) - F64(visit.reward))
+
+  expect is_close(interval_of(estimate.reward).low, max(-128.0, model_end(rewards, down, -1.0)))
+  expect is_close(interval_of(estimate.reward).high, min(127.0, model_end(rewards, up, 1.0)))
+  expect is_close(interval_of(estimate.gain).low, max(-255.0, model_end(gains, down, -1.0)))
+  expect is_close(interval_of(estimate.gain).high, min(255.0, model_end(gains, up, 1.0)))
+}
+
+test "neither order nor an unsupported case's reward moves an estimate" (
+  visits: List<Visit>,
+  seed: Int,
+) {
+  if covered(visits).is_empty() { return }
+  var changed = visits.map(visit => {
+    if visit.chance() == 0.0 { Case { ..visit.case(), reward: 1e9 } } else { visit.case() }
+  })
+
+  var rng = random.new(seed)
+  rng.shuffle(edit changed)
+
+  before = estimate_in(evaluate(offers(), visits.map(visit => visit.case())).finding)
+  after = estimate_in(evaluate(offers(), changed).finding)
+  expect is_close(after.reward.value, before.reward.value)
+  expect is_close(after.gain.value, before.gain.value)
+}
+
+test "the most extreme cases that are accepted still give finite figures" {
+  log = List.filled(3, logged("gold", each(1e-100, 1.0), "coupon", each(1e100, -1e100, 5e-324)))
+    + List.filled(3, logged("gold", 0.5, "coupon", each(1e100, -1e100, 0.0)))
+    + [logged("gold", 5e-324, "nothing", 1e-300)]
+  estimate = estimate_in(evaluate(offers(), log, Options { weight_cap: each(1.0, 1e300) }).finding)
+  expect 0.999 <= estimate.effective_cases <= 6.001
+  for figure in [estimate.reward, estimate.gain] {
+    interval = interval_of(figure)
+    expect -3e100 <= interval.low <= figure.value <= interval.high <= 3e100
+    expect interval.low < interval.high
+  }
+}
