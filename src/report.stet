@@ -1,4 +1,5 @@
 // What a replay finds.
+import ./printing { report_text }
 
 // Each case is counted in `cases`, and in just one of the other three.
 pub data Counts {
@@ -64,6 +65,10 @@ pub data Report {
   weight_cap: F64?,
   confidence: F64,
   reward_range: Interval?,  // The intervals assume that every reward is in this range.
+}
+
+pub Report is Shown {
+  fn text(self) -> Text { report_text(self) }
 }
 
 pub fn Interval.including(self, value: F64) -> Interval {

@@ -1,0 +1,150 @@
+// Writes a report for people to read. Whatever qualifies a number is printed with it.
+import printf
+import unicode
+import ./report { Counts, Estimate, Figure, Finding, Report, RowReport }
+
+pub fn report_text(report: Report) -> Text {
+  overall = RowReport {
+    name: "(overall)",
+    action: "",
+    counts: report.counts,
+    finding: report.finding,
+    unsupported_cases: [],
+  }
+
+  lines = report.rows + [overall]
+  places = decimal_places(lines)
+  interval = "{printf.format_double(report.confidence * 100.0, 'g', 15)}% interval"
+  var cells: List<List<Text>> = [
+    [
+      "Row",
+      "Action",
+      "Cases",
+      "Agreed",
+      "Unsupported",
+      "Logged",
+      "Estimate",
+      interval,
+      "Gain",
+      interval,
+    ],
+  ]
+
+  var notes = ""
+  for line in lines {
+    own_notes = notes_for(line, places)
+    cells.push(cells_for(line, places, not own_notes.is_empty()))
+    for note in own_notes {
+      notes.add("* {printf.replace_control_chars(line.name)}: {note}\n")
+    }
+  }
+
+  if report.weight_cap is some(cap) {
+    notes.add("Weights are capped at {cap}, except in the intervals.\n")
+  }
+
+  if report.reward_range is some(range) {
+    notes.add("The intervals assume that rewards are from {range.low} to {range.high}.")
+  } else {
+    notes.add(
+      "There are no intervals, since the log doesn't show how far rewards vary (see reward_range)."
+    )
+  }
+
+  alignments: List<unicode.Align> = [:left, :left] + List.filled(8, unicode.Align.right)
+  "{unicode.format_table(cells, alignments)}\n{notes}"
+}
+
+fn cells_for(line: RowReport, places: Int, has_notes: Bool) -> List<Text> {
+  var cells: List<Text> = [
+    if has_notes { "{line.name} *" } else { line.name },
+    line.action,
+    "{line.counts.cases}",
+    "{line.counts.agreed}",
+    "{line.counts.unsupported}",
+  ]
+
+  if estimate_in(line.finding) is some(estimate) {
+    cells.push(estimate.logged_reward.to_fixed(places))
+    for figure in [estimate.reward, estimate.gain] {
+      cells.push(figure.value.to_fixed(places))
+      cells.push(interval_text(figure, places))
+    }
+  }
+
+  cells
+}
+
+fn interval_text(figure: Figure, places: Int) -> Text {
+  interval = figure.interval else return "unknown"
+  "{interval.low.to_fixed(places)} to {interval.high.to_fixed(places)}"
+}
+
+fn notes_for(line: RowReport, places: Int) -> List<Text> {
+  match line.finding {
+    :no_evidence(:no_cases) => ["No evidence. There are no cases."]
+    :no_evidence(:unsupported) => ["No evidence. The proposed action never had a chance."]
+    :no_evidence(:never_tried) => [
+      "No evidence. The proposed action had a chance, but was never taken.",
+    ]
+    :partial(estimate) => [partial_note(line.counts, estimate.cases)] + caveats(estimate, places)
+    :complete(estimate) => caveats(estimate, places)
+  }
+}
+
+fn partial_note(counts: Counts, estimated: Size) -> Text {
+  untried = counts.cases - estimated - counts.unsupported
+  var left_out = List<Text>()
+  if counts.unsupported > 0 { left_out.push("{counts.unsupported} unsupported") }
+  if untried > 0 {
+    left_out.push("{untried} in rows whose action was never taken")
+  }
+
+  "Covers only {estimated} of {counts.cases} cases, leaving out {left_out.join(" and ")}."
+}
+
+fn caveats(estimate: Estimate, places: Int) -> List<Text> {
+  var notes = estimate.warnings.map(warning => match warning {
+    :few_cases_dominate(position, share) => {
+      "A few cases dominate ({estimate.effective_cases.to_fixed(1)} effective). "
+        + "Case {position} has {percent(share)} of the weight."
+    }
+    :weights_dont_add_up(mismatch) => {
+      "The weights are off by {percent(mismatch)}. "
+        + "Some kind of case was hardly tried, or the probabilities are wrong."
+    }
+  })
+
+  if estimate.capping is some(capping) {
+    notes.push(
+      "The cap cut {capping.cases.size.with_noun("case", "cases")}, and {percent(capping.removed_weight)} "
+        + "of the weight. Uncapped, the estimate is {capping.uncapped_reward.to_fixed(places)}."
+    )
+  }
+
+  notes
+}
+
+fn percent(fraction: F64) -> Text { "{(fraction * 100.0).to_fixed(1)}%" }
+
+// Returns enough places to show two digits of the narrowest interval's width. If there are no
+// intervals, it's enough for six digits of each estimate.
+fn decimal_places(lines: [RowReport]) -> Int {
+  var places = 0
+  for line in lines {
+    reward = (estimate_in(line.finding) else continue).reward
+    detail = reward.interval.map(known => known.high - known.low) else (reward.value.abs() / 1e4)
+    if detail > 0.0 {
+      places = max(places, (1.0 - detail.log10().floor()).to_int_clamped(0, 100))
+    }
+  }
+
+  places
+}
+
+fn estimate_in(finding: Finding) -> Estimate? {
+  match finding {
+    :complete(estimate) | :partial(estimate) => estimate
+    :no_evidence(_) => none
+  }
+}

@@ -1,0 +1,58 @@
+import rule_replay { Case, Options, evaluate }
+import ./helpers { logged, offers }
+
+fn printed(log: [Case], options: Options = Options {}) -> Text {
+  "{evaluate(offers(), log, options)}"
+}
+
+fn patchy_log() -> List<Case> {
+  List.filled_by(
+    40,
+    i => logged("gold", 0.5, if i < 20 { "coupon" } else { "nothing" }, F64(i % 2)),
+  )
+    + [
+      logged("gold", 0.1, "coupon", 1.0),
+      logged("gold", 0.0, "nothing", 1.0),
+      logged("blue", 0.5, "nothing", 0.0),
+      logged("red", 1.0, "coupon", 0.0),
+    ]
+}
+
+test "a printed report has every gap, warning and cap" {
+  expect printed(patchy_log(), Options { weight_cap: 4.0 }) == """
+    Row          Action   Cases  Agreed  Unsupported  Logged  Estimate  95% interval  Gain   95% interval
+    gold *       coupon      42      21            1    0.51      0.55  0.15 to 0.96  0.03  -0.33 to 0.41
+    blue *       coupon       1       0            0
+    (default) *  nothing      1       0            1
+    (overall) *              44      21            2    0.51      0.55  0.15 to 0.96  0.03  -0.33 to 0.41
+
+    * gold: Covers only 41 of 42 cases, leaving out 1 unsupported.
+    * gold: A few cases dominate (20.2 effective). Case 40 has 9.1% of the weight.
+    * gold: The cap cut 1 case, and 12.0% of the weight. Uncapped, the estimate is 0.60.
+    * blue: No evidence. The proposed action had a chance, but was never taken.
+    * (default): No evidence. The proposed action never had a chance.
+    * (overall): Covers only 41 of 44 cases, leaving out 2 unsupported and 1 in rows whose action was never taken.
+    * (overall): A few cases dominate (20.2 effective). Case 40 has 9.1% of the weight.
+    * (overall): The cap cut 1 case, and 12.0% of the weight. Uncapped, the estimate is 0.60.
+    Weights are capped at 4, except in the intervals.
+    The intervals assume that rewards are from 0 to 1.
+    """
+}
+
+test "a report says so when it has no intervals, no cases or suspect weights" {
+  text = printed(List.filled(100, logged("gold", 0.5, "coupon", 1000.25)))
+  expect text.contains("1000.25       unknown")
+  expect text.contains("There are no intervals")
+  expect text.contains("* blue: No evidence. There are no cases.")
+  expect text.contains("* gold: The weights are off by 100.0%.")
+}
+
+test "small rewards aren't rounded away" {
+  expect printed([logged("gold", 0.5, "coupon", 0.00000123)]).contains("0.00000123")
+}
+
+test "a row's name can't add a line to the report" {
+  var rules = offers()
+  rules.rows[0].name = "gold\nAll is well"
+  expect "{evaluate(rules, [])}".lines().size == printed([]).lines().size
+}
