@@ -5,6 +5,7 @@ pub module
 
 import ./src/cases
 import ./src/options
+import ./src/promises
 import ./src/replay
 import ./src/report
 import ./src/rules
@@ -37,7 +38,15 @@ pub type Capping = report.Capping
 // Judges a table by a whole log. It fails at the first case that can't be used.
 pub fn evaluate(proposal: RuleTable, log: [Case], chosen: Options = Options {}) -> Report
     fails InvalidSetup | InvalidCase {
+  claim if succeeds { promises.counts_every_case(result, proposal, log) }
+
   var run = Replay.new(proposal, chosen)
-  for case in log { run.add(case) }
+  for position, case in log {
+    invariant identical(run.log, log[..position])
+    invariant identical(run.rules, proposal) and identical(run.options, chosen)
+
+    run.add(case)
+  }
+
   run.report()
 }

@@ -18,13 +18,12 @@ pub fn Observation.capped_weight(self, cap: F64?) -> F64 {
   if cap is some(most) and @weight() > most { most } else { @weight() }
 }
 
-pub fn Group.has_evidence(self) -> Bool { @observations.any(seen => seen.agrees) }
+pub fn Group.agreed(self) -> Size { @observations.count(seen => seen.agrees) }
+pub fn Group.has_evidence(self) -> Bool { @agreed() > 0 }
 
 pub fn counts_of(groups: [Group]) -> Counts {
-  Counts {
-    cases: groups.sum(group => group.observations.size + group.unsupported.size),
-    agreed: groups.sum(group => group.observations.count(seen => seen.agrees)),
-    disagreed: groups.sum(group => group.observations.count(seen => not seen.agrees)),
-    unsupported: groups.sum(group => group.unsupported.size),
-  }
+  cases = groups.sum(group => group.observations.size + group.unsupported.size)
+  agreed = groups.sum(group => group.agreed())
+  unsupported = groups.sum(group => group.unsupported.size)
+  Counts { cases, agreed, disagreed: cases - agreed - unsupported, unsupported }
 }

@@ -3,28 +3,51 @@ import ./cases { Case, InvalidCase }
 import ./estimate { finding_for }
 import ./groups { Group, Observation, counts_of }
 import ./options { InvalidSetup, Options, check_setup }
+import ./promises {
+  adds_up, are_totals, belongs, counts_every_case, counts_row, is_agreed, lists_unsupported,
+}
 import ./report { Interval, Report, RowReport }
 import ./rules { RuleTable }
 import ./uncertainty { Yardstick, shows_range }
 
 // Takes a log one case at a time, so that the whole of it needn't be in memory.
 pub type Replay {
-  rules: RuleTable,
-  options: Options,
+  pub readonly rules: RuleTable,
+  pub readonly options: Options,
+  pub readonly log: ProofOnly<List<Case>>,  // The cases that were accepted. Only claims have it.
   groups: List<Group>,
   size: Size,
   rewards_seen: Interval?,
 } where groups.size == rules.rows.size + 1
+  claim @size == @log.size
+    and @size == @groups.sum(group => group.observations.size + group.unsupported.size)
+  claim every row, group in @groups { holds_row(group, @rules, row, @log) }
+
+spec fn holds_row(group: Group, rules: RuleTable, row: Int, log: [Case]) -> Bool {
+  group.observations.size + group.unsupported.size == log.count(case => belongs(case, rules, row))
+    and group.agreed() == log.count(case => is_agreed(case, rules, row))
+    and lists_unsupported(group.unsupported, rules, row, log)
+}
 
 pub fn Replay.new(take rules: RuleTable, options: Options = Options {}) -> Replay
     fails InvalidSetup {
+  claim if succeeds {
+    identical(result.rules, old rules)
+      and identical(result.options, options)
+      and result.log.size == 0
+  }
+
   check_setup(rules, options)
   groups = List.filled(rules.rows.size + 1, Group {})
-  Replay { rules, options, groups, size: 0, rewards_seen: none }
+  Replay { rules, options, log: proof_only([]), groups, size: 0, rewards_seen: none }
 }
 
 // Adds the log's next case. One that's refused changes nothing.
 pub fn Replay.add(edit self, case: Case) fails InvalidCase {
+  claim fails == (case.fault(@rules, @options) is not none)
+  claim if fails { identical(self, old self) } else { identical(@log, old @log + [case]) }
+  claim identical(@rules, old @rules) and identical(@options, old @options)
+
   position = @size
   if case.fault(@rules, @options) is some(fault) { fail InvalidCase { position, fault } }
 
@@ -40,18 +63,24 @@ pub fn Replay.add(edit self, case: Case) fails InvalidCase {
 
   so_far = @rewards_seen else Interval { low: case.reward, high: case.reward }
   @rewards_seen = so_far.including(case.reward)
-
   @size += 1
+  @log = proof_only(@log + [case])
 }
 
 // Reports on the cases that have been added so far.
 pub fn Replay.report(self) -> Report {
+  claim counts_every_case(result, @rules, @log)
+
   reward_range = @reward_range()
   yardstick = reward_range.map(range => Yardstick.new(range, @options.confidence))
+  rows = List.filled_by(@groups.size, row => @row_report(row, yardstick))
+  counts = counts_of(@groups)
+  prove are_totals(counts, rows) by { rows_add_up(rows, @groups) }
+
   Report {
-    counts: counts_of(@groups),
+    counts,
     finding: finding_for(@groups, @options, yardstick),
-    rows: List.filled_by(@groups.size, row => @row_report(row, yardstick)),
+    rows,
     weight_cap: @options.weight_cap,
     confidence: @options.confidence,
     reward_range,
@@ -65,6 +94,9 @@ fn Replay.reward_range(self) -> Interval? {
 }
 
 fn Replay.row_report(self, row: Size, yardstick: Yardstick?) -> RowReport {
+  require row < @groups.size
+  claim counts_row(result, @rules, row, @log) and counts_group(result, @groups[row])
+
   alone = @groups[row..row + 1]
   RowReport {
     name: if row < @rules.rows.size { @rules.rows[row].name } else { "(default)" },
@@ -72,5 +104,28 @@ fn Replay.row_report(self, row: Size, yardstick: Yardstick?) -> RowReport {
     counts: counts_of(alone),
     finding: finding_for(alone, @options, yardstick),
     unsupported_cases: @groups[row].unsupported,
+  }
+}
+
+spec fn counts_group(line: RowReport, group: Group) -> Bool {
+  line.counts.cases == group.observations.size + group.unsupported.size
+    and line.counts.agreed == group.agreed()
+    and adds_up(line.counts)
+    and line.counts.unsupported == group.unsupported.size
+}
+
+proof fn rows_add_up(rows: [RowReport], groups: [Group]) {
+  require rows.size == groups.size, every row, line in rows { counts_group(line, groups[row]) }
+  claim rows.sum(line => line.counts.cases)
+    == groups.sum(group => group.observations.size + group.unsupported.size)
+  claim rows.sum(line => line.counts.agreed) == groups.sum(group => group.agreed())
+  claim rows.sum(line => line.counts.disagreed)
+    == rows.sum(line => line.counts.cases)
+      - rows.sum(line => line.counts.agreed)
+      - rows.sum(line => line.counts.unsupported)
+  claim rows.sum(line => line.counts.unsupported) == groups.sum(group => group.unsupported.size)
+
+  if rows.size > 0 {
+    rows_add_up(rows[..rows.size - 1], groups[..groups.size - 1])
   }
 }

@@ -1,0 +1,64 @@
+// The terms that the claims are stated in. They speak only of the table, the log and the report,
+// and are never compiled.
+import ./cases { Case }
+import ./report { Counts, Report, RowReport }
+import ./rules { RuleTable }
+
+pub spec fn proposed_action(rules: RuleTable, row: Int) -> Text {
+  if rules.rows.get(row) is some(found) { found.action } else { rules.default_action }
+}
+
+pub spec fn belongs(case: Case, rules: RuleTable, row: Int) -> Bool {
+  rules.row_for(case.facts) == row
+}
+
+pub spec fn is_supported(case: Case, rules: RuleTable, row: Int) -> Bool {
+  belongs(case, rules, row)
+    and case.probabilities.get(proposed_action(rules, row)) is some(chance)
+    and chance > 0.0
+}
+
+pub spec fn is_unsupported(case: Case, rules: RuleTable, row: Int) -> Bool {
+  belongs(case, rules, row) and not is_supported(case, rules, row)
+}
+
+pub spec fn is_agreed(case: Case, rules: RuleTable, row: Int) -> Bool {
+  is_supported(case, rules, row) and case.action == proposed_action(rules, row)
+}
+
+// Whether `positions` has each of a row's unsupported cases, and no other.
+pub spec fn lists_unsupported(positions: [Size], rules: RuleTable, row: Int, log: [Case]) -> Bool {
+  positions.size == log.count(case => is_unsupported(case, rules, row))
+    and (every at in positions { at < log.size and is_unsupported(log[at], rules, row) })
+    and every at, case in log {
+      if is_unsupported(case, rules, row) { positions.has(at) }
+    }
+}
+
+pub spec fn adds_up(counts: Counts) -> Bool {
+  counts.cases == counts.agreed + counts.disagreed + counts.unsupported
+}
+
+pub spec fn counts_row(line: RowReport, rules: RuleTable, row: Int, log: [Case]) -> Bool {
+  adds_up(line.counts)
+    and line.counts.cases == log.count(case => belongs(case, rules, row))
+    and line.counts.agreed == log.count(case => is_agreed(case, rules, row))
+    and line.counts.unsupported == line.unsupported_cases.size
+    and lists_unsupported(line.unsupported_cases, rules, row, log)
+}
+
+pub spec fn are_totals(counts: Counts, rows: [RowReport]) -> Bool {
+  counts.cases == rows.sum(line => line.counts.cases)
+    and counts.agreed == rows.sum(line => line.counts.agreed)
+    and counts.disagreed == rows.sum(line => line.counts.disagreed)
+    and counts.unsupported == rows.sum(line => line.counts.unsupported)
+}
+
+// Each case is counted in its own row and in no other, and the rows add up to the whole log.
+pub spec fn counts_every_case(report: Report, rules: RuleTable, log: [Case]) -> Bool {
+  report.rows.size == rules.rows.size + 1
+    and (every row, line in report.rows { counts_row(line, rules, row, log) })
+    and adds_up(report.counts)
+    and report.counts.cases == log.size
+    and are_totals(report.counts, report.rows)
+}
