@@ -39,6 +39,7 @@ pub type Capping = report.Capping
 pub fn evaluate(proposal: RuleTable, log: [Case], chosen: Options = Options {}) -> Report
     fails InvalidSetup | InvalidCase {
   claim if succeeds { promises.counts_every_case(result, proposal, log) }
+  claim if succeeds { promises.hides_no_gap(result) }
 
   var run = Replay.new(proposal, chosen)
   for position, case in log {

@@ -1,12 +1,15 @@
 // Decides what the log can say about one row, or about several together.
 import ./groups { Group, counts_of }
 import ./options { Options }
+import ./promises { owns_up }
 import ./report { Capping, Estimate, Figure, Finding, Interval }
 import ./sample { Sample, estimated_cases, mean_logged_reward, mean_reward, samples_of }
 import ./uncertainty { Yardstick }
 import ./warnings { effective_cases, warnings_for }
 
 pub fn finding_for(groups: [Group], options: Options, yardstick: Yardstick?) -> Finding {
+  claim owns_up(result, counts_of(groups), estimated_cases(groups))
+
   counts = counts_of(groups)
   if counts.cases == 0 { return :no_evidence(:no_cases) }
   if counts.unsupported == counts.cases { return :no_evidence(:unsupported) }
@@ -17,6 +20,8 @@ pub fn finding_for(groups: [Group], options: Options, yardstick: Yardstick?) -> 
 }
 
 fn estimate_for(groups: [Group], options: Options, yardstick: Yardstick?) -> Estimate {
+  claim result.cases == estimated_cases(groups)
+
   samples = samples_of(groups, options.weight_cap)
   reward = mean_reward(samples)
   logged_reward = mean_logged_reward(samples)

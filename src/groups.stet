@@ -21,6 +21,11 @@ pub fn Observation.capped_weight(self, cap: F64?) -> F64 {
 pub fn Group.agreed(self) -> Size { @observations.count(seen => seen.agrees) }
 pub fn Group.has_evidence(self) -> Bool { @agreed() > 0 }
 
+// Counts the cases that an estimate can speak for.
+pub fn Group.covered(self) -> Size {
+  if @has_evidence() { @observations.size } else { 0 }
+}
+
 pub fn counts_of(groups: [Group]) -> Counts {
   cases = groups.sum(group => group.observations.size + group.unsupported.size)
   agreed = groups.sum(group => group.agreed())

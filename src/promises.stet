@@ -1,7 +1,7 @@
 // The terms that the claims are stated in. They speak only of the table, the log and the report,
 // and are never compiled.
 import ./cases { Case }
-import ./report { Counts, Report, RowReport }
+import ./report { Counts, Finding, Report, RowReport }
 import ./rules { RuleTable }
 
 pub spec fn proposed_action(rules: RuleTable, row: Int) -> Text {
@@ -61,4 +61,32 @@ pub spec fn counts_every_case(report: Report, rules: RuleTable, log: [Case]) -> 
     and adds_up(report.counts)
     and report.counts.cases == log.size
     and are_totals(report.counts, report.rows)
+}
+
+// How many of a row's cases an estimate may speak for.
+pub spec fn coverable(line: RowReport) -> Int {
+  if line.counts.agreed > 0 { line.counts.cases - line.counts.unsupported } else { 0 }
+}
+
+pub spec fn owns_up(finding: Finding, counts: Counts, covered: Int) -> Bool {
+  match finding {
+    :complete(estimate) => {
+      counts.agreed > 0 and estimate.cases == covered == counts.cases and counts.unsupported == 0
+    }
+    :partial(estimate) => {
+      counts.agreed > 0
+        and estimate.cases == covered < counts.cases
+        and covered <= counts.cases - counts.unsupported
+    }
+    :no_evidence(:no_cases) => counts.cases == 0
+    :no_evidence(:unsupported) => counts.unsupported == counts.cases > 0
+    :no_evidence(:never_tried) => counts.agreed == 0 and counts.disagreed > 0
+  }
+}
+
+// There's an estimate just where some case agreed. It never counts an unsupported case, or one from
+// a row with no evidence, and it's called complete only if it leaves nothing out.
+pub spec fn hides_no_gap(report: Report) -> Bool {
+  (every line in report.rows { owns_up(line.finding, line.counts, coverable(line)) })
+    and owns_up(report.finding, report.counts, report.rows.sum(line => coverable(line)))
 }

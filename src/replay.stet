@@ -4,7 +4,8 @@ import ./estimate { finding_for }
 import ./groups { Group, Observation, counts_of }
 import ./options { InvalidSetup, Options, check_setup }
 import ./promises {
-  adds_up, are_totals, belongs, counts_every_case, counts_row, is_agreed, lists_unsupported,
+  coverable, hides_no_gap, owns_up, adds_up, are_totals, belongs, counts_every_case, counts_row,
+  is_agreed, lists_unsupported,
 }
 import ./report { Interval, Report, RowReport }
 import ./rules { RuleTable }
@@ -70,12 +71,14 @@ pub fn Replay.add(edit self, case: Case) fails InvalidCase {
 // Reports on the cases that have been added so far.
 pub fn Replay.report(self) -> Report {
   claim counts_every_case(result, @rules, @log)
+  claim hides_no_gap(result)
 
   reward_range = @reward_range()
   yardstick = reward_range.map(range => Yardstick.new(range, @options.confidence))
   rows = List.filled_by(@groups.size, row => @row_report(row, yardstick))
   counts = counts_of(@groups)
-  prove are_totals(counts, rows) by { rows_add_up(rows, @groups) }
+  proof rows_add_up(rows, @groups)
+  prove are_totals(counts, rows)
 
   Report {
     counts,
@@ -96,6 +99,7 @@ fn Replay.reward_range(self) -> Interval? {
 fn Replay.row_report(self, row: Size, yardstick: Yardstick?) -> RowReport {
   require row < @groups.size
   claim counts_row(result, @rules, row, @log) and counts_group(result, @groups[row])
+  claim owns_up(result.finding, result.counts, coverable(result))
 
   alone = @groups[row..row + 1]
   RowReport {
@@ -124,6 +128,7 @@ proof fn rows_add_up(rows: [RowReport], groups: [Group]) {
       - rows.sum(line => line.counts.agreed)
       - rows.sum(line => line.counts.unsupported)
   claim rows.sum(line => line.counts.unsupported) == groups.sum(group => group.unsupported.size)
+  claim rows.sum(line => coverable(line)) == groups.sum(group => group.covered())
 
   if rows.size > 0 {
     rows_add_up(rows[..rows.size - 1], groups[..groups.size - 1])

@@ -24,9 +24,7 @@ pub fn samples_of(groups: [Group], cap: F64?) -> List<Sample> {
 }
 
 // Counts the cases that an estimate for these rows speaks for.
-pub fn estimated_cases(groups: [Group]) -> Size {
-  groups.sum(group => if group.has_evidence() { group.observations.size } else { 0 })
-}
+pub fn estimated_cases(groups: [Group]) -> Size { groups.sum(group => group.covered()) }
 
 fn Sample.of(observations: [Observation], cap: F64?, all_cases: Size) -> Sample {
   size = F64(observations.size)
