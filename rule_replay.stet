@@ -40,6 +40,9 @@ pub fn evaluate(proposal: RuleTable, log: [Case], chosen: Options = Options {}) 
     fails InvalidSetup | InvalidCase {
   claim if succeeds { promises.counts_every_case(result, proposal, log) }
   claim if succeeds { promises.hides_no_gap(result) }
+  claim if succeeds {
+    promises.discloses_cap(result, proposal, log, chosen.weight_cap)
+  }
 
   var run = Replay.new(proposal, chosen)
   for position, case in log {

@@ -1,7 +1,7 @@
 // Decides what the log can say about one row, or about several together.
-import ./groups { Group, counts_of }
+import ./groups { Group, capped_cases, counts_of }
 import ./options { Options }
-import ./promises { owns_up }
+import ./promises { disclosed, owns_up }
 import ./report { Capping, Estimate, Figure, Finding, Interval }
 import ./sample { Sample, estimated_cases, mean_logged_reward, mean_reward, samples_of }
 import ./uncertainty { Yardstick }
@@ -9,6 +9,7 @@ import ./warnings { effective_cases, warnings_for }
 
 pub fn finding_for(groups: [Group], options: Options, yardstick: Yardstick?) -> Finding {
   claim owns_up(result, counts_of(groups), estimated_cases(groups))
+  claim disclosed(result) == groups.sum(group => group.capped(options.weight_cap))
 
   counts = counts_of(groups)
   if counts.cases == 0 { return :no_evidence(:no_cases) }
@@ -21,6 +22,8 @@ pub fn finding_for(groups: [Group], options: Options, yardstick: Yardstick?) -> 
 
 fn estimate_for(groups: [Group], options: Options, yardstick: Yardstick?) -> Estimate {
   claim result.cases == estimated_cases(groups)
+  claim (if result.capping is some(capping) { capping.cases.size } else { 0 })
+    == groups.sum(group => group.capped(options.weight_cap))
 
   samples = samples_of(groups, options.weight_cap)
   reward = mean_reward(samples)
@@ -47,13 +50,10 @@ fn figure(value: F64, interval: Interval?) -> Figure {
 }
 
 fn capping_of(groups: [Group], cap: F64?, samples: [Sample], uncapped: [Sample]) -> Capping? {
-  var cases = List<Size>()
-  for group in groups {
-    for seen in group.observations {
-      if seen.is_capped(cap) { cases.push(seen.position) }
-    }
-  }
+  claim (if result is some(capping) { capping.cases.size } else { 0 })
+    == groups.sum(group => group.capped(cap))
 
+  cases = capped_cases(groups, cap)
   if cases.is_empty() { return none }
   kept_weight = samples.sum(row => row.total_weight) / uncapped.sum(row => row.total_weight)
   Capping {

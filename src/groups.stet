@@ -12,18 +12,40 @@ pub fn Observation.weight(self) -> F64 {
   if @agrees { 1.0 / @chance } else { 0.0 }
 }
 
-pub fn Observation.is_capped(self, cap: F64?) -> Bool { cap is some(most) and @weight() > most }
+pub fn Observation.is_capped(self, cap: F64?) -> Bool {
+  @agrees and cap is some(most) and @weight() > most
+}
 
 pub fn Observation.capped_weight(self, cap: F64?) -> F64 {
-  if cap is some(most) and @weight() > most { most } else { @weight() }
+  if cap is some(most) and @is_capped(cap) { most } else { @weight() }
 }
 
 pub fn Group.agreed(self) -> Size { @observations.count(seen => seen.agrees) }
 pub fn Group.has_evidence(self) -> Bool { @agreed() > 0 }
 
+pub spec fn Group.capped(self, cap: F64?) -> Int {
+  @observations.count(seen => seen.is_capped(cap))
+}
+
 // Counts the cases that an estimate can speak for.
 pub fn Group.covered(self) -> Size {
   if @has_evidence() { @observations.size } else { 0 }
+}
+
+// Returns the positions of the cases whose weights are over the cap.
+pub fn capped_cases(groups: [Group], cap: F64?) -> List<Size> {
+  claim result.size == groups.sum(group => group.capped(cap))
+
+  var positions = List<Size>()
+  for row, group in groups {
+    invariant positions.size == groups[..row].sum(done => done.capped(cap))
+
+    positions.append(
+      group.observations.filter(seen => seen.is_capped(cap)).map(seen => seen.position)
+    )
+  }
+
+  positions
 }
 
 pub fn counts_of(groups: [Group]) -> Counts {

@@ -90,3 +90,29 @@ pub spec fn hides_no_gap(report: Report) -> Bool {
   (every line in report.rows { owns_up(line.finding, line.counts, coverable(line)) })
     and owns_up(report.finding, report.counts, report.rows.sum(line => coverable(line)))
 }
+
+pub spec fn is_over_cap(case: Case, rules: RuleTable, row: Int, cap: F64?) -> Bool {
+  is_agreed(case, rules, row)
+    and cap is some(most)
+    and case.probabilities.get(case.action) is some(chance)
+    and 1.0 / chance > most
+}
+
+// How many capped cases a finding tells of.
+pub spec fn disclosed(finding: Finding) -> Int {
+  match finding {
+    :complete(estimate) | :partial(estimate) => {
+      if estimate.capping is some(capping) { capping.cases.size } else { 0 }
+    }
+    :no_evidence(_) => 0
+  }
+}
+
+// Each row, and the whole, tells of as many capped cases as it has weights over the cap.
+pub spec fn discloses_cap(report: Report, rules: RuleTable, log: [Case], cap: F64?) -> Bool {
+  identical(report.weight_cap, cap)
+    and (every row, line in report.rows {
+      disclosed(line.finding) == log.count(case => is_over_cap(case, rules, row, cap))
+    })
+    and disclosed(report.finding) == report.rows.sum(line => disclosed(line.finding))
+}

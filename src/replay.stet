@@ -4,8 +4,8 @@ import ./estimate { finding_for }
 import ./groups { Group, Observation, counts_of }
 import ./options { InvalidSetup, Options, check_setup }
 import ./promises {
-  coverable, hides_no_gap, owns_up, adds_up, are_totals, belongs, counts_every_case, counts_row,
-  is_agreed, lists_unsupported,
+  disclosed, discloses_cap, is_over_cap, coverable, hides_no_gap, owns_up, adds_up, are_totals,
+  belongs, counts_every_case, counts_row, is_agreed, lists_unsupported,
 }
 import ./report { Interval, Report, RowReport }
 import ./rules { RuleTable }
@@ -23,6 +23,10 @@ pub type Replay {
   claim @size == @log.size
     and @size == @groups.sum(group => group.observations.size + group.unsupported.size)
   claim every row, group in @groups { holds_row(group, @rules, row, @log) }
+  claim every row, group in @groups {
+    group.capped(@options.weight_cap)
+      == @log.count(case => is_over_cap(case, @rules, row, @options.weight_cap))
+  }
 
 spec fn holds_row(group: Group, rules: RuleTable, row: Int, log: [Case]) -> Bool {
   group.observations.size + group.unsupported.size == log.count(case => belongs(case, rules, row))
@@ -72,12 +76,14 @@ pub fn Replay.add(edit self, case: Case) fails InvalidCase {
 pub fn Replay.report(self) -> Report {
   claim counts_every_case(result, @rules, @log)
   claim hides_no_gap(result)
+  claim discloses_cap(result, @rules, @log, @options.weight_cap)
 
   reward_range = @reward_range()
   yardstick = reward_range.map(range => Yardstick.new(range, @options.confidence))
   rows = List.filled_by(@groups.size, row => @row_report(row, yardstick))
   counts = counts_of(@groups)
   proof rows_add_up(rows, @groups)
+  proof disclosures_add_up(rows, @groups, @options.weight_cap)
   prove are_totals(counts, rows)
 
   Report {
@@ -100,6 +106,7 @@ fn Replay.row_report(self, row: Size, yardstick: Yardstick?) -> RowReport {
   require row < @groups.size
   claim counts_row(result, @rules, row, @log) and counts_group(result, @groups[row])
   claim owns_up(result.finding, result.counts, coverable(result))
+  claim disclosed(result.finding) == @groups[row].capped(@options.weight_cap)
 
   alone = @groups[row..row + 1]
   RowReport {
@@ -132,5 +139,15 @@ proof fn rows_add_up(rows: [RowReport], groups: [Group]) {
 
   if rows.size > 0 {
     rows_add_up(rows[..rows.size - 1], groups[..groups.size - 1])
+  }
+}
+
+proof fn disclosures_add_up(rows: [RowReport], groups: [Group], cap: F64?) {
+  require rows.size == groups.size
+  require every row, line in rows { disclosed(line.finding) == groups[row].capped(cap) }
+  claim rows.sum(line => disclosed(line.finding)) == groups.sum(group => group.capped(cap))
+
+  if rows.size > 0 {
+    disclosures_add_up(rows[..rows.size - 1], groups[..groups.size - 1], cap)
   }
 }
