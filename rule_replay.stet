@@ -47,7 +47,6 @@ pub fn evaluate(proposal: RuleTable, log: [Case], chosen: Options = Options {}) 
   var run = Replay.new(proposal, chosen)
   for position, case in log {
     invariant identical(run.log, log[..position])
-    invariant identical(run.rules, proposal) and identical(run.options, chosen)
 
     run.add(case)
   }

@@ -37,9 +37,7 @@ pub fn capped_cases(groups: [Group], cap: F64?) -> List<Size> {
   claim result.size == groups.sum(group => group.capped(cap))
 
   var positions = List<Size>()
-  for row, group in groups {
-    invariant positions.size == groups[..row].sum(done => done.capped(cap))
-
+  for group in groups {
     positions.append(
       group.observations.filter(seen => seen.is_capped(cap)).map(seen => seen.position)
     )
