@@ -6,8 +6,8 @@ import ./estimate { finding_for }
 import ./groups { Group, Observation, counts_of }
 import ./options { InvalidSetup, Options, check_setup }
 import ./promises {
-  disclosed, discloses_cap, is_over_cap, coverable, hides_no_gap, owns_up, adds_up, are_totals,
-  belongs, counts_every_case, counts_row, is_agreed, lists_unsupported,
+  adds_up, are_totals, belongs, counts_every_case, counts_row, coverable, disclosed, discloses_cap,
+  hides_no_gap, is_agreed, is_over_cap, lists_unsupported, owns_up,
 }
 import ./report { Interval, Report, RowReport }
 import ./rules { RuleTable }
@@ -19,7 +19,7 @@ pub type Replay {
   pub readonly options: Options,
   pub readonly log: ProofOnly<List<Case>>,  // The cases that were accepted. Only claims have it.
   groups: List<Group>,
-  size: Size,
+  pub readonly size: Size,  // How many there were, which is also the position of the next.
   rewards_seen: Interval?,
 } where groups.size == rules.rows.size + 1
   claim @size == @log.size
@@ -49,7 +49,7 @@ pub fn Replay.new(take rules: RuleTable, options: Options = Options {}) -> Repla
   Replay { rules, options, log: proof_only([]), groups, size: 0, rewards_seen: none }
 }
 
-// Adds the log's next case. One that's refused changes nothing.
+// Adds the log's next case. One that's refused changes nothing, and so takes up no position.
 pub fn Replay.add(edit self, case: Case) fails InvalidCase {
   claim fails == (case.fault(@rules, @options) is not none)
   claim if fails { identical(self, old self) } else { identical(@log, old @log + [case]) }

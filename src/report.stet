@@ -71,7 +71,7 @@ pub Report is Shown {
   fn text(self) -> Text { report_text(self) }
 }
 
-pub fn Interval.including(self, value: F64) -> Interval {
+internal fn Interval.including(self, value: F64) -> Interval {
   Interval { low: min(@low, value), high: max(@high, value) }
 }
 

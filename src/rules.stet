@@ -56,7 +56,7 @@ fn Condition.holds(self, facts: Facts) -> Bool {
 }
 
 // Returns false if a comparison meets anything but a number, or a test of text meets a number.
-pub fn Condition.can_test(self, value: Value) -> Bool {
+internal fn Condition.can_test(self, value: Value) -> Bool {
   if value is :blank { return true }
   match self {
     :equals(_, _) | :one_of(_, _) => value is :text(_)
@@ -67,7 +67,7 @@ pub fn Condition.can_test(self, value: Value) -> Bool {
   }
 }
 
-pub fn Condition.fact(self) -> Str {
+internal fn Condition.fact(self) -> Str {
   match self {
     :equals(fact, _) => fact
     :one_of(fact, _) => fact
@@ -76,7 +76,7 @@ pub fn Condition.fact(self) -> Str {
   }
 }
 
-pub fn Condition.has_nan_bound(self) -> Bool {
+internal fn Condition.has_nan_bound(self) -> Bool {
   match self {
     :at_least(_, bound) | :above(_, bound) | :at_most(_, bound) | :below(_, bound) => bound.is_nan()
     :equals(_, _) | :one_of(_, _) | :is_blank(_) => false

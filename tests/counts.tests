@@ -35,6 +35,7 @@ test "a replay carries on after a case that it refused, as if it hadn't seen it"
   var replay = Replay.new(offers())
   replay.add(good)
   expect replay.add(logged("gold", 0.0, "coupon", 99.0)) fails InvalidCase { .. }
+  expect replay.size == 1
   replay.add(good)
   expect replay.report() == evaluate(offers(), [good, good])
 }
