@@ -3,6 +3,9 @@ import printf
 import unicode
 import ./report { Counts, Estimate, Figure, Finding, Report, RowReport }
 
+// How many digits follow the decimal point. `to_fixed` writes at most 100.
+type Places = Int where 0 <= it <= 100
+
 pub fn report_text(report: Report) -> Text {
   overall = RowReport {
     name: "(overall)",
@@ -55,7 +58,7 @@ pub fn report_text(report: Report) -> Text {
   "{unicode.format_table(cells, alignments)}\n{notes}"
 }
 
-fn cells_for(line: RowReport, places: Int, has_notes: Bool) -> List<Text> {
+fn cells_for(line: RowReport, places: Places, has_notes: Bool) -> List<Text> {
   var cells: List<Text> = [
     if has_notes { "{line.name} *" } else { line.name },
     line.action,
@@ -75,12 +78,12 @@ fn cells_for(line: RowReport, places: Int, has_notes: Bool) -> List<Text> {
   cells
 }
 
-fn interval_text(figure: Figure, places: Int) -> Text {
+fn interval_text(figure: Figure, places: Places) -> Text {
   interval = figure.interval else return "unknown"
   "{interval.low.to_fixed(places)} to {interval.high.to_fixed(places)}"
 }
 
-fn notes_for(line: RowReport, places: Int) -> List<Text> {
+fn notes_for(line: RowReport, places: Places) -> List<Text> {
   match line.finding {
     :no_evidence(:no_cases) => ["No evidence. There are no cases."]
     :no_evidence(:unsupported) => ["No evidence. The proposed action never had a chance."]
@@ -103,7 +106,7 @@ fn partial_note(counts: Counts, estimated: Size) -> Text {
   "Covers only {estimated} of {counts.cases} cases, leaving out {left_out.join(" and ")}."
 }
 
-fn caveats(estimate: Estimate, places: Int) -> List<Text> {
+fn caveats(estimate: Estimate, places: Places) -> List<Text> {
   var notes = estimate.warnings.map(warning => match warning {
     :few_cases_dominate(position, share) => {
       "A few cases dominate ({estimate.effective_cases.to_fixed(1)} effective). "
@@ -129,8 +132,8 @@ fn percent(fraction: F64) -> Text { "{(fraction * 100.0).to_fixed(1)}%" }
 
 // Returns enough places to show two digits of the narrowest interval's width. If there are no
 // intervals, it's enough for six digits of each estimate.
-fn decimal_places(lines: [RowReport]) -> Int {
-  var places = 0
+fn decimal_places(lines: [RowReport]) -> Places {
+  var places: Places = 0
   for line in lines {
     reward = (estimate_in(line.finding) else continue).reward
     detail = reward.interval.map(known => known.high - known.low) else (reward.value.abs() / 1e4)
