@@ -15,3 +15,23 @@
 4. The estimate is of what the table would have earned, whichever actions the old rules favored.
 5. Thin evidence never looks certain: the interval is wide, and I'm warned if a few cases dominate.
 6. No weight is capped unless I ask, and I'm told of every one that is.
+
+## Other rules that a user would notice
+- A case's position counts from 0. One that `Replay.add` refuses takes up no position.
+- Facts and actions are compared exactly, so "Gold" isn't "gold". A blank fact passes only
+  `:is_blank`.
+- A case is refused if the table tests one of its facts as the wrong kind, or compares a NaN, even
+  in a row that the case doesn't reach.
+- A case is refused if its own action had no chance, or its reward is outside a `reward_range` that
+  was given.
+- So that nothing overflows, a reward has to be within 1e100 of 0, and the action that was taken
+  needs a probability of at least 1e-100.
+- Probabilities are used as they're logged, and aren't rescaled to add up to 1.
+- With no `reward_range`, there are no intervals if all the log's rewards are equal, or if it has too
+  few cases to show their range (fewer than 6, at 95%). Unsupported cases count toward that range.
+- A reward's interval stays inside the range of rewards. An interval is stretched to reach a capped
+  estimate that falls outside it.
+- Effective cases are worked out from the capped weights, and rounded before they're compared with
+  `min_effective_cases`.
+- The weights "don't add up" if they miss the number of cases by over 5%, counting only the rows that
+  are off by more than three standard deviations.
