@@ -1,9 +1,7 @@
 // Draws many logs from worlds whose true answers are known, and counts the intervals that miss.
 import random
-import rule_replay { Case, Interval, Options, Row, RuleTable, evaluate }
-import ./helpers { estimate_in, interval_of, logged }
-
-const zero_to_one = Options { reward_range: Interval { low: 0.0, high: 1.0 } }
+import rule_replay { Case, evaluate }
+import ./helpers { coupons_for_all, estimate_in, holds, logged, width_of, zero_to_one }
 
 // A shopper buys with one probability if given a coupon, and with another if not.
 data Kind { coupon_chance: F64, buys_with: F64, buys_without: F64 }
@@ -29,23 +27,15 @@ fn World.score(self) -> Score {
   true_reward = @kinds.sum(kind => kind.buys_with) / kinds
   true_gain =
     @kinds.sum(kind => (1.0 - kind.coupon_chance) * (kind.buys_with - kind.buys_without)) / kinds
-  rows = List.filled_by(@rows, row => Row {
-    name: "{row}",
-    when: [:equals("tier", "{row}")],
-    action: "coupon",
-  })
-
-  rules = RuleTable { rows, default_action: "coupon" }
+  rules = coupons_for_all(@rows)
 
   var rng = random.new(1), score = Score {}
   for _ in 0..trials {
     estimate = estimate_in(evaluate(rules, @draw_log(edit rng), zero_to_one).finding)
-    reward = interval_of(estimate.reward)
-    gain = interval_of(estimate.gain)
-    if not (reward.low <= true_reward <= reward.high) { score.reward_misses += 1 }
-    if not (gain.low <= true_gain <= gain.high) { score.gain_misses += 1 }
+    if not holds(estimate.reward, true_reward) { score.reward_misses += 1 }
+    if not holds(estimate.gain, true_gain) { score.gain_misses += 1 }
     score.mean_reward += estimate.reward.value / F64(trials)
-    score.mean_width += (reward.high - reward.low) / F64(trials)
+    score.mean_width += width_of(estimate.reward) / F64(trials)
   }
 
   score
@@ -94,5 +84,14 @@ test "intervals stay honest where the evidence is thin" {
   }
 
   score = each(rare_sales, short_log, hidden_half, small_rows).score()
+  expect score.reward_misses <= most_misses and score.gain_misses <= most_misses
+}
+
+test "with many small rows, estimates center on the truth, and intervals are honest" {
+  set_time_limit(120s)
+  (rows, cases_per_row) = each((100, 10), (300, 10), (100, 100))
+  kinds: List<Kind> = [kind(0.95, 0.9, 0.3), kind(0.05, 0.1, 0.4)]
+  score = World { rows, cases_per_row, kinds }.score()
+  expect score.mean_reward.is_near(0.5, 0.03)
   expect score.reward_misses <= most_misses and score.gain_misses <= most_misses
 }

@@ -1,5 +1,7 @@
 // A table and cases that the other tests share.
-import rule_replay { Case, Estimate, Figure, Finding, Interval, Row, RuleTable, Value }
+import rule_replay { Case, Estimate, Figure, Finding, Interval, Options, Row, RuleTable, Value }
+
+pub const zero_to_one = Options { reward_range: Interval { low: 0.0, high: 1.0 } }
 
 // Proposes a coupon for the tiers "gold" and "blue", and nothing for the rest.
 pub fn offers() -> RuleTable {
@@ -9,6 +11,18 @@ pub fn offers() -> RuleTable {
       Row { name: "blue", when: [:equals("tier", "blue")], action: "coupon" },
     ],
     default_action: "nothing",
+  }
+}
+
+// Proposes a coupon for everyone, with a row for each of the tiers "0", "1" and so on.
+pub fn coupons_for_all(rows: Size) -> RuleTable {
+  RuleTable {
+    rows: List.filled_by(rows, row => Row {
+      name: "{row}",
+      when: [:equals("tier", "{row}")],
+      action: "coupon",
+    }),
+    default_action: "coupon",
   }
 }
 
@@ -22,6 +36,11 @@ pub fn logged(tier: Str, coupon_chance: F64, action: Str, reward: F64) -> Case {
   }
 }
 
+// Cases that all had the same chance of a coupon and got the same action. The first few earn 1.
+pub fn shoppers(tier: Str, cases: Size, chance: F64, action: Str, sales: Size) -> List<Case> {
+  List.filled_by(cases, i => logged(tier, chance, action, if i < sales { 1.0 } else { 0.0 }))
+}
+
 pub fn estimate_in(finding: Finding) -> Estimate {
   match finding {
     :complete(estimate) | :partial(estimate) => estimate
@@ -30,5 +49,11 @@ pub fn estimate_in(finding: Finding) -> Estimate {
 }
 
 pub fn interval_of(figure: Figure) -> Interval { figure.interval else panic("there's no interval") }
+
+pub fn holds(figure: Figure, truth: F64) -> Bool {
+  interval_of(figure).low <= truth <= interval_of(figure).high
+}
+
+pub fn width_of(figure: Figure) -> F64 { interval_of(figure).high - interval_of(figure).low }
 
 pub fn is_close(a: F64, b: F64) -> Bool { (a - b).abs() <= 1e-9 * max(1.0, b.abs()) }

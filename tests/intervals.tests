@@ -1,7 +1,5 @@
 import rule_replay { Case, Figure, Interval, InvalidCase, Options, Replay, evaluate }
-import ./helpers { estimate_in, interval_of, is_close, logged, offers }
-
-const zero_to_one = Options { reward_range: Interval { low: 0.0, high: 1.0 } }
+import ./helpers { estimate_in, interval_of, is_close, logged, offers, zero_to_one }
 
 fn reward_for(log: [Case], options: Options = Options {}) -> Figure {
   estimate_in(evaluate(offers(), log, options).finding).reward
