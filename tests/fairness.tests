@@ -1,0 +1,50 @@
+// An estimate mustn't lean, whatever the rows are like. A log in which every run of luck turns up
+// just as often as it should has no noise in it, so its answer has to be the true one.
+import rule_replay { Case, evaluate }
+import ./helpers { coupons_for_all, estimate_in, logged, zero_to_one }
+
+// The old rules roll a four-sided die, and give a coupon on this many of its sides.
+type Sides = Int where 1 <= it <= 4
+
+data Shopper { sides: Sides, buys_with: Bool, buys_without: Bool }
+
+type Store = List<Shopper> where 1 <= it.size <= 3
+
+// Returns a store's cases for one of the ways that its dice could fall, a roll to each digit.
+fn one_run(store: Store, rolls: Size, tier: Str) -> List<Case> {
+  List.filled_by(store.size, i => {
+    shopper = store[i]
+    is_given = rolls / 4.pow(i) % 4 < shopper.sides
+    (action, buys) = if is_given {
+      ("coupon", shopper.buys_with)
+    } else {
+      ("nothing", shopper.buys_without)
+    }
+
+    logged(tier, F64(shopper.sides) / 4.0, action, if buys { 1.0 } else { 0.0 })
+  })
+}
+
+test "with a row for every run of luck, the overall estimate is what the covered cases would earn" (
+  first: Store,
+  second: Store,
+) {
+  runs = 4.pow(3)
+  var log = List<Case>(), covered = 0, sales = 0
+  for row in 0..2 * runs {
+    store = if row < runs { first } else { second }
+    cases = one_run(store, row, "{row}")
+    if cases.any(case => case.action == "coupon") {
+      covered += store.size
+      sales += store.count(shopper => shopper.buys_with)
+    }
+
+    log += cases
+  }
+
+  overall = estimate_in(evaluate(coupons_for_all(2 * runs), log, zero_to_one).finding)
+  expect overall.cases == covered
+
+  // It may be off by as much as one row is worth, since that fades as rows are added.
+  expect overall.reward.value.is_near(F64(sales) / F64(covered), 3.0 / F64(covered))
+}
