@@ -1,18 +1,15 @@
 # Notes
 
 ## Open questions about the spec
-- **What does the overall estimate cover when some cases have no evidence?** Here, only the cases
-  that have it, and the estimate is then marked as partial. Nothing is filled in for the others.
-- **What if two rows match a case?** Here, the first one takes it.
-- **How few are "a few cases"?** Here, fewer than 30 effective cases, which the caller can change.
-  The warning is about weights. One huge reward widens the interval, but doesn't cause a warning.
+None.
 
 ## Rules that must always hold
 1. Each case belongs to exactly one row or the default, and the counts add up.
 2. A case in which the proposed action had no chance is reported as unsupported, and no estimate
    speaks for it. An estimate that leaves cases out says so.
 3. A row that the logs have no evidence for is named, and gets no number.
-4. The estimate is of what the table would have earned, whichever actions the old rules favored.
+4. The estimate is of what the table would have earned, whichever actions the old rules favored, and
+   however finely the table is divided.
 5. Thin evidence never looks certain: the interval is wide, and I'm warned if a few cases dominate.
 6. No weight is capped unless I ask, and I'm told of every one that is.
 
@@ -31,6 +28,10 @@
   few cases to show their range (fewer than 6, at 95%). Unsupported cases count toward that range.
 - A reward's interval stays inside the range of rewards. An interval is stretched to reach a capped
   estimate that falls outside it.
+- The warning that a few cases dominate is about weights. One huge reward widens the interval, but
+  doesn't cause a warning.
+- The overall effective cases, warnings and capping go by each case's part of the overall estimate.
+- A cap is compared with 1 over a case's chance, so it cuts the same cases overall as in the rows.
 - Effective cases are worked out from the capped weights, and rounded before they're compared with
   `min_effective_cases`.
 - The weights "don't add up" if they miss the number of cases by over 5%, counting only the rows that

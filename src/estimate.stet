@@ -1,9 +1,10 @@
 // Decides what the log can say about one row, or about several together.
 import ./groups { Group, capped_cases, counts_of }
 import ./options { Options }
+import ./pool { Pool }
 import ./promises { disclosed, owns_up }
 import ./report { Capping, Estimate, Figure, Finding, Interval }
-import ./sample { Sample, estimated_cases, mean_logged_reward, mean_reward, samples_of }
+import ./sample { estimated_cases }
 import ./uncertainty { Yardstick }
 import ./warnings { effective_cases, warnings_for }
 
@@ -25,22 +26,20 @@ fn estimate_for(groups: [Group], options: Options, yardstick: Yardstick?) -> Est
   claim (if result.capping is some(capping) { capping.cases.size } else { 0 })
     == groups.sum(group => group.capped(options.weight_cap))
 
-  samples = samples_of(groups, options.weight_cap)
-  reward = mean_reward(samples)
-  logged_reward = mean_logged_reward(samples)
+  pool = Pool.of(groups, options.weight_cap)
 
   // Capped weights would give a narrower interval around a biased value, and so a false confidence.
-  uncapped = samples_of(groups, none)
+  uncapped = Pool.of(groups, none)
   intervals = yardstick.map(known => known.intervals(uncapped))
 
   Estimate {
     cases: estimated_cases(groups),
-    reward: figure(reward, intervals?.reward),
-    logged_reward,
-    gain: figure(reward - logged_reward, intervals?.gain),
-    effective_cases: effective_cases(samples),
-    warnings: warnings_for(samples, uncapped, options.min_effective_cases),
-    capping: capping_of(groups, options.weight_cap, samples, uncapped),
+    reward: figure(pool.reward, intervals?.reward),
+    logged_reward: pool.logged_reward,
+    gain: figure(pool.reward - pool.logged_reward, intervals?.gain),
+    effective_cases: effective_cases(pool),
+    warnings: warnings_for(pool, uncapped, options.min_effective_cases),
+    capping: capping_of(groups, options.weight_cap, uncapped),
   }
 }
 
@@ -49,17 +48,16 @@ fn figure(value: F64, interval: Interval?) -> Figure {
   Figure { value, interval: interval.map(known => known.including(value)) }
 }
 
-fn capping_of(groups: [Group], cap: F64?, samples: [Sample], uncapped: [Sample]) -> Capping? {
+fn capping_of(groups: [Group], cap: F64?, uncapped: Pool) -> Capping? {
   claim (if result is some(capping) { capping.cases.size } else { 0 })
     == groups.sum(group => group.capped(cap))
 
   cases = capped_cases(groups, cap)
   if cases.is_empty() { return none }
-  kept_weight = samples.sum(row => row.total_weight) / uncapped.sum(row => row.total_weight)
   Capping {
     cap: try cap,
     cases,
-    removed_weight: 1.0 - kept_weight,
-    uncapped_reward: mean_reward(uncapped),
+    removed_weight: 1.0 - uncapped.weight_kept_by(cap),
+    uncapped_reward: uncapped.reward,
   }
 }

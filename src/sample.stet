@@ -8,8 +8,10 @@ pub data Sample {
   cap: F64?,
   share: F64,  // The row's part of all the cases that are being estimated.
   total_weight: F64,
-  reward: F64,         // The weighted mean of the cases that agree.
-  logged_reward: F64,  // The plain mean of all the cases.
+  reward: F64,              // The weighted mean of the cases that agree.
+  logged_reward: F64,       // The plain mean of all the cases.
+  chance_of_evidence: F64,  // The chance that any case would agree.
+  reliance: F64,            // The sum of `reliance_on` over its cases.
 }
 
 // Returns a sample for each row that has evidence.
@@ -29,6 +31,15 @@ pub fn estimated_cases(groups: [Group]) -> Size { groups.sum(group => group.cove
 fn Sample.of(observations: [Observation], cap: F64?, all_cases: Size) -> Sample {
   size = F64(observations.size)
   total_weight = math.sum_of(observations, seen => seen.capped_weight(cap))
+
+  // These describe the log's luck, so a cap doesn't change them.
+  uncapped_weight = math.sum_of(observations, seen => seen.weight())
+  var chance_of_evidence = 0.0, reliance = 0.0
+  for seen in observations {
+    chance_of_evidence += seen.chance * (1.0 - chance_of_evidence)
+    reliance += seen.reliance_on(uncapped_weight)
+  }
+
   Sample {
     observations,
     cap,
@@ -37,17 +48,33 @@ fn Sample.of(observations: [Observation], cap: F64?, all_cases: Size) -> Sample 
     // Dividing by the weights, and not by the size, keeps this among the rewards that were seen.
     reward: math.sum_of(observations, seen => seen.capped_weight(cap) * seen.reward) / total_weight,
     logged_reward: math.sum_of(observations, seen => seen.reward) / size,
+    chance_of_evidence,
+    reliance,
   }
 }
 
-// Returns a case's part of the whole estimate. The parts of all the samples' cases add up to 1.
-pub fn Sample.share_of(self, seen: Observation) -> F64 {
-  @share * (seen.capped_weight(@cap) / @total_weight)
+pub fn Sample.size(self) -> F64 { F64(@observations.size) }
+
+// Goes by the row's own figure as far as the row is the whole estimate, so a row alone gets just
+// its own. That's the steadier figure, and its lean only matters when many rows repeat it.
+pub fn Sample.blend(self, own: F64, pooled: F64) -> F64 { @share * own + (1.0 - @share) * pooled }
+
+// Returns what a case's weight is multiplied by when its row is pooled with others. It's near 1 in
+// a row with plenty of evidence.
+pub fn Sample.adjustment(self, seen: Observation) -> F64 {
+  // A case counts for its weight, and through the guesses at all of the row's cases but itself.
+  cases = seen.capped_weight(@cap) + (@reliance - 1.0)
+
+  // A row is only estimated if some case agreed, and mustn't also stand for those where none did.
+  @blend(1.0, @chance_of_evidence * cases / @size())
 }
 
-// Each row counts for its number of cases, however often the log happened to agree with it.
-pub fn mean_reward(samples: [Sample]) -> F64 { samples.sum(row => row.share * row.reward) }
+// Adjusts each case's amount and adds them up, as a fraction of the row's weight.
+pub fn Sample.adjusted_sum(self, amount: fn(Observation) -> F64) -> F64 {
+  math.sum_of(@observations, seen => @adjustment(seen) * amount(seen)) / @total_weight
+}
 
-pub fn mean_logged_reward(samples: [Sample]) -> F64 {
-  samples.sum(row => row.share * row.logged_reward)
+// Returns how many cases the row counts for. It's more than its size if its heavy cases were lucky.
+pub fn Sample.counted_cases(self) -> F64 {
+  @size() * @adjusted_sum(seen => seen.capped_weight(@cap))
 }

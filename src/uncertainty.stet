@@ -5,8 +5,9 @@
 // each end here also allows for one more agreeing case in each row, with a heavy weight and the
 // most extreme reward on that side. The allowance fades as the evidence grows.
 import ./groups { Observation }
+import ./pool { Pool }
 import ./report { Interval }
-import ./sample { Sample, mean_logged_reward, mean_reward }
+import ./sample { Sample }
 
 // What all the intervals in a report have in common.
 pub data Yardstick { reward_range: Interval, standard_errors: F64 }
@@ -27,14 +28,13 @@ pub fn shows_range(seen: Interval, cases: Size, confidence: F64) -> Bool {
   seen.low < seen.high and 0.5.pow(F64(cases - 1)) <= 1.0 - confidence
 }
 
-pub fn Yardstick.intervals(self, samples: [Sample]) -> Intervals {
-  reward = mean_reward(samples)
-  gain = reward - mean_logged_reward(samples)
-  (reward_error, gain_error) = standard_errors(samples)
-  allowance = allowance_for(samples, @reward_range)
+pub fn Yardstick.intervals(self, pool: Pool) -> Intervals {
+  gain = pool.reward - pool.logged_reward
+  (reward_error, gain_error) = standard_errors(pool)
+  allowance = allowance_for(pool.rows, @reward_range)
   span = @reward_range.high - @reward_range.low
   Intervals {
-    reward: @around(reward, reward_error, allowance, @reward_range),
+    reward: @around(pool.reward, reward_error, allowance, @reward_range),
     gain: @around(gain, gain_error, allowance, Interval { low: -span, high: span }),
   }
 }
@@ -56,16 +56,15 @@ fn Yardstick.around(
 // Returns the standard errors of the reward and of the gain, by the delta method: each is the root
 // of the sum of the squares of how far each case pulls it. The gain's are taken case by case, so
 // luck that the table shares with the old rules cancels.
-fn standard_errors(samples: [Sample]) -> (F64, F64) {
-  reward = mean_reward(samples)
-  logged_reward = mean_logged_reward(samples)
+fn standard_errors(pool: Pool) -> (F64, F64) {
   var reward_error = 0.0, gain_error = 0.0
-  for row in samples {
-    case_share = row.share / F64(row.observations.size)
+  for row in pool.rows {
+    case_share = row.share / row.size()
     for seen in row.observations {
-      pull = case_share * (row.reward - reward) + row.share_of(seen) * (seen.reward - row.reward)
+      guess = pool.guess_for(row, seen)
+      pull = case_share * (guess - pool.reward) + pool.share_of(row, seen) * (seen.reward - guess)
       reward_error = reward_error.hypot(pull)
-      gain_error = gain_error.hypot(pull - case_share * (seen.reward - logged_reward))
+      gain_error = gain_error.hypot(pull - case_share * (seen.reward - pool.logged_reward))
     }
   }
 

@@ -17,11 +17,12 @@ test "a row's estimate is the mean of the cases that agree, weighted by how unli
   expect gold.reward.value == 6.0 and gold.logged_reward == 4.0 and gold.gain.value == 2.0
 }
 
-test "overall, each row counts for its number of cases" {
-  log = gold_cases() + [logged("red", 0.9, "nothing", 1.0)]
+test "overall, each well-tried row counts for about its number of cases" {
+  var log = List<Case>()
+  for _ in 0..100 { log += gold_cases() + [logged("red", 0.0, "nothing", 1.0)] }
   :complete(overall) = evaluate(offers(), log).finding else panic("not complete")
-  expect overall.cases == 5
-  expect is_close(overall.reward.value, (4.0 * 6.0 + 1.0) / 5.0)
+  expect overall.cases == 500
+  expect overall.reward.value.is_near((4.0 * 6.0 + 1.0) / 5.0, 0.005)
   expect is_close(overall.logged_reward, 17.0 / 5.0)
 }
 

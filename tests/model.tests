@@ -48,14 +48,46 @@ fn covered(visits: [Visit]) -> List<Visit> {
   })
 }
 
-// How many of the covered visits this one stands for.
-fn Visit.stands_for(self, visits: [Visit], cap: F64) -> F64 {
-  row = visits.filter(other => other.tier == @tier)
-  F64(row.size) * @weight(cap) / row.sum(other => other.weight(cap))
+const no_cap = F64.infinity()
+
+fn Visit.row(self, visits: [Visit]) -> List<Visit> { visits.filter(other => other.tier == @tier) }
+
+fn total_weight(visits: [Visit], cap: F64) -> F64 { visits.sum(visit => visit.weight(cap)) }
+
+fn row_reward(row: [Visit]) -> F64 {
+  row.sum(visit => visit.weight(no_cap) * F64(visit.reward)) / total_weight(row, no_cap)
+}
+
+fn chance_of_evidence(row: [Visit]) -> F64 {
+  var chance_of_none = 1.0
+  for visit in row { chance_of_none *= 1.0 - visit.chance() }
+  1.0 - chance_of_none
+}
+
+// The weight that its row would have if this visit had agreed.
+fn Visit.weight_with_it(self, row: [Visit]) -> F64 {
+  total_weight(row, no_cap) - @weight(no_cap) + 1.0 / @chance()
+}
+
+// Each covered visit's part of the estimate.
+fn model_shares(visits: [Visit], cap: F64) -> List<F64> {
+  stands_for = visits.map(visit => {
+    row = visit.row(visits)
+    own = F64(row.size) / F64(visits.size)
+    others = row.sum(other => total_weight(row, no_cap) / other.weight_with_it(row)) - 1.0
+    pooled_size = chance_of_evidence(row) * (visit.weight(cap) + others)
+    (own * F64(row.size) + (1.0 - own) * pooled_size) * visit.weight(cap) / total_weight(row, cap)
+  })
+
+  stands_for.map(cases => cases / stands_for.sum())
+}
+
+fn weighted(shares: [F64], values: [F64]) -> F64 {
+  List.filled_by(shares.size, i => shares[i] * values[i]).sum()
 }
 
 fn model_reward(visits: [Visit], cap: F64) -> F64 {
-  visits.sum(visit => visit.stands_for(visits, cap) * F64(visit.reward)) / F64(visits.size)
+  weighted(model_shares(visits, cap), visits.map(visit => F64(visit.reward)))
 }
 
 fn expect_as_model(finding: Finding, all: [Visit], cap: F64) {
@@ -74,19 +106,23 @@ fn expect_as_model(finding: Finding, all: [Visit], cap: F64) {
   expect is_close(estimate.logged_reward, visits.sum(visit => F64(visit.reward)) / size)
   expect is_close(estimate.gain.value, estimate.reward.value - estimate.logged_reward)
 
-  squares = visits.sum(visit => visit.stands_for(visits, cap).powi(2))
-  expect is_close(estimate.effective_cases, size * size / squares)
+  expect is_close(
+    estimate.effective_cases,
+    1.0 / model_shares(visits, cap).sum(share => share * share),
+  )
 
   capped = visits.count(visit => visit.agrees() and 1.0 / visit.chance() > cap)
   expect estimate.capping.map(capping => capping.cases.size)
     == if capped > 0 { some(capped) } else { none }
   if estimate.capping is some(capping) {
-    expect is_close(capping.uncapped_reward, model_reward(visits, F64.infinity()))
+    expect is_close(capping.uncapped_reward, model_reward(visits, no_cap))
+    cuts = visits.map(visit => max(0.0, 1.0 - cap * visit.chance()))
+    expect is_close(capping.removed_weight, weighted(model_shares(visits, no_cap), cuts))
   }
 }
 
 test "every count and estimate is the model's" (visits: List<Visit>) {
-  cap = each(1.0, 2.0, F64.infinity())
+  cap = each(1.0, 2.0, no_cap)
   report = evaluate(offers(), visits.map(visit => visit.case()), Options { weight_cap: cap })
   expect report.counts == model_counts(visits)
   expect_as_model(report.finding, visits, cap)
@@ -102,10 +138,48 @@ test "every count and estimate is the model's" (visits: List<Visit>) {
   }
 }
 
+// What its row's estimate would be if this visit had agreed, and had earned the overall reward.
+fn Visit.guess(self, row: [Visit], overall: F64) -> F64 {
+  earned = row_reward(row) * total_weight(row, no_cap) - @weight(no_cap) * F64(@reward)
+  (earned + overall / @chance()) / @weight_with_it(row)
+}
+
+// This is how README.md tells it, with no adjusted weights.
+test "guessing each reward and correcting the guesses gives back the overall estimate" (
+  all: List<Visit>,
+) {
+  visits = covered(all)
+  if visits.is_empty() { return }
+  overall = estimate_in(evaluate(offers(), all.map(visit => visit.case())).finding).reward.value
+
+  excess = visits.sum(visit => {
+    row = visit.row(visits)
+    own = F64(row.size) / F64(visits.size)
+    guess = visit.guess(row, overall)
+    corrected = guess + visit.weight(no_cap) * (F64(visit.reward) - guess)
+    own * (row_reward(row) - overall)
+      + (1.0 - own) * chance_of_evidence(row) * (corrected - overall)
+  })
+
+  expect is_close(excess, 0.0)
+}
+
+// The guess at each visit's reward, blended with its row's own estimate.
+fn model_guesses(visits: [Visit]) -> List<F64> {
+  overall = model_reward(visits, no_cap)
+  visits.map(visit => {
+    row = visit.row(visits)
+    own = F64(row.size) / F64(visits.size)
+    own * row_reward(row) + (1.0 - own) * visit.guess(row, overall)
+  })
+}
+
 // The model's way to a standard error is to fill in what the table would have earned on each visit.
-fn Visit.filled_in(self, visits: [Visit]) -> F64 {
-  row_mean = model_reward(visits.filter(other => other.tier == @tier), F64.infinity())
-  row_mean + @stands_for(visits, F64.infinity()) * (F64(@reward) - row_mean)
+fn filled_in(visits: [Visit]) -> List<F64> {
+  (guesses, shares) = (model_guesses(visits), model_shares(visits, no_cap))
+  List.filled_by(visits.size, i => {
+    guesses[i] + F64(visits.size) * shares[i] * (F64(visits[i].reward) - guesses[i])
+  })
 }
 
 // The root of the sum of the squares of how far each row could be moved toward `extreme`.
@@ -121,16 +195,15 @@ fn model_allowance(visits: [Visit], extreme: F64) -> F64 {
       }
     })
 
-    part = min(1.0, (missable.max() else 0.0) / row.sum(visit => visit.weight(F64.infinity())))
-    squares += (F64(row.size) * part * (extreme - model_reward(row, F64.infinity()))).powi(2)
+    part = min(1.0, (missable.max() else 0.0) / total_weight(row, no_cap))
+    squares += (F64(row.size) * part * (extreme - row_reward(row))).powi(2)
   }
 
   squares.sqrt() / F64(visits.size)
 }
 
-fn model_end(values: [F64], allowance: F64, direction: F64) -> F64 {
+fn model_end(mean: F64, values: [F64], allowance: F64, direction: F64) -> F64 {
   size = F64(values.size)
-  mean = values.sum() / size
   variance = values.sum(value => (value - mean).powi(2)) / (size * size)
   mean + direction * (allowance + 1.959963984540054 * (variance + allowance * allowance).sqrt())
 }
@@ -145,13 +218,21 @@ test "the overall intervals are the model's" (some_visits: List<Visit>, repeats:
   options = Options { reward_range: Interval { low: -128.0, high: 127.0 } }
   estimate = estimate_in(evaluate(offers(), all.map(visit => visit.case()), options).finding)
   (down, up) = (model_allowance(visits, -128.0), model_allowance(visits, 127.0))
-  rewards = visits.map(visit => visit.filled_in(visits))
-  gains = visits.map(visit => visit.filled_in(visits) - F64(visit.reward))
+  reward = model_reward(visits, no_cap)
+  gain = reward - visits.sum(visit => F64(visit.reward)) / F64(visits.size)
+  rewards = filled_in(visits)
+  gains = List.filled_by(visits.size, i => rewards[i] - F64(visits[i].reward))
 
-  expect is_close(interval_of(estimate.reward).low, max(-128.0, model_end(rewards, down, -1.0)))
-  expect is_close(interval_of(estimate.reward).high, min(127.0, model_end(rewards, up, 1.0)))
-  expect is_close(interval_of(estimate.gain).low, max(-255.0, model_end(gains, down, -1.0)))
-  expect is_close(interval_of(estimate.gain).high, min(255.0, model_end(gains, up, 1.0)))
+  expect is_close(
+    interval_of(estimate.reward).low,
+    max(-128.0, model_end(reward, rewards, down, -1.0)),
+  )
+  expect is_close(
+    interval_of(estimate.reward).high,
+    min(127.0, model_end(reward, rewards, up, 1.0)),
+  )
+  expect is_close(interval_of(estimate.gain).low, max(-255.0, model_end(gain, gains, down, -1.0)))
+  expect is_close(interval_of(estimate.gain).high, min(255.0, model_end(gain, gains, up, 1.0)))
 }
 
 test "neither order nor an unsupported case's reward moves an estimate" (
@@ -174,7 +255,7 @@ test "neither order nor an unsupported case's reward moves an estimate" (
 
 test "the most extreme cases that are accepted still give finite figures" {
   log = List.filled(3, logged("gold", each(1e-100, 1.0), "coupon", each(1e100, -1e100, 5e-324)))
-    + List.filled(3, logged("gold", 0.5, "coupon", each(1e100, -1e100, 0.0)))
+    + List.filled(3, logged(each("gold", "blue"), 0.5, "coupon", each(1e100, -1e100, 0.0)))
     + [logged("gold", 5e-324, "nothing", 1e-300)]
   estimate = estimate_in(evaluate(offers(), log, Options { weight_cap: each(1.0, 1e300) }).finding)
   expect 0.999 <= estimate.effective_cases <= 6.001

@@ -1,5 +1,5 @@
 // The overall estimate of a table that's cut into many rows.
-import rule_replay { Case, evaluate }
+import rule_replay { Case, Options, evaluate }
 import ./helpers {
   coupons_for_all, estimate_in, holds, interval_of, is_close, shoppers, width_of, zero_to_one,
 }
@@ -48,6 +48,20 @@ test "so does the same plan with a row for each store" {
 
   for (store, reward) in [(0, 0.96), (1, 0.8), (4, 0.16)] {
     expect is_close(estimate_in(report.rows[store].finding).reward.value, reward)
+  }
+}
+
+test "cutting a table into rows doesn't add effective cases, or change what a cap does" {
+  options = Options { ..zero_to_one, weight_cap: each(none, some(1.0), some(5.0)) }
+  whole = estimate_in(evaluate(coupons_for_all(0), stores_log(), options).finding)
+  divided = estimate_in(evaluate(coupons_for_all(400), stores_log(), options).finding)
+  expect 0.8 <= divided.effective_cases / whole.effective_cases <= 1.0
+  expect divided.reward.value.is_near(whole.reward.value, 0.02)
+  expect divided.capping?.cases == whole.capping?.cases
+  if divided.capping is some(capping) {
+    expect capping.removed_weight.is_near(whole.capping?.removed_weight else 0.0, 0.03)
+    expect capping.uncapped_reward
+      == estimate_in(evaluate(coupons_for_all(400), stores_log()).finding).reward.value
   }
 }
 

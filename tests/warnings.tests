@@ -34,9 +34,13 @@ test "a thin row is warned about, but not the whole table if the row is a small 
 }
 
 test "the whole table is warned about if a large row rests on one case" {
-  estimate = overall(batch("gold", 1000, 0.5, 500) + batch("blue", 1000, 0.001, 1))
+  var log = batch("gold", 1000, 0.5, 500) + batch("blue", 1000, 0.001, 1)
+  log[1000].reward = 0.0  // The others all earn 1, so the estimate falls short by this one's share.
+  estimate = overall(log)
   [:few_cases_dominate(position, share)] = estimate.warnings else panic("{estimate.warnings}")
-  expect position == 1000 and is_close(share, 0.5)
+  expect position == 1000
+    and share.is_near(0.5, 0.01)
+    and is_close(share, 1.0 - estimate.reward.value)
 }
 
 test "even weights don't hide that half of a row was never tried" {

@@ -1,0 +1,49 @@
+// Makes one estimate from the samples of one or more rows.
+//
+// It isn't the average of the rows' own estimates. When a heavy case turns up, it swells the total
+// that its row divides by, so on average it gets less than its due. A small row then leans toward
+// the cases that the old rules favored, and the average of a thousand such rows leans just as far.
+//
+// Instead, each case is given a guess at its reward that doesn't depend on its own luck, and one
+// that agreed corrects the guess by its weight. That's right on average for a row of any size (it's
+// a leave-one-out doubly robust estimate). The guesses are made of the rewards that agreed, so it
+// comes to a weighted mean of those, with each weight multiplied by `Sample.adjustment`.
+import ./groups { Group, Observation }
+import ./sample { Sample, samples_of }
+
+pub data Pool {
+  rows: List<Sample>,
+  counted_cases: F64,  // What the adjusted weights add up to. It's about the number of cases.
+  reward: F64,
+  logged_reward: F64,
+}
+
+pub fn Pool.of(groups: [Group], cap: F64?) -> Pool {
+  rows = samples_of(groups, cap)
+  counted_cases = rows.sum(row => row.counted_cases())
+  reward = rows.sum(row => {
+    row.size() / counted_cases * row.adjusted_sum(seen => seen.capped_weight(cap) * seen.reward)
+  })
+
+  logged_reward = rows.sum(row => row.share * row.logged_reward)
+  Pool { rows, counted_cases, reward, logged_reward }
+}
+
+// Returns a case's part of the whole estimate. The parts of all the rows' cases add up to 1.
+pub fn Pool.share_of(self, row: Sample, seen: Observation) -> F64 {
+  row.size() / @counted_cases * row.adjustment(seen)
+    * (seen.capped_weight(row.cap) / row.total_weight)
+}
+
+// Returns the fraction of an uncapped estimate's weight that's left if each case is cut to a cap.
+pub fn Pool.weight_kept_by(self, cap: F64?) -> F64 {
+  @rows.sum(row => row.size() / @counted_cases * row.adjusted_sum(seen => seen.capped_weight(cap)))
+}
+
+// Returns what the other cases suggest that this one would have earned under the table. That's what
+// its row's estimate would be if it had agreed, and had earned the overall reward.
+pub fn Pool.guess_for(self, row: Sample, seen: Observation) -> F64 {
+  from_row = seen.reliance_on(row.total_weight) * (row.reward - @reward)
+  from_itself = seen.weight() / row.total_weight * (seen.reward - @reward)
+  row.blend(row.reward, @reward + from_row - from_itself)
+}
