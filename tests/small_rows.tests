@@ -80,3 +80,15 @@ test "a difference between two well-tried rows isn't taken for noise" {
   overall = estimate_in(evaluate(coupons_for_all(2), log, zero_to_one).finding)
   expect is_close(overall.reward.value, 0.5) and width_of(overall.reward) <= 0.076
 }
+
+// Half of the shoppers were never tried, so coupons could sell to anything from 0.5 to 1 of them
+// all.
+test "a kind of case that no store tried leaves the interval wide" {
+  var log = List<Case>()
+  for store in 0..400 {
+    log += shoppers("{store}", 5, 1.0, "coupon", 5) + shoppers("{store}", 5, 0.0001, "nothing", 0)
+  }
+
+  overall = estimate_in(evaluate(coupons_for_all(400), log, zero_to_one).finding)
+  expect holds(overall.reward, 0.5) and holds(overall.gain, 0.0)
+}
