@@ -1,7 +1,6 @@
-// An estimate mustn't lean, whatever the rows are like. A log in which every run of luck turns up
-// just as often as it should has no noise in it, so its answer has to be the true one.
+// However finely a table is divided, its estimate mustn't lean, or look surer than the log allows.
 import rule_replay { Case, evaluate }
-import ./helpers { coupons_for_all, estimate_in, logged, zero_to_one }
+import ./helpers { coupons_for_all, estimate_in, holds, logged, shoppers, zero_to_one }
 
 // The old rules roll a four-sided die, and give a coupon on this many of its sides.
 type Sides = Int where 1 <= it <= 4
@@ -25,6 +24,7 @@ fn one_run(store: Store, rolls: Size, tier: Str) -> List<Case> {
   })
 }
 
+// A log in which every run of luck turns up just as often as it should has no noise in it.
 test "with a row for every run of luck, the overall estimate is what the covered cases would earn" (
   first: Store,
   second: Store,
@@ -47,4 +47,29 @@ test "with a row for every run of luck, the overall estimate is what the covered
 
   // It may be off by as much as one row is worth, since that fades as rows are added.
   expect overall.reward.value.is_near(F64(sales) / F64(covered), 3.0 / F64(covered))
+}
+
+type Few = Int where 0 <= it <= 5
+type Rows = Int where 1 <= it <= 150
+
+// Each of these rows has some cases that were tried, and some that hardly had a chance.
+data Chain { rows: Rows, buyers: Few, others: Few, untried: Few }
+
+test "the intervals allow for anything that untried cases might earn, however they're spread" (
+  first: Chain,
+  second: Chain,
+) {
+  var log = List<Case>()
+  rows = first.rows + second.rows
+  for row in 0..rows {
+    chain = if row < first.rows { first } else { second }
+    log += shoppers("{row}", 1 + chain.buyers + chain.others, 1.0, "coupon", chain.buyers)
+    log += shoppers("{row}", chain.untried, 1e-6, "nothing", 0)
+  }
+
+  overall = estimate_in(evaluate(coupons_for_all(rows), log, zero_to_one).finding)
+  untried = F64(log.count(case => case.action == "nothing")) / F64(log.size)
+  for gain in [0.0, untried] {
+    expect holds(overall.reward, overall.logged_reward + gain) and holds(overall.gain, gain)
+  }
 }
