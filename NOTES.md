@@ -10,7 +10,8 @@ None.
 3. A row that the logs have no evidence for is named, and gets no number.
 4. The estimate is of what the table would have earned, whichever actions the old rules favored, and
    however finely the table is divided.
-5. Thin evidence never looks certain: the interval is wide, and I'm warned if a few cases dominate.
+5. Thin evidence never looks certain, however many rows it's spread over: the interval is wide, and
+   I'm warned if a few cases dominate.
 6. No weight is capped unless I ask, and I'm told of every one that is.
 
 ## Other rules that a user would notice
@@ -26,6 +27,8 @@ None.
 - Probabilities are used as they're logged, and aren't rescaled to add up to 1.
 - With no `reward_range`, there are no intervals if all the log's rewards are equal, or if it has too
   few cases to show their range (fewer than 6, at 95%). Unsupported cases count toward that range.
+- Where every row has plenty of evidence, the overall intervals are at most a tenth wider than those
+  of the rows' average would be.
 - A reward's interval stays inside the range of rewards. An interval is stretched to reach a capped
   estimate that falls outside it.
 - The warning that a few cases dominate is about weights. One huge reward widens the interval, but

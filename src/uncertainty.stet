@@ -2,12 +2,10 @@
 //
 // The usual interval, a few standard errors each way, only knows about the cases that agreed. It
 // has no width if they all had the same reward, and can't tell that a kind of case was missed. So
-// each end here also allows for one more agreeing case in each row, with a heavy weight and the
-// most extreme reward on that side. The allowance fades as the evidence grows.
-import ./groups { Observation }
+// each end here also allows for one more agreeing case, with a heavy weight and the most extreme
+// reward on that side. The allowance fades as the evidence grows.
 import ./pool { Pool }
 import ./report { Interval }
-import ./sample { Sample }
 
 // What all the intervals in a report have in common.
 pub data Yardstick { reward_range: Interval, standard_errors: F64 }
@@ -16,6 +14,12 @@ pub data Intervals { reward: Interval, gain: Interval }
 
 // How far an estimate could move each way because of cases that the log happened to miss.
 data Allowance { down: F64, up: F64 }
+
+// How far a case would move an estimate if it had an extreme reward.
+data Stake {
+  weighted: F64,  // If it had agreed, and so stood for others too.
+  alone: F64,     // If it stood only for itself.
+}
 
 pub fn Yardstick.new(reward_range: Interval, confidence: F64) -> Yardstick {
   Yardstick { reward_range, standard_errors: normal_half_width(confidence) }
@@ -31,7 +35,11 @@ pub fn shows_range(seen: Interval, cases: Size, confidence: F64) -> Bool {
 pub fn Yardstick.intervals(self, pool: Pool) -> Intervals {
   gain = pool.reward - pool.logged_reward
   (reward_error, gain_error) = standard_errors(pool)
-  allowance = allowance_for(pool.rows, @reward_range)
+  allowance = Allowance {
+    down: allowance_toward(@reward_range.low, pool),
+    up: allowance_toward(@reward_range.high, pool),
+  }
+
   span = @reward_range.high - @reward_range.low
   Intervals {
     reward: @around(pool.reward, reward_error, allowance, @reward_range),
@@ -71,28 +79,39 @@ fn standard_errors(pool: Pool) -> (F64, F64) {
   (reward_error, gain_error)
 }
 
-// Rows miss cases independently, so their allowances add up as errors do.
-fn allowance_for(samples: [Sample], reward_range: Interval) -> Allowance {
-  var down = 0.0, up = 0.0
-  for row in samples {
-    share = row.share * min(1.0, missable_weight(row.observations) / row.total_weight)
-    down = down.hypot(share * (row.reward - reward_range.low))
-    up = up.hypot(share * (reward_range.high - row.reward))
+// Returns how far what the log may have missed could move an estimate toward an extreme reward.
+// It's as far as any case that agreed could, or a fluke would leave a narrow interval around its
+// own reward. The rows are taken together, since they may all have missed the same kind of case.
+fn allowance_toward(extreme: F64, pool: Pool) -> F64 {
+  var most = 0.0, untried = List<Stake>()
+  for row in pool.rows {
+    share_per_weight = row.counted_cases() / pool.counted_cases / row.total_weight
+    share_alone = row.blend(share_per_weight, 1.0 / pool.counted_cases)
+    for seen in row.observations {
+      distance = (extreme - pool.guess_for(row, seen)).abs()
+      weighted = distance * min(1.0, share_per_weight / seen.chance)
+      if seen.agrees {
+        most = max(most, weighted)
+      } else if weighted > most {
+        untried.push(Stake { weighted, alone: distance * share_alone })
+      }
+    }
   }
 
-  Allowance { down, up }
+  max(most, missable_stake(untried))
 }
 
-// Returns the weight of the case that the log may have missed. It's as heavy as any that agreed, or
-// a fluke would leave a narrow interval around its own reward. And if k cases each had at most one
-// chance in k, they could easily all have been missed, so it's at least k. The smallest chance
-// alone would overstate that, since one very unlikely case is still only one case.
-fn missable_weight(observations: [Observation]) -> F64 {
-  var chances = observations.map(seen => seen.chance), most = 0.0
-  for seen in observations { most = max(most, seen.weight()) }
+// If k cases each had at most one chance in k, they could easily all have been missed, so this is
+// at least their stakes together. The smallest chance alone would overstate that, since one very
+// unlikely case is still only one case.
+fn missable_stake(take stakes: List<Stake>) -> F64 {
+  stakes.sort_by(stake => -stake.weighted)
+  var together = 0.0, most = 0.0
+  for stake in stakes {
+    together += stake.alone
+    most = max(most, min(together, stake.weighted))
+  }
 
-  chances.sort()
-  for rank, chance in chances { most = max(most, min(F64(rank + 1), 1.0 / chance)) }
   most
 }
 

@@ -5,12 +5,7 @@ test "the normal half width matches the published tables" {
 }
 
 fn missable(chances: [F64]) -> F64 {
-  missable_weight(chances.map(chance => Observation {
-    position: 0,
-    chance,
-    agrees: false,
-    reward: 0.0,
-  }))
+  missable_stake(chances.map(chance => Stake { weighted: 1.0 / chance, alone: 1.0 }))
 }
 
 test "the weight that could be missed is limited both by the chances and by how many have them" {

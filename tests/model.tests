@@ -2,7 +2,7 @@
 // it.
 import random
 import rule_replay { Case, Counts, Finding, Interval, Options, evaluate }
-import ./helpers { estimate_in, interval_of, is_close, logged, offers }
+import ./helpers { estimate_in, interval_of, is_close, logged, offers, width_of }
 
 type Tier = gold | blue | red
 
@@ -65,21 +65,26 @@ fn chance_of_evidence(row: [Visit]) -> F64 {
 }
 
 // The weight that its row would have if this visit had agreed.
-fn Visit.weight_with_it(self, row: [Visit]) -> F64 {
-  total_weight(row, no_cap) - @weight(no_cap) + 1.0 / @chance()
+fn Visit.weight_with_it(self, row_weight: F64) -> F64 {
+  row_weight - @weight(no_cap) + 1.0 / @chance()
 }
 
-// Each covered visit's part of the estimate.
-fn model_shares(visits: [Visit], cap: F64) -> List<F64> {
-  stands_for = visits.map(visit => {
+// How many visits each of the covered ones stands for.
+fn model_stands_for(visits: [Visit], cap: F64) -> List<F64> {
+  visits.map(visit => {
     row = visit.row(visits)
     own = F64(row.size) / F64(visits.size)
-    others = row.sum(other => total_weight(row, no_cap) / other.weight_with_it(row)) - 1.0
+    row_weight = total_weight(row, no_cap)
+    others = row.sum(other => row_weight / other.weight_with_it(row_weight)) - 1.0
     pooled_size = chance_of_evidence(row) * (visit.weight(cap) + others)
     (own * F64(row.size) + (1.0 - own) * pooled_size) * visit.weight(cap) / total_weight(row, cap)
   })
+}
 
-  stands_for.map(cases => cases / stands_for.sum())
+fn model_shares(visits: [Visit], cap: F64) -> List<F64> {
+  stands_for = model_stands_for(visits, cap)
+  total = stands_for.sum()
+  stands_for.map(cases => cases / total)
 }
 
 fn weighted(shares: [F64], values: [F64]) -> F64 {
@@ -141,7 +146,7 @@ test "every count and estimate is the model's" (visits: List<Visit>) {
 // What its row's estimate would be if this visit had agreed, and had earned the overall reward.
 fn Visit.guess(self, row: [Visit], overall: F64) -> F64 {
   earned = row_reward(row) * total_weight(row, no_cap) - @weight(no_cap) * F64(@reward)
-  (earned + overall / @chance()) / @weight_with_it(row)
+  (earned + overall / @chance()) / @weight_with_it(total_weight(row, no_cap))
 }
 
 // This is how README.md tells it, with no adjusted weights.
@@ -182,8 +187,35 @@ fn filled_in(visits: [Visit]) -> List<F64> {
   })
 }
 
-// The root of the sum of the squares of how far each row could be moved toward `extreme`.
+// The most that one visit that agreed, or all the visits that are as unlikely as some other, could
+// move the estimate toward `extreme`.
 fn model_allowance(visits: [Visit], extreme: F64) -> F64 {
+  (guesses, shares) = (model_guesses(visits), model_shares(visits, no_cap))
+  counted = model_stands_for(visits, no_cap).sum()
+  stakes = List.filled_by(visits.size, i => {
+    row = visits[i].row(visits)
+    own = F64(row.size) / F64(visits.size)
+    is_in_row = visits.map(other => if other.tier == visits[i].tier { 1.0 } else { 0.0 })
+    unit = weighted(shares, is_in_row) / total_weight(row, no_cap)
+    distance = (extreme - guesses[i]).abs()
+    (
+      distance * min(1.0, unit / visits[i].chance()),
+      distance * (own * unit + (1.0 - own) / counted),
+    )
+  })
+
+  moves = List.filled_by(visits.size, i => {
+    stake = stakes[i].0
+    together = stakes.sum(other => if other.0 >= stake { other.1 } else { 0.0 })
+    if visits[i].agrees() { stake } else { min(stake, together) }
+  })
+
+  moves.max() else 0.0
+}
+
+// The same for the rows' own estimates. It's the root of the sum of the squares of how far each
+// could move their average.
+fn rows_allowance(visits: [Visit], extreme: F64) -> F64 {
   var squares = 0.0
   for _, row in visits.group_by(visit => visit.tier) {
     missable = row.map(visit => {
@@ -208,31 +240,89 @@ fn model_end(mean: F64, values: [F64], allowance: F64, direction: F64) -> F64 {
   mean + direction * (allowance + 1.959963984540054 * (variance + allowance * allowance).sqrt())
 }
 
-test "the overall intervals are the model's" (some_visits: List<Visit>, repeats: u8) {
+const any_i8 = Options { reward_range: Interval { low: -128.0, high: 127.0 } }
+
+// Returns the reward's interval and the gain's.
+fn intervals_from(
+  visits: [Visit],
+  reward: F64,
+  rewards: [F64],
+  down: F64,
+  up: F64,
+) -> [Interval; 2] {
+  gain = reward - visits.sum(visit => F64(visit.reward)) / F64(visits.size)
+  gains = List.filled_by(visits.size, i => rewards[i] - F64(visits[i].reward))
+  [
+    Interval {
+      low: max(-128.0, model_end(reward, rewards, down, -1.0)),
+      high: min(127.0, model_end(reward, rewards, up, 1.0)),
+    },
+    Interval {
+      low: max(-255.0, model_end(gain, gains, down, -1.0)),
+      high: min(255.0, model_end(gain, gains, up, 1.0)),
+    },
+  ]
+}
+
+fn model_intervals(visits: [Visit]) -> [Interval; 2] {
+  (down, up) = (model_allowance(visits, -128.0), model_allowance(visits, 127.0))
+  intervals_from(visits, model_reward(visits, no_cap), filled_in(visits), down, up)
+}
+
+// The intervals of one row's own estimate, or of the average of several.
+fn rows_intervals(visits: [Visit]) -> [Interval; 2] {
+  var rewards = List<F64>(), in_order = List<Visit>()
+  for _, row in visits.group_by(visit => visit.tier) {
+    (mean, scale) = (row_reward(row), F64(row.size) / total_weight(row, no_cap))
+    rewards += row.map(visit => mean + scale * visit.weight(no_cap) * (F64(visit.reward) - mean))
+    in_order += row
+  }
+
+  (down, up) = (rows_allowance(visits, -128.0), rows_allowance(visits, 127.0))
+  intervals_from(in_order, rewards.sum() / F64(visits.size), rewards, down, up)
+}
+
+fn expect_intervals(finding: Finding, expected: [Interval; 2]) {
+  estimate = estimate_in(finding)
+  for i, figure in [estimate.reward, estimate.gain] {
+    expect is_close(interval_of(figure).low, expected[i].low)
+    expect is_close(interval_of(figure).high, expected[i].high)
+  }
+}
+
+test "every interval is the model's" (some_visits: List<Visit>, repeats: u8) {
   // A short log's intervals mostly reach the ends of the range, which would hide a mistake.
   var all = List<Visit>()
   for _ in 0..=repeats % 8 { all.extend(some_visits.first_items(12)) }
   visits = covered(all)
   if visits.is_empty() { return }
 
-  options = Options { reward_range: Interval { low: -128.0, high: 127.0 } }
-  estimate = estimate_in(evaluate(offers(), all.map(visit => visit.case()), options).finding)
-  (down, up) = (model_allowance(visits, -128.0), model_allowance(visits, 127.0))
-  reward = model_reward(visits, no_cap)
-  gain = reward - visits.sum(visit => F64(visit.reward)) / F64(visits.size)
-  rewards = filled_in(visits)
-  gains = List.filled_by(visits.size, i => rewards[i] - F64(visits[i].reward))
+  report = evaluate(offers(), all.map(visit => visit.case()), any_i8)
+  expect_intervals(report.finding, model_intervals(visits))
+  for tier, row in visits.group_by(visit => visit.tier) {
+    expect_intervals(report.rows[Int(tier)].finding, rows_intervals(row))
+  }
+}
 
-  expect is_close(
-    interval_of(estimate.reward).low,
-    max(-128.0, model_end(reward, rewards, down, -1.0)),
-  )
-  expect is_close(
-    interval_of(estimate.reward).high,
-    min(127.0, model_end(reward, rewards, up, 1.0)),
-  )
-  expect is_close(interval_of(estimate.gain).low, max(-255.0, model_end(gain, gains, down, -1.0)))
-  expect is_close(interval_of(estimate.gain).high, min(255.0, model_end(gain, gains, up, 1.0)))
+test "with plenty of evidence, the intervals are at most a tenth wider than the rows' average has" (
+  kinds: [Visit; 5],
+) {
+  // Each kind agrees at least 30 times, and just as often as its odds say.
+  var all = List<Visit>()
+  for kind in kinds {
+    if kind.chance() == 0.0 { continue }
+    cases = (30.0 / kind.chance() / 16.0).ceil() * 16.0
+    for i in 0..(cases.to_int() else panic("too many cases")) {
+      all.push(Visit { ..kind, is_lucky: F64(i) < cases * kind.odds.coupon })
+    }
+  }
+
+  if all.is_empty() { return }
+  estimate = estimate_in(evaluate(offers(), all.map(visit => visit.case()), any_i8).finding)
+  averaged = rows_intervals(all)
+  for i, figure in [estimate.reward, estimate.gain] {
+    expect width_of(figure) <= 1.1 * (averaged[i].high - averaged[i].low)
+  }
 }
 
 test "neither order nor an unsupported case's reward moves an estimate" (
