@@ -51,6 +51,11 @@ test "so does the same plan with a row for each store" {
   }
 }
 
+test "true probabilities aren't blamed for a small row's luck" {
+  (rows, log) = each((400, stores_log()), (100, seldom_tried_log()))
+  expect estimate_in(evaluate(coupons_for_all(rows), log).finding).warnings == []
+}
+
 test "cutting a table into rows doesn't add effective cases, or change what a cap does" {
   options = Options { ..zero_to_one, weight_cap: each(none, some(1.0), some(5.0)) }
   whole = estimate_in(evaluate(coupons_for_all(0), stores_log(), options).finding)
