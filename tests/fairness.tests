@@ -1,5 +1,6 @@
-// However finely a table is divided, its estimate mustn't lean, or look surer than the log allows.
-import rule_replay { Case, evaluate }
+// However finely a table is divided, its estimate mustn't lean, look surer than the log allows, or
+// carry the wrong warning.
+import rule_replay { Case, Estimate, evaluate }
 import ./helpers { coupons_for_all, estimate_in, holds, logged, shoppers, zero_to_one }
 
 // The old rules roll a four-sided die, and give a coupon on this many of its sides.
@@ -24,29 +25,50 @@ fn one_run(store: Store, rolls: Size, tier: Str) -> List<Case> {
   })
 }
 
-// A log in which every run of luck turns up just as often as it should has no noise in it.
-test "with a row for every run of luck, the overall estimate is what the covered cases would earn" (
-  first: Store,
-  second: Store,
-) {
-  runs = 4.pow(3)
-  var log = List<Case>(), covered = 0, sales = 0
-  for row in 0..2 * runs {
-    store = if row < runs { first } else { second }
-    cases = one_run(store, row, "{row}")
-    if cases.any(case => case.action == "coupon") {
-      covered += store.size
-      sales += store.count(shopper => shopper.buys_with)
-    }
+const runs = 4.pow(3)
 
-    log += cases
+// Gives each store a row for every run of luck. Each turns up just as often as it should, so the
+// log has no noise in it.
+fn every_run(stores: [Store]) -> List<List<Case>> {
+  List.filled_by(stores.size * runs, row => one_run(stores[row / runs], row, "{row}"))
+}
+
+fn overall_for(rows: [List<Case>]) -> Estimate {
+  estimate_in(
+    evaluate(coupons_for_all(rows.size), rows.flat_map(cases => cases), zero_to_one).finding
+  )
+}
+
+test "with no noise, the overall estimate is what the covered cases would earn" (
+  stores: [Store; 2],
+) {
+  rows = every_run(stores)
+  var covered = 0, sales = 0
+  for row, cases in rows {
+    if cases.any(case => case.action == "coupon") {
+      covered += cases.size
+      sales += stores[row / runs].count(shopper => shopper.buys_with)
+    }
   }
 
-  overall = estimate_in(evaluate(coupons_for_all(2 * runs), log, zero_to_one).finding)
+  overall = overall_for(rows)
   expect overall.cases == covered
 
   // It may be off by as much as one row is worth, since that fades as rows are added.
   expect overall.reward.value.is_near(F64(sales) / F64(covered), 3.0 / F64(covered))
+}
+
+fn doubts_weights(estimate: Estimate) -> Bool {
+  estimate.warnings.any(warning => warning is :weights_dont_add_up(_))
+}
+
+test "with no noise, the weights are doubted only if the probabilities are wrong" (store: Store) {
+  var rows = every_run([store])
+  expect not doubts_weights(overall_for(rows))
+
+  // Now each row also has three cases that are said to be coin tosses, and all got a coupon.
+  for row, edit cases in rows { cases += shoppers("{row}", 3, 0.5, "coupon", 0) }
+  expect doubts_weights(overall_for(rows))
 }
 
 type Few = Int where 0 <= it <= 5
