@@ -38,4 +38,5 @@ None.
 - Effective cases are worked out from the capped weights, and rounded before they're compared with
   `min_effective_cases`.
 - The weights "don't add up" if they miss the number of cases by over 5%, counting only the rows that
-  are off by more than three standard deviations.
+  are off by more than three standard deviations. Rows with under a quarter of the cases count as one
+  row, apart from any that's further off than its own chances could explain.

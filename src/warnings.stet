@@ -4,11 +4,22 @@ import ./pool { Pool }
 import ./report { Warning }
 import ./sample { Sample }
 
-// A row's weights are taken to be off if they're this many standard deviations from its size.
+// Weights are taken to be off if they're this many standard deviations from the number of cases.
 const surprising_deviations = 3.0
 
 // In a large log even a slight mismatch is surprising, but it hardly moves the estimate.
 const harmless_mismatch = 0.05
+
+// A row with this share of the cases is too large for the others to make up for its luck.
+const large_share = 0.25
+
+// The cases that agree stand for all the others, so their weights should add up to about that many.
+data Tally {
+  cases: F64 = 0.0,
+  least_weight: F64 = 0.0,
+  most_weight: F64 = 0.0,
+  variance: F64 = 0.0,
+}
 
 // Returns how many equally weighted cases would give as steady an estimate (Kish's formula).
 pub fn effective_cases(pool: Pool) -> F64 {
@@ -26,7 +37,7 @@ pub fn warnings_for(pool: Pool, uncapped: Pool, min_effective_cases: Int) -> Lis
     warnings.push(:few_cases_dominate(heaviest_case, share))
   }
 
-  mismatch = uncapped.rows.sum(row => row.share * weight_mismatch(row))
+  mismatch = weight_mismatch(uncapped.rows)
   if mismatch > harmless_mismatch { warnings.push(:weights_dont_add_up(mismatch)) }
   warnings
 }
@@ -47,11 +58,50 @@ fn heaviest(pool: Pool) -> (Size, F64) {
   (position, largest)
 }
 
-// The cases that agree stand for all of a row's, so their weights should add up to about its size.
-// Returns the difference as a fraction of that size, or 0 if luck would explain it.
-fn weight_mismatch(row: Sample) -> F64 {
-  size = row.size()
-  difference = (row.total_weight - size).abs()
-  variance = math.sum_of(row.observations, seen => seen.weight() * (seen.weight() - 1.0))
-  if difference > surprising_deviations * variance.sqrt() { difference / size } else { 0.0 }
+// Returns how far the weights are from the number of cases, as a fraction of it. A small row often
+// has none of its unlikely cases, or one too many, so small rows are judged together. But one that
+// its own chances can't explain is kept apart, where another's opposite fault can't cancel it.
+fn weight_mismatch(rows: [Sample]) -> F64 {
+  var gaps = 0.0, together = Tally {}
+  for row in rows {
+    if row.share >= large_share {
+      gaps += Tally.of(row, 1.0, 1.0).gap()
+      continue
+    }
+
+    // Only the rows that had evidence are here, so each is scaled by its chance of that. It's as
+    // high as the sum of its cases' chances if the old rules spread their tries evenly over rows.
+    most_chance = min(1.0, math.sum_of(row.observations, seen => seen.chance))
+    tally = Tally.of(row, row.chance_of_evidence, most_chance)
+    possible = math.sum_of(row.observations, seen => row.chance_of_evidence / seen.chance - 1.0)
+    gap = Tally { ..tally, variance: max(tally.variance, possible) }.gap()
+    if gap > 0.0 { gaps += gap } else { together.add(tally) }
+  }
+
+  (gaps + together.gap()) / rows.sum(row => row.size())
+}
+
+fn Tally.of(row: Sample, least_scale: F64, most_scale: F64) -> Tally {
+  Tally {
+    cases: row.size(),
+    least_weight: least_scale * row.total_weight,
+    most_weight: most_scale * row.total_weight,
+    variance: math.sum_of(row.observations, seen => {
+      weight = least_scale * seen.weight()
+      weight * (weight - 1.0)
+    }),
+  }
+}
+
+fn Tally.add(edit self, other: Tally) {
+  @cases += other.cases
+  @least_weight += other.least_weight
+  @most_weight += other.most_weight
+  @variance += other.variance
+}
+
+// Returns how many cases the weights are off by, or 0 if luck would explain it.
+fn Tally.gap(self) -> F64 {
+  difference = max(0.0, max(@least_weight - @cases, @cases - @most_weight))
+  if difference.powi(2) > surprising_deviations.powi(2) * @variance { difference } else { 0.0 }
 }

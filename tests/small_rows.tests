@@ -88,7 +88,7 @@ test "a difference between two well-tried rows isn't taken for noise" {
 
 // Half of the shoppers were never tried, so coupons could sell to anything from 0.5 to 1 of them
 // all.
-test "a kind of case that no store tried leaves the interval wide" {
+test "a kind of case that no store tried leaves the interval wide, and is warned about" {
   var log = List<Case>()
   for store in 0..400 {
     log += shoppers("{store}", 5, 1.0, "coupon", 5) + shoppers("{store}", 5, 0.0001, "nothing", 0)
@@ -96,4 +96,5 @@ test "a kind of case that no store tried leaves the interval wide" {
 
   overall = estimate_in(evaluate(coupons_for_all(400), log, zero_to_one).finding)
   expect holds(overall.reward, 0.5) and holds(overall.gain, 0.0)
+  expect overall.warnings == [:weights_dont_add_up(0.5)]
 }

@@ -1,5 +1,5 @@
 import rule_replay { Case, Estimate, Options, evaluate }
-import ./helpers { estimate_in, is_close, logged, offers }
+import ./helpers { coupons_for_all, estimate_in, is_close, logged, offers }
 
 fn overall(log: [Case], options: Options = Options {}) -> Estimate {
   estimate_in(evaluate(offers(), log, options).finding)
@@ -56,4 +56,32 @@ test "probabilities that don't fit what was done are warned about, and ordinary 
 test "a row with too much weight doesn't excuse one with too little" {
   estimate = overall(batch("gold", 1000, 0.5, 750) + batch("blue", 1000, 0.5, 250))
   expect estimate.warnings == [:weights_dont_add_up(0.5)]
+}
+
+test "nor does it when there are many such rows" {
+  var log = List<Case>()
+  for row in 0..20 {
+    log += batch("{row}", 200, 0.5, if row < 10 { 150 } else { 50 })
+  }
+
+  expect estimate_in(evaluate(coupons_for_all(20), log).finding).warnings
+    == [:weights_dont_add_up(0.5)]
+}
+
+test "a large row that was half untried isn't excused by another's heavy weights" {
+  log = batch("gold", 500, 0.5, 250) + batch("gold", 500, 0.0001, 0) + batch("blue", 1000, 0.01, 10)
+  expect overall(log).warnings.has(:weights_dont_add_up(0.25))
+}
+
+test "a few cases dominate even if each has a row of its own" {
+  var log = List<Case>()
+  for row in 0..29 { log += batch("{row}", 10, 0.1, 1) }
+  expect estimate_in(evaluate(coupons_for_all(29), log).finding).warnings
+    is [:few_cases_dominate(0, _)]
+}
+
+test "old rules that tried just one case in ten in every row aren't doubted" {
+  var log = List<Case>()
+  for row in 0..200 { log += batch("{row}", 10, 0.1, 1) }
+  expect estimate_in(evaluate(coupons_for_all(200), log).finding).warnings == []
 }
