@@ -29,7 +29,7 @@ fn estimate_for(groups: [Group], options: Options, yardstick: Yardstick?) -> Est
   pool = Pool.of(groups, options.weight_cap)
 
   // Capped weights would give a narrower interval around a biased value, and so a false confidence.
-  uncapped = Pool.of(groups, none)
+  uncapped = if options.weight_cap is none { copy pool } else { Pool.of(groups, none) }
   intervals = yardstick.map(known => known.intervals(uncapped))
 
   Estimate {

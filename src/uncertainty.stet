@@ -4,6 +4,7 @@
 // has no width if they all had the same reward, and can't tell that a kind of case was missed. So
 // each end here also allows for one more agreeing case, with a heavy weight and the most extreme
 // reward on that side. The allowance fades as the evidence grows.
+import sorted
 import ./pool { Pool }
 import ./report { Interval }
 
@@ -105,7 +106,7 @@ fn allowance_toward(extreme: F64, pool: Pool) -> F64 {
 // at least their stakes together. The smallest chance alone would overstate that, since one very
 // unlikely case is still only one case.
 fn missable_stake(take stakes: List<Stake>) -> F64 {
-  stakes.sort_by(stake => -stake.weighted)
+  sorted.sort_unstable(edit stakes, (a, b) => a.weighted > b.weighted)
   var together = 0.0, most = 0.0
   for stake in stakes {
     together += stake.alone
