@@ -33,7 +33,6 @@ None.
   estimate that falls outside it.
 - The warning that a few cases dominate is about weights. One huge reward widens the interval, but
   doesn't cause a warning.
-- The overall effective cases, warnings and capping go by each case's part of the overall estimate.
 - A cap is compared with 1 over a case's chance, so it cuts the same cases overall as in the rows.
 - Effective cases are worked out from the capped weights, and rounded before they're compared with
   `min_effective_cases`.
