@@ -3,7 +3,8 @@
 // The usual interval, a few standard errors each way, only knows about the cases that agreed. It
 // has no width if they all had the same reward, and can't tell that a kind of case was missed. So
 // each end here also allows for one more agreeing case, with a heavy weight and the most extreme
-// reward on that side. The allowance fades as the evidence grows.
+// reward on that side. The gain's also allow for one more case in which the old rules did something
+// else, since its rewards can be just as rare. The allowance fades as the evidence grows.
 import sorted
 import ./pool { Pool }
 import ./report { Interval }
@@ -15,6 +16,9 @@ pub data Intervals { reward: Interval, gain: Interval }
 
 // How far an estimate could move each way because of cases that the log happened to miss.
 data Allowance { down: F64, up: F64 }
+
+// How far missed cases could move each side of the comparison toward an extreme reward.
+data Reach { reward: F64, logged_reward: F64 }
 
 // How far a case would move an estimate if it had an extreme reward.
 data Stake {
@@ -36,15 +40,19 @@ pub fn shows_range(seen: Interval, cases: Size, confidence: F64) -> Bool {
 pub fn Yardstick.intervals(self, pool: Pool) -> Intervals {
   gain = pool.reward - pool.logged_reward
   (reward_error, gain_error) = standard_errors(pool)
-  allowance = Allowance {
-    down: allowance_toward(@reward_range.low, pool),
-    up: allowance_toward(@reward_range.high, pool),
+  (low, high) = (reach_toward(@reward_range.low, pool), reach_toward(@reward_range.high, pool))
+  reward_allowance = Allowance { down: low.reward, up: high.reward }
+
+  // The gain falls if the table earns less, or if the old rules earn more.
+  gain_allowance = Allowance {
+    down: max(low.reward, high.logged_reward),
+    up: max(high.reward, low.logged_reward),
   }
 
   span = @reward_range.high - @reward_range.low
   Intervals {
-    reward: @around(pool.reward, reward_error, allowance, @reward_range),
-    gain: @around(gain, gain_error, allowance, Interval { low: -span, high: span }),
+    reward: @around(pool.reward, reward_error, reward_allowance, @reward_range),
+    gain: @around(gain, gain_error, gain_allowance, Interval { low: -span, high: span }),
   }
 }
 
@@ -83,13 +91,17 @@ fn standard_errors(pool: Pool) -> (F64, F64) {
 // Returns how far what the log may have missed could move an estimate toward an extreme reward.
 // It's as far as any case that agreed could, or a fluke would leave a narrow interval around its
 // own reward. The rows are taken together, since they may all have missed the same kind of case.
-fn allowance_toward(extreme: F64, pool: Pool) -> F64 {
-  var most = 0.0, untried = List<Stake>()
+// The old rules' reward isn't weighted, so there a missed case counts only for itself.
+fn reach_toward(extreme: F64, pool: Pool) -> Reach {
+  var most = 0.0, most_logged = 0.0, untried = List<Stake>()
   for row in pool.rows {
     share_per_weight = row.counted_cases() / pool.counted_cases / row.total_weight
     share_alone = row.blend(share_per_weight, 1.0 / pool.counted_cases)
+    case_share = row.share / row.size()
     for seen in row.observations {
       distance = (extreme - pool.guess_for(row, seen)).abs()
+      if seen.chance < 1.0 { most_logged = max(most_logged, distance * case_share) }
+
       weighted = distance * min(1.0, share_per_weight / seen.chance)
       if seen.agrees {
         most = max(most, weighted)
@@ -99,7 +111,7 @@ fn allowance_toward(extreme: F64, pool: Pool) -> F64 {
     }
   }
 
-  max(most, missable_stake(untried))
+  Reach { reward: max(most, missable_stake(untried)), logged_reward: most_logged }
 }
 
 // If k cases each had at most one chance in k, they could easily all have been missed, so this is

@@ -1,10 +1,7 @@
 // Draws many logs from worlds whose true answers are known, and counts the intervals that miss.
 import random
 import rule_replay { Case, evaluate }
-import ./helpers { coupons_for_all, estimate_in, holds, logged, width_of, zero_to_one }
-
-// A shopper buys with one probability if given a coupon, and with another if not.
-data Kind { coupon_chance: F64, buys_with: F64, buys_without: F64 }
+import ./helpers { Kind, coupons_for_all, estimate_in, holds, kind, width_of, zero_to_one }
 
 // In each row, each shopper is of any of the kinds, with even odds.
 data World { rows: Size, cases_per_row: Size, kinds: List<Kind> }
@@ -44,23 +41,11 @@ fn World.score(self) -> Score {
 fn World.draw_log(self, edit rng: random.Rng) -> List<Case> {
   var log = List<Case>()
   for i in 0..@rows * @cases_per_row {
-    kind = @kinds[rng.below(@kinds.size)]
-    (action, buys) = if rng.chance(kind.coupon_chance) {
-      ("coupon", kind.buys_with)
-    } else {
-      ("nothing", kind.buys_without)
-    }
-
-    log.push(
-      logged("{i % @rows}", kind.coupon_chance, action, if rng.chance(buys) { 1.0 } else { 0.0 })
-    )
+    shopper = @kinds[rng.below(@kinds.size)]
+    log.push(shopper.visit("{i % @rows}", edit rng))
   }
 
   log
-}
-
-fn kind(coupon_chance: F64, buys_with: F64, buys_without: F64) -> Kind {
-  Kind { coupon_chance, buys_with, buys_without }
 }
 
 test "with plenty of evidence, estimates center on the truth, and intervals are honest but tight" {
@@ -94,4 +79,11 @@ test "with many small rows, estimates center on the truth, and intervals are hon
   score = World { rows, cases_per_row, kinds }.score()
   expect score.mean_reward.is_near(0.5, 0.03)
   expect score.reward_misses <= most_misses and score.gain_misses <= most_misses
+}
+
+test "the gain's interval stays honest where it's the old rules' rewards that seldom vary" {
+  set_time_limit(120s)
+  (rows, cases_per_row) = each((1, 300), (20, 15))
+  shopper = each(kind(0.8, 0.0, 0.02), kind(0.8, 1.0, 0.98), kind(0.99, 1.0, 0.5))
+  expect World { rows, cases_per_row, kinds: [shopper] }.score().gain_misses <= most_misses
 }

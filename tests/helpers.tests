@@ -1,4 +1,5 @@
 // A table and cases that the other tests share.
+import random
 import rule_replay { Case, Estimate, Figure, Finding, Interval, Options, Row, RuleTable, Value }
 
 pub const zero_to_one = Options { reward_range: Interval { low: 0.0, high: 1.0 } }
@@ -39,6 +40,24 @@ pub fn logged(tier: Str, coupon_chance: F64, action: Str, reward: F64) -> Case {
 // Cases that all had the same chance of a coupon and got the same action. The first few earn 1.
 pub fn shoppers(tier: Str, cases: Size, chance: F64, action: Str, sales: Size) -> List<Case> {
   List.filled_by(cases, i => logged(tier, chance, action, if i < sales { 1.0 } else { 0.0 }))
+}
+
+// A shopper buys with one probability if given a coupon, and with another if not.
+pub data Kind { coupon_chance: F64, buys_with: F64, buys_without: F64 }
+
+pub fn kind(coupon_chance: F64, buys_with: F64, buys_without: F64) -> Kind {
+  Kind { coupon_chance, buys_with, buys_without }
+}
+
+// Draws what the old rules did for one such shopper, and what came of it.
+pub fn Kind.visit(self, tier: Str, edit rng: random.Rng) -> Case {
+  (action, buys) = if rng.chance(@coupon_chance) {
+    ("coupon", @buys_with)
+  } else {
+    ("nothing", @buys_without)
+  }
+
+  logged(tier, @coupon_chance, action, if rng.chance(buys) { 1.0 } else { 0.0 })
 }
 
 pub fn estimate_in(finding: Finding) -> Estimate {

@@ -1,5 +1,5 @@
 import rule_replay { Case, Figure, Interval, InvalidCase, Options, Replay, evaluate }
-import ./helpers { estimate_in, interval_of, is_close, logged, offers, zero_to_one }
+import ./helpers { estimate_in, interval_of, is_close, logged, offers, shoppers, zero_to_one }
 
 fn reward_for(log: [Case], options: Options = Options {}) -> Figure {
   estimate_in(evaluate(offers(), log, options).finding).reward
@@ -66,4 +66,22 @@ test "a confidence that isn't between 0 and 1 is refused" {
 test "a range that's empty or endless is refused" {
   reward_range = Interval { low: 0.0, high: each(0.0, -1.0, F64.infinity(), F64.nan()) }
   expect Replay.new(offers(), Options { reward_range }) fails :bad_reward_range
+}
+
+// One sale among the sixty who went without would have made the gain negative.
+test "sixty cases with no sale don't show that the old rules' other action never makes one" {
+  log = shoppers("gold", 240, 0.8, "coupon", 0) + shoppers("gold", 60, 0.8, "nothing", 0)
+  gain = interval_of(estimate_in(evaluate(offers(), log, zero_to_one).finding).gain)
+  expect gain.low.is_near(-3.0 / 300.0, 0.0002)  // The rule of three again.
+}
+
+test "nor do sixty sales show that it always does" {
+  log = shoppers("gold", 240, 0.8, "coupon", 240) + shoppers("gold", 60, 0.8, "nothing", 60)
+  gain = interval_of(estimate_in(evaluate(offers(), log, zero_to_one).finding).gain)
+  expect gain.high.is_near(3.0 / 300.0, 0.0002)
+}
+
+test "but the gain allows for no other action if the old rules never had one" {
+  log = shoppers("gold", 300, 1.0, "coupon", 0)
+  expect interval_of(estimate_in(evaluate(offers(), log, zero_to_one).finding).gain).low == 0.0
 }

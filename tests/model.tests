@@ -242,9 +242,19 @@ fn model_end(mean: F64, values: [F64], allowance: F64, direction: F64) -> F64 {
 
 const any_i8 = Options { reward_range: Interval { low: -128.0, high: 127.0 } }
 
+// How far the old rules' reward would move if a visit got another action, and earned `extreme`.
+fn old_rules_allowance(visits: [Visit], guesses: [F64], extreme: F64) -> F64 {
+  moves = List.filled_by(visits.size, i => {
+    if visits[i].chance() == 1.0 { 0.0 } else { (extreme - guesses[i]).abs() / F64(visits.size) }
+  })
+
+  moves.max() else 0.0
+}
+
 // Returns the reward's interval and the gain's.
 fn intervals_from(
   visits: [Visit],
+  guesses: [F64],
   reward: F64,
   rewards: [F64],
   down: F64,
@@ -252,21 +262,24 @@ fn intervals_from(
 ) -> [Interval; 2] {
   gain = reward - visits.sum(visit => F64(visit.reward)) / F64(visits.size)
   gains = List.filled_by(visits.size, i => rewards[i] - F64(visits[i].reward))
+  gain_down = max(down, old_rules_allowance(visits, guesses, 127.0))
+  gain_up = max(up, old_rules_allowance(visits, guesses, -128.0))
   [
     Interval {
       low: max(-128.0, model_end(reward, rewards, down, -1.0)),
       high: min(127.0, model_end(reward, rewards, up, 1.0)),
     },
     Interval {
-      low: max(-255.0, model_end(gain, gains, down, -1.0)),
-      high: min(255.0, model_end(gain, gains, up, 1.0)),
+      low: max(-255.0, model_end(gain, gains, gain_down, -1.0)),
+      high: min(255.0, model_end(gain, gains, gain_up, 1.0)),
     },
   ]
 }
 
 fn model_intervals(visits: [Visit]) -> [Interval; 2] {
   (down, up) = (model_allowance(visits, -128.0), model_allowance(visits, 127.0))
-  intervals_from(visits, model_reward(visits, no_cap), filled_in(visits), down, up)
+  reward = model_reward(visits, no_cap)
+  intervals_from(visits, model_guesses(visits), reward, filled_in(visits), down, up)
 }
 
 // The intervals of one row's own estimate, or of the average of several.
@@ -279,7 +292,8 @@ fn rows_intervals(visits: [Visit]) -> [Interval; 2] {
   }
 
   (down, up) = (rows_allowance(visits, -128.0), rows_allowance(visits, 127.0))
-  intervals_from(in_order, rewards.sum() / F64(visits.size), rewards, down, up)
+  guesses = in_order.map(visit => row_reward(visit.row(visits)))
+  intervals_from(in_order, guesses, rewards.sum() / F64(visits.size), rewards, down, up)
 }
 
 fn expect_intervals(finding: Finding, expected: [Interval; 2]) {
