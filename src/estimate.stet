@@ -26,10 +26,11 @@ fn estimate_for(groups: [Group], options: Options, yardstick: Yardstick?) -> Est
   claim (if result.capping is some(capping) { capping.cases.size } else { 0 })
     == groups.sum(group => group.capped(options.weight_cap))
 
-  pool = Pool.of(groups, options.weight_cap)
+  range = yardstick?.reward_range
+  pool = Pool.of(groups, options.weight_cap, range)
 
   // Capped weights would give a narrower interval around a biased value, and so a false confidence.
-  uncapped = if options.weight_cap is none { copy pool } else { Pool.of(groups, none) }
+  uncapped = if options.weight_cap is none { copy pool } else { Pool.of(groups, none, range) }
   intervals = yardstick.map(known => known.intervals(uncapped))
 
   Estimate {

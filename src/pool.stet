@@ -9,6 +9,7 @@
 // a leave-one-out doubly robust estimate). The guesses are made of the rewards that agreed, so it
 // comes to a weighted mean of those, with each weight multiplied by `Sample.adjustment`.
 import ./groups { Group, Observation }
+import ./report { Interval }
 import ./sample { Sample, samples_of }
 
 pub data Pool {
@@ -18,7 +19,7 @@ pub data Pool {
   logged_reward: F64,
 }
 
-pub fn Pool.of(groups: [Group], cap: F64?) -> Pool {
+pub fn Pool.of(groups: [Group], cap: F64?, reward_range: Interval?) -> Pool {
   rows = samples_of(groups, cap)
   counted_cases = rows.sum(row => row.counted_cases())
   reward = rows.sum(row => {
@@ -26,7 +27,17 @@ pub fn Pool.of(groups: [Group], cap: F64?) -> Pool {
   })
 
   logged_reward = rows.sum(row => row.share * row.logged_reward)
-  Pool { rows, counted_cases, reward, logged_reward }
+  Pool {
+    rows,
+    counted_cases,
+    reward: within(reward_range, reward),
+    logged_reward: within(reward_range, logged_reward),
+  }
+}
+
+// A mean of rewards can only leave their range by rounding, as when it makes a rate just over 1.
+fn within(range: Interval?, mean: F64) -> F64 {
+  if range is some(known) { mean.clamp(known.low, known.high) } else { mean }
 }
 
 // Returns a case's part of the whole estimate. The parts of all the rows' cases add up to 1.

@@ -1,0 +1,80 @@
+// What has to be true of every estimate, whatever its formula, on logs whose numbers don't round
+// neatly.
+import random
+import rule_replay { Case, Estimate, Interval, Options, evaluate }
+import ./helpers { coupons_for_all, estimate_in, interval_of, logged }
+
+const rows = 6
+const chances = [0.0, 1e-9, 0.013, 0.1, 0.3, 0.7, 0.99, 1.0]
+const range = Interval { low: 0.1, high: 0.7 }
+
+// In two logs of three, every reward is at one end of the range, where rounding could cross it.
+fn draw_log(seed: Int) -> List<Case> {
+  var rng = random.new(seed), log = List<Case>()
+  style = rng.below(3)
+  for _ in 0..rng.below(60) {
+    chance = chances[rng.below(chances.size)]
+    is_given = chance == 1.0 or (chance > 0.0 and rng.chance(0.5))
+    reward = match style {
+      0 => range.low
+      1 => range.high
+      else => range.low + 0.5 * rng.float()
+    }
+
+    tier = min(rng.below(rows + 1), rng.below(rows + 1))
+    log.push(logged("{tier}", chance, if is_given { "coupon" } else { "nothing" }, reward))
+  }
+
+  log
+}
+
+fn estimates_for(log: [Case], options: Options) -> List<Estimate> {
+  report = evaluate(coupons_for_all(rows), log, options)
+  findings = report.rows.map(row => row.finding) + [report.finding]
+  findings.filter(finding => finding is not :no_evidence(_)).map(estimate_in)
+}
+
+test "a reward and its interval stay inside the range of rewards" (seed: Int) {
+  options = Options { reward_range: range, weight_cap: each(none, some(3.0)) }
+  for estimate in estimates_for(draw_log(seed), options) {
+    interval = interval_of(estimate.reward)
+    expect range.low <= interval.low <= estimate.reward.value <= interval.high <= range.high
+    expect range.low <= estimate.logged_reward <= range.high
+  }
+}
+
+test "rounding doesn't take a mean past the end of the range" {
+  log = List.filled(each(1..30), logged("0", 0.3, "coupon", range.high))
+  for estimate in estimates_for(log, Options { reward_range: range }) {
+    expect interval_of(estimate.reward).high == range.high and estimate.logged_reward <= range.high
+  }
+}
+
+test "an estimate is among the rewards that agreed, however wide the range is" (seed: Int) {
+  log = draw_log(seed)
+  agreed = log.filter(case => case.action == "coupon").map(case => case.reward)
+  (least, most) = (agreed.min() else return, agreed.max() else return)
+  options = Options {
+    reward_range: Interval { low: -9.0, high: 9.0 },
+    weight_cap: each(none, some(3.0)),
+  }
+
+  for estimate in estimates_for(log, options) {
+    expect least - 1e-12 <= estimate.reward.value <= most + 1e-12
+    expect 1.0 - 1e-12 <= estimate.effective_cases <= F64(agreed.size) + 1e-12
+  }
+}
+
+test "every interval has some width, and a cap only ever stretches it" (seed: Int) {
+  log = draw_log(seed)
+  plain = estimates_for(log, Options { reward_range: range })
+  capped = estimates_for(log, Options { reward_range: range, weight_cap: each(1.0, 3.0, 50.0) })
+  expect capped.size == plain.size
+  for i, estimate in plain {
+    for (before, after) in [(estimate.reward, capped[i].reward), (estimate.gain, capped[i].gain)] {
+      expect interval_of(before).low < interval_of(before).high
+      expect interval_of(after).low == min(interval_of(before).low, after.value)
+      expect interval_of(after).high == max(interval_of(before).high, after.value)
+    }
+  }
+}
