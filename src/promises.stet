@@ -2,12 +2,26 @@
 // and are never compiled.
 import ./cases { Case }
 import ./report { Counts, Finding, Report, RowReport }
-import ./rules { RuleTable }
+import ./rules { Condition, Facts, RuleTable }
+
+// What each condition means.
+pub spec fn meets(facts: Facts, test: Condition) -> Bool {
+  match test {
+    :equals(fact, wanted) => facts.get(fact) is some(:text(text)) and text == wanted
+    :one_of(fact, wanted) => facts.get(fact) is some(:text(text)) and wanted.has(text)
+    :at_least(fact, bound) => facts.get(fact) is some(:number(number)) and bound <= number
+    :above(fact, bound) => facts.get(fact) is some(:number(number)) and bound < number
+    :at_most(fact, bound) => facts.get(fact) is some(:number(number)) and number <= bound
+    :below(fact, bound) => facts.get(fact) is some(:number(number)) and number < bound
+    :is_blank(fact) => facts.get(fact) is some(:blank)
+  }
+}
 
 pub spec fn proposed_action(rules: RuleTable, row: Int) -> Text {
   if rules.rows.get(row) is some(found) { found.action } else { rules.default_action }
 }
 
+// The claims of `row_for` say exactly which row that is, in terms of `meets`.
 pub spec fn belongs(case: Case, rules: RuleTable, row: Int) -> Bool {
   rules.row_for(case.facts) == row
 }

@@ -1,4 +1,5 @@
 // A proposed rule table, and which of its rows a case belongs to.
+import ./promises { meets }
 
 // A fact that was known when a decision was made. One that had no value is `:blank`.
 pub type Value = number(F64) | text(Text) | blank
@@ -25,11 +26,11 @@ pub data RuleTable { rows: List<Row>, default_action: Text }
 pub fn RuleTable.row_for(self, facts: Facts) -> Size {
   claim result <= @rows.size
   claim if result < @rows.size {
-    every test in @rows[result].when { test.holds(facts) }
+    every test in @rows[result].when { meets(facts, test) }
   }
 
   claim every earlier in @rows[..result] {
-    any test in earlier.when { not test.holds(facts) }
+    any test in earlier.when { not meets(facts, test) }
   }
 
   @rows.find_where(row => row.when.all(test => test.holds(facts))) else @rows.size
@@ -43,6 +44,8 @@ pub fn RuleTable.action_at(self, row: Size) -> Str {
 }
 
 fn Condition.holds(self, facts: Facts) -> Bool {
+  claim result == meets(facts, self)
+
   value = facts.get(@fact()) else return false
   match self {
     :equals(_, wanted) => value is :text(text) and text == wanted
@@ -81,4 +84,17 @@ internal fn Condition.has_nan_bound(self) -> Bool {
     :at_least(_, bound) | :above(_, bound) | :at_most(_, bound) | :below(_, bound) => bound.is_nan()
     :equals(_, _) | :one_of(_, _) | :is_blank(_) => false
   }
+}
+
+// A table that splits its cases at a bound leaves no number on both sides of it, or on neither.
+pub proof fn a_bound_splits_numbers(facts: Facts, fact: Text, bound: F64) {
+  require facts.get(fact) is some(:number(number)) and not number.is_nan(), not bound.is_nan()
+  claim Condition.at_least(fact, bound).holds(facts) != Condition.below(fact, bound).holds(facts)
+  claim Condition.at_most(fact, bound).holds(facts) != Condition.above(fact, bound).holds(facts)
+}
+
+// A blank is never taken for 0 or for an empty text.
+pub proof fn a_blank_passes_only_is_blank(facts: Facts, test: Condition) {
+  require facts.get(test.fact()) is some(:blank)
+  claim test.holds(facts) == (test is :is_blank(_))
 }
