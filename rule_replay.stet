@@ -3,6 +3,7 @@
 
 pub module
 
+import ./src/acceptance { is_sound_setup, is_usable, setup_has }
 import ./src/cases
 import ./src/options
 import ./src/promises
@@ -38,6 +39,14 @@ pub type Capping = report.Capping
 // Judges a table by a whole log. It fails at the first case that can't be used.
 pub fn evaluate(proposal: RuleTable, log: [Case], chosen: Options = Options {}) -> Report
     fails InvalidSetup | InvalidCase {
+  claim succeeds
+    == (is_sound_setup(proposal, chosen)
+      and every case in log { is_usable(case, proposal, chosen) })
+  claim if fails InvalidSetup(problem) { setup_has(problem, proposal, chosen) }
+  claim if fails InvalidCase(refusal) {
+    log.find_where(case => not is_usable(case, proposal, chosen)) == refusal.position
+  }
+
   claim if succeeds { promises.counts_every_case(result, proposal, log) }
   claim if succeeds { promises.hides_no_gap(result) }
   claim if succeeds {

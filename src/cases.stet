@@ -1,4 +1,5 @@
 // A logged decision, and what makes one unusable.
+import ./acceptance { has_sound_probabilities, has_tested_facts, is_usable }
 import ./options { Options, largest_number }
 import ./rules { Facts, RuleTable }
 
@@ -44,6 +45,8 @@ pub fn Case.chance_of(self, action: Str) -> F64 { @probabilities.get(action) els
 
 // Returns the reason that a case can't be used to judge a table, if there is one.
 pub fn Case.fault(self, rules: RuleTable, options: Options) -> CaseFault? {
+  claim (result is none) == is_usable(self, rules, options)
+
   if not (@reward.abs() <= largest_number) { return :bad_reward(@reward) }
   if options.reward_range is some(range) and not (range.low <= @reward <= range.high) {
     return :reward_out_of_range(@reward)
@@ -53,8 +56,13 @@ pub fn Case.fault(self, rules: RuleTable, options: Options) -> CaseFault? {
 }
 
 fn Case.probability_fault(self, tolerance: F64) -> CaseFault? {
+  claim (result is none) == has_sound_probabilities(self, tolerance)
+
+  spec entries = @probabilities.entry_list()
   var total = 0.0
   for action, probability in @probabilities {
+    invariant identical(total, entries[..entries.size - _rest.size()].sum(entry => entry.value))
+
     if not (0.0 <= probability <= 1.0) { return :bad_probability(action) }
     total += probability
   }
@@ -67,6 +75,8 @@ fn Case.probability_fault(self, tolerance: F64) -> CaseFault? {
 
 // Without this check, a misspelled fact would quietly send a row's cases to the rows below it.
 fn Case.fact_fault(self, rules: RuleTable) -> CaseFault? {
+  claim (result is none) == has_tested_facts(self, rules)
+
   for row in rules.rows {
     for test in row.when {
       value = @facts.get(test.fact()) else return :missing_fact(test.fact())

@@ -80,3 +80,16 @@ test "a refusal says which case it was, and why" {
   expect "{InvalidCase { position: 7, fault: :bad_total(0.75) }}"
     == "case 7: the probabilities add up to 0.75, not 1 (see probability_tolerance)"
 }
+
+fn reason_for(fault: CaseFault) -> Text {
+  "{InvalidCase { position: 0, fault }}".trim_prefix("case 0: ")
+}
+
+test reason_for {
+  :missing_fact("cart")       => `the table tests "cart", which the case doesn't have`
+  :wrong_kind_of_fact("cart") => `"cart" isn't the kind of value that the table tests it as`
+  :bad_reward(2e100)          => "the reward is 2e+100, and has to be within 1e+100 of 0"
+  :reward_out_of_range(2.5)   => "the reward is 2.5, which is outside reward_range"
+  :bad_probability("a")       => `the probability of "a" isn't from 0 to 1`
+  :impossible_action("a")     => `"a" was taken, but its probability is 0 or nearly so`
+}

@@ -1,4 +1,5 @@
 // The choices that a caller can make, and what's wrong if a replay can't start.
+import ./acceptance { is_sound_setup, setup_has }
 import ./report { Interval }
 import ./rules { RuleTable }
 
@@ -42,6 +43,9 @@ pub InvalidSetup is Shown {
 }
 
 pub fn check_setup(rules: RuleTable, options: Options) fails InvalidSetup {
+  claim succeeds == is_sound_setup(rules, options)
+  claim if fails problem { setup_has(problem, rules, options) }
+
   for row in rules.rows {
     if row.when.any(test => test.has_nan_bound()) { fail :bad_bound(row.name) }
   }

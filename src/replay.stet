@@ -1,6 +1,7 @@
 // Sorts a log's cases into a table's rows, and reports on each.
 part proofs/replay
 
+import ./acceptance { is_sound_setup, is_usable, setup_has }
 import ./cases { Case, InvalidCase }
 import ./estimate { finding_for }
 import ./groups { Group, Observation, counts_of }
@@ -38,6 +39,8 @@ spec fn holds_row(group: Group, rules: RuleTable, row: Int, log: [Case]) -> Bool
 
 pub fn Replay.new(take rules: RuleTable, options: Options = Options {}) -> Replay
     fails InvalidSetup {
+  claim succeeds == is_sound_setup(old rules, options)
+  claim if fails problem { setup_has(problem, old rules, options) }
   claim if succeeds {
     identical(result.rules, old rules)
       and identical(result.options, options)
@@ -52,6 +55,8 @@ pub fn Replay.new(take rules: RuleTable, options: Options = Options {}) -> Repla
 // Adds the log's next case. One that's refused changes nothing, and so takes up no position.
 pub fn Replay.add(edit self, case: Case) fails InvalidCase {
   claim fails == (case.fault(@rules, @options) is not none)
+  claim succeeds == is_usable(case, @rules, @options)
+  claim if fails refusal { refusal.position == @log.size }
   claim if fails { identical(self, old self) } else { identical(@log, old @log + [case]) }
   claim identical(@rules, old @rules) and identical(@options, old @options)
 

@@ -1,4 +1,4 @@
-import rule_replay { Counts, InvalidCase, Options, Replay, evaluate }
+import rule_replay { Counts, InvalidCase, InvalidSetup, Options, Replay, evaluate }
 import ./helpers { logged, offers }
 
 test "each case is counted once, in its own row" {
@@ -54,4 +54,16 @@ test "the tolerance for rounded probabilities can be changed" {
 
   probability_tolerance = each(-0.1, 1.0, F64.nan())
   expect Replay.new(offers(), Options { probability_tolerance }) fails :bad_tolerance
+}
+
+test "a refused setup's message names what to change" {
+  (problem, name) = each(
+    (InvalidSetup.bad_bound("blue"), `"blue"`),
+    (InvalidSetup.bad_weight_cap, "weight_cap"),
+    (InvalidSetup.bad_confidence, "confidence"),
+    (InvalidSetup.bad_reward_range, "reward_range"),
+    (InvalidSetup.bad_tolerance, "probability_tolerance"),
+  )
+
+  expect "{problem}".contains(name)
 }
