@@ -47,6 +47,7 @@ pub fn evaluate(proposal: RuleTable, log: [Case], chosen: Options = Options {}) 
     log.find_where(case => not is_usable(case, proposal, chosen)) == refusal.position
   }
 
+  claim if succeeds { promises.names_every_row(result, proposal) }
   claim if succeeds { promises.counts_every_case(result, proposal, log) }
   claim if succeeds { promises.hides_no_gap(result) }
   claim if succeeds {

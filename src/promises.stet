@@ -40,6 +40,13 @@ pub spec fn is_agreed(case: Case, rules: RuleTable, row: Int) -> Bool {
   is_supported(case, rules, row) and case.action == proposed_action(rules, row)
 }
 
+// The positions of the cases that pass a test, in order.
+pub spec fn positions_of(log: [Case], is_wanted: fn(Case) -> Bool) -> [Int] {
+  last = log.last() else return []
+  earlier = positions_of(log[..log.size - 1], is_wanted)
+  if is_wanted(last) { earlier + [log.size - 1] } else { earlier }
+}
+
 // Whether `positions` has each of a row's unsupported cases, and no other.
 pub spec fn lists_unsupported(positions: [Size], rules: RuleTable, row: Int, log: [Case]) -> Bool {
   positions.size == log.count(case => is_unsupported(case, rules, row))
@@ -59,6 +66,21 @@ pub spec fn counts_row(line: RowReport, rules: RuleTable, row: Int, log: [Case])
     and line.counts.agreed == log.count(case => is_agreed(case, rules, row))
     and line.counts.unsupported == line.unsupported_cases.size
     and lists_unsupported(line.unsupported_cases, rules, row, log)
+}
+
+pub spec fn names_row(line: RowReport, rules: RuleTable, row: Int) -> Bool {
+  line.action == proposed_action(rules, row)
+    and if rules.rows.get(row) is some(found) {
+      line.name == found.name
+    } else {
+      line.name == "(default)"
+    }
+}
+
+// The report has the table's rows in order, and then the default, each with its name and action.
+pub spec fn names_every_row(report: Report, rules: RuleTable) -> Bool {
+  report.rows.size == rules.rows.size + 1
+    and every row, line in report.rows { names_row(line, rules, row) }
 }
 
 pub spec fn are_totals(counts: Counts, rows: [RowReport]) -> Bool {

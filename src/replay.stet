@@ -8,7 +8,8 @@ import ./groups { Group, Observation, counts_of }
 import ./options { InvalidSetup, Options, check_setup }
 import ./promises {
   adds_up, are_totals, belongs, counts_every_case, counts_row, coverable, disclosed, discloses_cap,
-  hides_no_gap, is_agreed, is_over_cap, lists_unsupported, owns_up,
+  hides_no_gap, is_agreed, is_over_cap, lists_unsupported, owns_up, is_supported, names_every_row,
+  names_row, positions_of, proposed_action,
 }
 import ./report { Interval, Report, RowReport }
 import ./rules { RuleTable }
@@ -26,6 +27,7 @@ pub type Replay {
   claim @size == @log.size
     and @size == @groups.sum(group => group.observations.size + group.unsupported.size)
   claim every row, group in @groups { holds_row(group, @rules, row, @log) }
+  claim every row, group in @groups { copies_row(group.observations, @rules, row, @log) }
   claim every row, group in @groups {
     group.capped(@options.weight_cap)
       == @log.count(case => is_over_cap(case, @rules, row, @options.weight_cap))
@@ -35,6 +37,22 @@ spec fn holds_row(group: Group, rules: RuleTable, row: Int, log: [Case]) -> Bool
   group.observations.size + group.unsupported.size == log.count(case => belongs(case, rules, row))
     and group.agreed() == log.count(case => is_agreed(case, rules, row))
     and lists_unsupported(group.unsupported, rules, row, log)
+}
+
+// Whether these are a row's supported cases, each once and in order, just as the log has them.
+spec fn copies_row(observations: [Observation], rules: RuleTable, row: Int, log: [Case]) -> Bool {
+  observations.map(seen => seen.position)
+      == positions_of(log, case => is_supported(case, rules, row))
+    and every seen in observations {
+      seen.position < log.size and copies(seen, log[seen.position], proposed_action(rules, row))
+    }
+}
+
+spec fn copies(seen: Observation, case: Case, proposed: Text) -> Bool {
+  case.probabilities.get(proposed) is some(chance)
+    and identical(seen.chance, chance)
+    and identical(seen.reward, case.reward)
+    and seen.agrees == (case.action == proposed)
 }
 
 pub fn Replay.new(take rules: RuleTable, options: Options = Options {}) -> Replay
@@ -81,6 +99,7 @@ pub fn Replay.add(edit self, case: Case) fails InvalidCase {
 
 // Reports on the cases that have been added so far.
 pub fn Replay.report(self) -> Report {
+  claim names_every_row(result, @rules)
   claim counts_every_case(result, @rules, @log)
   claim hides_no_gap(result)
   claim discloses_cap(result, @rules, @log, @options.weight_cap)
@@ -111,6 +130,7 @@ fn Replay.reward_range(self) -> Interval? {
 
 fn Replay.row_report(self, row: Size, yardstick: Yardstick?) -> RowReport {
   require row < @groups.size
+  claim names_row(result, @rules, row)
   claim counts_row(result, @rules, row, @log) and counts_group(result, @groups[row])
   claim owns_up(result.finding, result.counts, coverable(result))
   claim disclosed(result.finding) == @groups[row].capped(@options.weight_cap)
