@@ -2,7 +2,7 @@
 import ./groups { Group, capped_cases, counts_of }
 import ./options { Options }
 import ./pool { Pool }
-import ./promises { disclosed, owns_up }
+import ./promises { capping_in, disclosed, names_cap, owns_up }
 import ./report { Capping, Estimate, Figure, Finding, Interval }
 import ./sample { estimated_cases }
 import ./uncertainty { Yardstick }
@@ -10,7 +10,8 @@ import ./warnings { effective_cases, warnings_for }
 
 pub fn finding_for(groups: [Group], options: Options, yardstick: Yardstick?) -> Finding {
   claim owns_up(result, counts_of(groups), estimated_cases(groups))
-  claim disclosed(result) == groups.sum(group => group.capped(options.weight_cap))
+  claim disclosed(result) == groups.flat_map(group => group.capped(options.weight_cap))
+  claim names_cap(capping_in(result), options.weight_cap)
 
   counts = counts_of(groups)
   if counts.cases == 0 { return :no_evidence(:no_cases) }
@@ -23,8 +24,9 @@ pub fn finding_for(groups: [Group], options: Options, yardstick: Yardstick?) -> 
 
 fn estimate_for(groups: [Group], options: Options, yardstick: Yardstick?) -> Estimate {
   claim result.cases == estimated_cases(groups)
-  claim (if result.capping is some(capping) { capping.cases.size } else { 0 })
-    == groups.sum(group => group.capped(options.weight_cap))
+  claim (result.capping?.cases else [])
+    == groups.flat_map(group => group.capped(options.weight_cap))
+  claim names_cap(result.capping, options.weight_cap)
 
   range = yardstick?.reward_range
   pool = Pool.of(groups, options.weight_cap, range)
@@ -50,8 +52,8 @@ fn figure(value: F64, interval: Interval?) -> Figure {
 }
 
 fn capping_of(groups: [Group], cap: F64?, uncapped: Pool) -> Capping? {
-  claim (if result is some(capping) { capping.cases.size } else { 0 })
-    == groups.sum(group => group.capped(cap))
+  claim (result?.cases else []) == groups.flat_map(group => group.capped(cap))
+  claim names_cap(result, cap)
 
   cases = capped_cases(groups, cap)
   if cases.is_empty() { return none }

@@ -17,6 +17,13 @@ pub fn Observation.is_capped(self, cap: F64?) -> Bool {
 }
 
 pub fn Observation.capped_weight(self, cap: F64?) -> F64 {
+  // The cases that are listed as capped are cut to the cap, and no other case is changed.
+  claim if @is_capped(cap) {
+    identical(some(result), cap) and result < 1.0 / @chance
+  } else {
+    identical(result, if @agrees { 1.0 / @chance } else { 0.0 })
+  }
+
   if cap is some(most) and @is_capped(cap) { most } else { @weight() }
 }
 
@@ -29,8 +36,9 @@ pub fn Observation.reliance_on(self, row_weight: F64) -> F64 {
 pub fn Group.agreed(self) -> Size { @observations.count(seen => seen.agrees) }
 pub fn Group.has_evidence(self) -> Bool { @agreed() > 0 }
 
-pub spec fn Group.capped(self, cap: F64?) -> Int {
-  @observations.count(seen => seen.is_capped(cap))
+// The positions of the cases that count for less than their weight.
+pub spec fn Group.capped(self, cap: F64?) -> [Size] {
+  @observations.filter(seen => seen.is_capped(cap)).map(seen => seen.position)
 }
 
 // Counts the cases that an estimate can speak for.
@@ -40,7 +48,7 @@ pub fn Group.covered(self) -> Size {
 
 // Returns the positions of the cases whose weights are over the cap.
 pub fn capped_cases(groups: [Group], cap: F64?) -> List<Size> {
-  claim result.size == groups.sum(group => group.capped(cap))
+  claim result == groups.flat_map(group => group.capped(cap))
 
   var positions = List<Size>()
   for group in groups {

@@ -1,7 +1,7 @@
 // The terms that the claims are stated in. They speak only of the table, the log and the report,
 // and are never compiled.
 import ./cases { Case }
-import ./report { Counts, Finding, Report, RowReport }
+import ./report { Capping, Counts, Finding, Report, RowReport }
 import ./rules { Condition, Facts, RuleTable }
 
 // What each condition means.
@@ -42,6 +42,13 @@ pub spec fn is_agreed(case: Case, rules: RuleTable, row: Int) -> Bool {
 
 // The positions of the cases that pass a test, in order.
 pub spec fn positions_of(log: [Case], is_wanted: fn(Case) -> Bool) -> [Int] {
+  claim every at in result { 0 <= at < log.size and is_wanted(log[at]) }
+  claim every at, case in log {
+    if is_wanted(case) { result.has(at) }
+  }
+
+  claim every i in 1..result.size { result[i - 1] < result[i] }
+
   last = log.last() else return []
   earlier = positions_of(log[..log.size - 1], is_wanted)
   if is_wanted(last) { earlier + [log.size - 1] } else { earlier }
@@ -134,21 +141,30 @@ pub spec fn is_over_cap(case: Case, rules: RuleTable, row: Int, cap: F64?) -> Bo
     and 1.0 / chance > most
 }
 
-// How many capped cases a finding tells of.
-pub spec fn disclosed(finding: Finding) -> Int {
+pub spec fn capping_in(finding: Finding) -> Capping? {
   match finding {
-    :complete(estimate) | :partial(estimate) => {
-      if estimate.capping is some(capping) { capping.cases.size } else { 0 }
-    }
-    :no_evidence(_) => 0
+    :complete(estimate) | :partial(estimate) => estimate.capping
+    :no_evidence(_) => none
   }
 }
 
-// Each row, and the whole, tells of as many capped cases as it has weights over the cap.
+// The positions of the capped cases that a finding tells of.
+pub spec fn disclosed(finding: Finding) -> [Size] {
+  if capping_in(finding) is some(capping) { capping.cases } else { [] }
+}
+
+// A cap is only told of where it cut some case, and it's the one that was asked for.
+pub spec fn names_cap(capping: Capping?, cap: F64?) -> Bool {
+  if capping is some(told) { told.cases.size > 0 and identical(some(told.cap), cap) } else { true }
+}
+
+// Each row lists just the cases whose weights are over the cap, and the whole lists the rows'.
 pub spec fn discloses_cap(report: Report, rules: RuleTable, log: [Case], cap: F64?) -> Bool {
   identical(report.weight_cap, cap)
     and (every row, line in report.rows {
-      disclosed(line.finding) == log.count(case => is_over_cap(case, rules, row, cap))
+      disclosed(line.finding) == positions_of(log, case => is_over_cap(case, rules, row, cap))
+        and names_cap(capping_in(line.finding), cap)
     })
-    and disclosed(report.finding) == report.rows.sum(line => disclosed(line.finding))
+    and disclosed(report.finding) == report.rows.flat_map(line => disclosed(line.finding))
+    and names_cap(capping_in(report.finding), cap)
 }

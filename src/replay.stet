@@ -7,9 +7,9 @@ import ./estimate { finding_for }
 import ./groups { Group, Observation, counts_of }
 import ./options { InvalidSetup, Options, check_setup }
 import ./promises {
-  adds_up, are_totals, belongs, counts_every_case, counts_row, coverable, disclosed, discloses_cap,
-  hides_no_gap, is_agreed, is_over_cap, lists_unsupported, owns_up, is_supported, names_every_row,
-  names_row, positions_of, proposed_action,
+  adds_up, are_totals, belongs, capping_in, names_cap, counts_every_case, counts_row, coverable,
+  disclosed, discloses_cap, hides_no_gap, is_agreed, is_over_cap, lists_unsupported, owns_up,
+  is_supported, names_every_row, names_row, positions_of, proposed_action,
 }
 import ./report { Interval, Report, RowReport }
 import ./rules { RuleTable }
@@ -30,7 +30,7 @@ pub type Replay {
   claim every row, group in @groups { copies_row(group.observations, @rules, row, @log) }
   claim every row, group in @groups {
     group.capped(@options.weight_cap)
-      == @log.count(case => is_over_cap(case, @rules, row, @options.weight_cap))
+      == positions_of(@log, case => is_over_cap(case, @rules, row, @options.weight_cap))
   }
 
 spec fn holds_row(group: Group, rules: RuleTable, row: Int, log: [Case]) -> Bool {
@@ -134,6 +134,7 @@ fn Replay.row_report(self, row: Size, yardstick: Yardstick?) -> RowReport {
   claim counts_row(result, @rules, row, @log) and counts_group(result, @groups[row])
   claim owns_up(result.finding, result.counts, coverable(result))
   claim disclosed(result.finding) == @groups[row].capped(@options.weight_cap)
+  claim names_cap(capping_in(result.finding), @options.weight_cap)
 
   alone = @groups[row..row + 1]
   RowReport {

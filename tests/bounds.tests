@@ -78,3 +78,21 @@ test "every interval has some width, and a cap only ever stretches it" (seed: In
     }
   }
 }
+
+test "a cap changes nothing that doesn't tell of it, and one that's told of removed some weight" (
+  seed: Int,
+) {
+  log = draw_log(seed)
+  plain = estimates_for(log, Options { reward_range: range })
+  for i, estimate in estimates_for(log, Options {
+    reward_range: range,
+    weight_cap: each(1.0, 3.0, 50.0),
+  }) {
+    if estimate.capping is some(capping) {
+      expect 0.0 < capping.removed_weight < 1.0
+      expect capping.uncapped_reward == plain[i].reward.value
+    } else {
+      expect estimate == plain[i]
+    }
+  }
+}

@@ -28,7 +28,8 @@ proof fn rows_add_up(rows: [RowReport], groups: [Group]) {
 proof fn disclosures_add_up(rows: [RowReport], groups: [Group], cap: F64?) {
   require rows.size == groups.size
   require every row, line in rows { disclosed(line.finding) == groups[row].capped(cap) }
-  claim rows.sum(line => disclosed(line.finding)) == groups.sum(group => group.capped(cap))
+  claim rows.flat_map(line => disclosed(line.finding))
+    == groups.flat_map(group => group.capped(cap))
 
   if rows.size > 0 {
     disclosures_add_up(rows[..rows.size - 1], groups[..groups.size - 1], cap)
