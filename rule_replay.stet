@@ -51,6 +51,10 @@ pub fn evaluate(proposal: RuleTable, log: [Case], chosen: Options = Options {}) 
   claim if succeeds { promises.counts_every_case(result, proposal, log) }
   claim if succeeds { promises.hides_no_gap(result) }
   claim if succeeds {
+    promises.warns_where_thin(result, chosen.min_effective_cases)
+  }
+
+  claim if succeeds {
     promises.discloses_cap(result, proposal, log, chosen.weight_cap)
   }
 

@@ -1,7 +1,7 @@
 // The terms that the claims are stated in. They speak only of the table, the log and the report,
 // and are never compiled.
 import ./cases { Case }
-import ./report { Capping, Counts, Finding, Report, RowReport }
+import ./report { Capping, Counts, Estimate, Finding, Report, RowReport }
 import ./rules { Condition, Facts, RuleTable }
 
 // What each condition means.
@@ -121,8 +121,8 @@ pub spec fn owns_up(finding: Finding, counts: Counts, covered: Int) -> Bool {
         and estimate.cases == covered < counts.cases
         and covered <= counts.cases - counts.unsupported
     }
-    :no_evidence(:no_cases) => counts.cases == 0
-    :no_evidence(:unsupported) => counts.unsupported == counts.cases > 0
+    :no_evidence(:no_cases) => counts.agreed == 0 and counts.cases == 0
+    :no_evidence(:unsupported) => counts.agreed == 0 and counts.unsupported == counts.cases > 0
     :no_evidence(:never_tried) => counts.agreed == 0 and counts.disagreed > 0
   }
 }
@@ -134,6 +134,25 @@ pub spec fn hides_no_gap(report: Report) -> Bool {
     and owns_up(report.finding, report.counts, report.rows.sum(line => coverable(line)))
 }
 
+pub spec fn estimate_of(finding: Finding) -> Estimate? {
+  match finding {
+    :complete(estimate) | :partial(estimate) => estimate
+    :no_evidence(_) => none
+  }
+}
+
+pub spec fn warns_if_thin(finding: Finding, min_effective_cases: Int) -> Bool {
+  estimate = estimate_of(finding) else return true
+  estimate.warnings.any(warning => warning is :few_cases_dominate(_, _))
+    == (estimate.effective_cases.round() < F64(min_effective_cases))
+}
+
+// Each row, and the whole, warns that a few cases dominate just if it has too few effective cases.
+pub spec fn warns_where_thin(report: Report, min_effective_cases: Int) -> Bool {
+  (every line in report.rows { warns_if_thin(line.finding, min_effective_cases) })
+    and warns_if_thin(report.finding, min_effective_cases)
+}
+
 pub spec fn is_over_cap(case: Case, rules: RuleTable, row: Int, cap: F64?) -> Bool {
   is_agreed(case, rules, row)
     and cap is some(most)
@@ -141,12 +160,7 @@ pub spec fn is_over_cap(case: Case, rules: RuleTable, row: Int, cap: F64?) -> Bo
     and 1.0 / chance > most
 }
 
-pub spec fn capping_in(finding: Finding) -> Capping? {
-  match finding {
-    :complete(estimate) | :partial(estimate) => estimate.capping
-    :no_evidence(_) => none
-  }
-}
+pub spec fn capping_in(finding: Finding) -> Capping? { estimate_of(finding)?.capping }
 
 // The positions of the capped cases that a finding tells of.
 pub spec fn disclosed(finding: Finding) -> [Size] {

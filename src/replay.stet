@@ -9,7 +9,8 @@ import ./options { InvalidSetup, Options, check_setup }
 import ./promises {
   adds_up, are_totals, belongs, capping_in, names_cap, counts_every_case, counts_row, coverable,
   disclosed, discloses_cap, hides_no_gap, is_agreed, is_over_cap, lists_unsupported, owns_up,
-  is_supported, names_every_row, names_row, positions_of, proposed_action,
+  warns_if_thin, warns_where_thin, is_supported, names_every_row, names_row, positions_of,
+  proposed_action,
 }
 import ./report { Interval, Report, RowReport }
 import ./rules { RuleTable }
@@ -102,6 +103,7 @@ pub fn Replay.report(self) -> Report {
   claim names_every_row(result, @rules)
   claim counts_every_case(result, @rules, @log)
   claim hides_no_gap(result)
+  claim warns_where_thin(result, @options.min_effective_cases)
   claim discloses_cap(result, @rules, @log, @options.weight_cap)
 
   reward_range = @reward_range()
@@ -133,6 +135,7 @@ fn Replay.row_report(self, row: Size, yardstick: Yardstick?) -> RowReport {
   claim names_row(result, @rules, row)
   claim counts_row(result, @rules, row, @log) and counts_group(result, @groups[row])
   claim owns_up(result.finding, result.counts, coverable(result))
+  claim warns_if_thin(result.finding, @options.min_effective_cases)
   claim disclosed(result.finding) == @groups[row].capped(@options.weight_cap)
   claim names_cap(capping_in(result.finding), @options.weight_cap)
 

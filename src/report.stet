@@ -1,5 +1,6 @@
 // What a replay finds.
 import ./printing { report_text }
+import ./promises { hides_no_gap }
 
 // Each case is counted in `cases`, and in just one of the other three.
 pub data Counts {
@@ -76,5 +77,12 @@ internal fn Interval.including(self, value: F64) -> Interval {
 }
 
 pub fn Report.rows_without_evidence(self) -> List<RowReport> {
+  claim identical(result, @rows.filter(row => row.finding is :no_evidence(_)))
+
+  // In any report that a replay gives, they're the rows in which no case agreed.
+  claim if hides_no_gap(self) {
+    identical(result, @rows.filter(row => row.counts.agreed == 0))
+  }
+
   @rows.filter(row => row.finding is :no_evidence(_))
 }

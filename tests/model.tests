@@ -143,6 +143,26 @@ test "every count and estimate is the model's" (visits: List<Visit>) {
   }
 }
 
+test "a warning that a few cases dominate names the heaviest, by its place in the whole log" (
+  visits: List<Visit>,
+) {
+  cap = each(2.0, no_cap)
+  options = Options { weight_cap: cap, min_effective_cases: Int.max_value() }
+  report = evaluate(offers(), visits.map(visit => visit.case()), options)
+  (finding, own) = match each(none, some(Tier.blue), some(Tier.red)) {
+    some(tier) =>
+      (report.rows[Int(tier)].finding, covered(visits).filter(visit => visit.tier == tier))
+    none => (report.finding, covered(visits))
+  }
+
+  shares = model_shares(own, cap)
+  largest = shares.max() else return
+  [:few_cases_dominate(position, share), ..] =
+    estimate_in(finding).warnings else panic("no warning")
+  named = own.find(visits[position]) else panic("the estimate doesn't cover that case")
+  expect is_close(share, largest) and is_close(shares[named], largest)
+}
+
 // What its row's estimate would be if this visit had agreed, and had earned the overall reward.
 fn Visit.guess(self, row: [Visit], overall: F64) -> F64 {
   earned = row_reward(row) * total_weight(row, no_cap) - @weight(no_cap) * F64(@reward)
