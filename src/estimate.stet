@@ -2,7 +2,7 @@
 import ./groups { Group, capped_cases, counts_of }
 import ./options { Options }
 import ./pool { Pool }
-import ./promises { capping_in, disclosed, names_cap, owns_up, warns_if_thin }
+import ./promises { capping_in, disclosed, has_intervals_if, names_cap, owns_up, warns_if_thin }
 import ./report { Capping, Estimate, Figure, Finding, Interval }
 import ./sample { estimated_cases }
 import ./uncertainty { Yardstick }
@@ -11,6 +11,7 @@ import ./warnings { effective_cases, warnings_for }
 pub fn finding_for(groups: [Group], options: Options, yardstick: Yardstick?) -> Finding {
   claim owns_up(result, counts_of(groups), estimated_cases(groups))
   claim warns_if_thin(result, options.min_effective_cases)
+  claim has_intervals_if(result, yardstick is not none)
   claim disclosed(result) == groups.flat_map(group => group.capped(options.weight_cap))
   claim names_cap(capping_in(result), options.weight_cap)
 
@@ -26,6 +27,7 @@ pub fn finding_for(groups: [Group], options: Options, yardstick: Yardstick?) -> 
 fn estimate_for(groups: [Group], options: Options, yardstick: Yardstick?) -> Estimate {
   claim result.cases == estimated_cases(groups)
   claim warns_if_thin(:complete(result), options.min_effective_cases)
+  claim has_intervals_if(:complete(result), yardstick is not none)
   claim (result.capping?.cases else [])
     == groups.flat_map(group => group.capped(options.weight_cap))
   claim names_cap(result.capping, options.weight_cap)

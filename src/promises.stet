@@ -1,7 +1,8 @@
 // The terms that the claims are stated in. They speak only of the table, the log and the report,
 // and are never compiled.
 import ./cases { Case }
-import ./report { Capping, Counts, Estimate, Finding, Report, RowReport }
+import ./options { Options }
+import ./report { Capping, Counts, Estimate, Finding, Interval, Report, RowReport }
 import ./rules { Condition, Facts, RuleTable }
 
 // What each condition means.
@@ -151,6 +152,37 @@ pub spec fn warns_if_thin(finding: Finding, min_effective_cases: Int) -> Bool {
 pub spec fn warns_where_thin(report: Report, min_effective_cases: Int) -> Bool {
   (every line in report.rows { warns_if_thin(line.finding, min_effective_cases) })
     and warns_if_thin(report.finding, min_effective_cases)
+}
+
+// Whether a range runs from the least of a log's rewards to the most.
+pub spec fn spans(range: Interval, log: [Case]) -> Bool {
+  (every case in log { range.low <= case.reward <= range.high })
+    and (any case in log { case.reward == range.low })
+    and any case in log { case.reward == range.high }
+}
+
+pub spec fn has_intervals_if(finding: Finding, is_range_known: Bool) -> Bool {
+  estimate = estimate_of(finding) else return true
+  (estimate.reward.interval is not none) == is_range_known
+    and (estimate.gain.interval is not none) == is_range_known
+}
+
+// The report gives the range that was asked for, or else the log's own, unless that's just a point.
+// Every estimate has intervals if it gives one, and none does if it doesn't.
+pub spec fn states_range(report: Report, options: Options, log: [Case]) -> Bool {
+  (if options.reward_range is none {
+    if report.reward_range is some(range) {
+      range.low < range.high and spans(range, log)
+    } else {
+      true
+    }
+  } else {
+    identical(report.reward_range, options.reward_range)
+  })
+    and (every line in report.rows {
+      has_intervals_if(line.finding, report.reward_range is not none)
+    })
+    and has_intervals_if(report.finding, report.reward_range is not none)
 }
 
 pub spec fn is_over_cap(case: Case, rules: RuleTable, row: Int, cap: F64?) -> Bool {

@@ -9,8 +9,8 @@ import ./options { InvalidSetup, Options, check_setup }
 import ./promises {
   adds_up, are_totals, belongs, capping_in, names_cap, counts_every_case, counts_row, coverable,
   disclosed, discloses_cap, hides_no_gap, is_agreed, is_over_cap, lists_unsupported, owns_up,
-  warns_if_thin, warns_where_thin, is_supported, names_every_row, names_row, positions_of,
-  proposed_action,
+  has_intervals_if, spans, states_range, warns_if_thin, warns_where_thin, is_supported,
+  names_every_row, names_row, positions_of, proposed_action,
 }
 import ./report { Interval, Report, RowReport }
 import ./rules { RuleTable }
@@ -33,6 +33,7 @@ pub type Replay {
     group.capped(@options.weight_cap)
       == positions_of(@log, case => is_over_cap(case, @rules, row, @options.weight_cap))
   }
+  claim if @rewards_seen is some(range) { spans(range, @log) } else { @log.size == 0 }
 
 spec fn holds_row(group: Group, rules: RuleTable, row: Int, log: [Case]) -> Bool {
   group.observations.size + group.unsupported.size == log.count(case => belongs(case, rules, row))
@@ -104,6 +105,7 @@ pub fn Replay.report(self) -> Report {
   claim counts_every_case(result, @rules, @log)
   claim hides_no_gap(result)
   claim warns_where_thin(result, @options.min_effective_cases)
+  claim states_range(result, @options, @log)
   claim discloses_cap(result, @rules, @log, @options.weight_cap)
 
   reward_range = @reward_range()
@@ -136,6 +138,7 @@ fn Replay.row_report(self, row: Size, yardstick: Yardstick?) -> RowReport {
   claim counts_row(result, @rules, row, @log) and counts_group(result, @groups[row])
   claim owns_up(result.finding, result.counts, coverable(result))
   claim warns_if_thin(result.finding, @options.min_effective_cases)
+  claim has_intervals_if(result.finding, yardstick is not none)
   claim disclosed(result.finding) == @groups[row].capped(@options.weight_cap)
   claim names_cap(capping_in(result.finding), @options.weight_cap)
 
