@@ -77,6 +77,7 @@ data Trials {
   rows: List<List<Outcome>>,
   partial: Int = 0,
   capped: Int = 0,
+  doubted: Int = 0,
 }
 
 const trials = 200
@@ -93,6 +94,7 @@ fn run_trials(world: [Store], options: Options = zero_to_one) -> Trials {
     run.overall.push(outcome_of(overall, total_of(truths.values())))
     if report.finding is :partial(_) { run.partial += 1 }
     if overall.capping is not none { run.capped += 1 }
+    if overall.warnings.any(warning => warning is :weights_dont_add_up(_)) { run.doubted += 1 }
     for row, truth in truths {
       run.rows[row].push(outcome_of(estimate_in(report.rows[row].finding), truth))
     }
@@ -175,6 +177,11 @@ test "a partial estimate of an uneven table centers on the truth, and its interv
   // An interval that held everything would be honest too. The thinner the evidence, the more it
   // may exceed the width that the real errors call for.
   expect run.mean(outcome => outcome.width) <= most_slack * 2.0 * 1.96 * run.typical_error()
+}
+
+test "the true probabilities of a well-tried uneven table are seldom doubted" {
+  set_time_limit(120s)
+  expect run_trials(each(long_tail(), opposite_tails())).doubted <= trials / 50
 }
 
 test "intervals are honest at a lower confidence, where a narrow one has more chances to miss" {

@@ -85,3 +85,33 @@ test "old rules that tried just one case in ten in every row aren't doubted" {
   for row in 0..200 { log += batch("{row}", 10, 0.1, 1) }
   expect estimate_in(evaluate(coupons_for_all(200), log).finding).warnings == []
 }
+
+fn doubts_weights(log: [Case], rows: Size = 0) -> Bool {
+  estimate = estimate_in(evaluate(coupons_for_all(rows), log).finding)
+  estimate.warnings.any(warning => warning is :weights_dont_add_up(_))
+}
+
+// Each coupon weighs 4, and adds 4 * 3 to the variance. So 294 of them are 176 cases off, where
+// three standard deviations are 178.2, and 295 are 180 off, where they're 178.5.
+test "weights are doubted from three standard deviations, in either direction" {
+  doubted = [212, 213, 294, 295].map(coupons => doubts_weights(batch("0", 1000, 0.25, coupons)))
+  expect doubted == [true, false, false, true]
+}
+
+test "in a large log, they also have to be over 5% off" {
+  doubted =
+    [4740, 4760, 5240, 5260].map(coupons => doubts_weights(batch("0", 10_000, 0.5, coupons)))
+  expect doubted == [true, false, false, true]
+}
+
+test "a row is judged alone from a quarter of the cases, and below that shares the others' luck" {
+  var log = batch("0", 125, 1.0, 125) + batch("0", 125, 0.0001, 0)
+  for row in 1..=5 { log += batch("{row}", 150, 1.0 / 150.0, 1) }
+  expect doubts_weights(log, 6)
+  expect not doubts_weights(log + batch("1", 1, 1.0, 1), 6)
+}
+
+test "one fluke in a small row isn't blamed on the probabilities" {
+  log = batch("0", 1000, 0.5, 500) + batch("1", 9, 1.0, 9) + batch("1", 1, 0.001, 1)
+  expect not doubts_weights(log, 2)
+}
