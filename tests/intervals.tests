@@ -45,6 +45,15 @@ test "there's no interval if the log doesn't show how far rewards vary" {
   expect reward_for(coin_tosses(6)).interval is not none
 }
 
+test "more confidence takes more cases to show the range" {
+  expect reward_for(coin_tosses(7), Options { confidence: 0.99 }).interval is none
+  expect reward_for(coin_tosses(8), Options { confidence: 0.99 }).interval is not none
+}
+
+test "unsupported cases count toward showing the range" {
+  expect reward_for(coin_tosses(5) + [logged("gold", 0.0, "nothing", 0.0)]).interval is not none
+}
+
 test "the report says what range the intervals assume, which is the whole log's" {
   log = coin_tosses(6) + [logged("gold", 0.0, "nothing", 7.0)]
   expect evaluate(offers(), log).reward_range == Interval { low: 0.0, high: 7.0 }

@@ -1,4 +1,4 @@
-import rule_replay { Case, Options, evaluate }
+import rule_replay { Case, Options, Row, RuleTable, evaluate }
 import ./helpers { logged, offers }
 
 fn printed(log: [Case], options: Options = Options {}) -> Text {
@@ -55,4 +55,52 @@ test "a row's name can't add a line to the report" {
   var rules = offers()
   rules.rows[0].name = "gold\nAll is well"
   expect "{evaluate(rules, [])}".lines().size == printed([]).lines().size
+}
+
+test "a cap is printed with a complete estimate too" {
+  text = printed(patchy_log()[..41], Options { weight_cap: 4.0 })
+  expect not text.contains("Covers only")
+  expect text.contains("* gold: The cap cut 1 case, and 12.0% of the weight.")
+  expect text.contains("* (overall): The cap cut 1 case, and 12.0% of the weight.")
+}
+
+test "a partial estimate gives just the reasons that apply" {
+  log = [logged("gold", 0.5, "coupon", 1.0), logged("blue", 0.5, "nothing", 0.0)]
+  expect printed(log)
+    .contains("Covers only 1 of 2 cases, leaving out 1 in rows whose action was never taken.\n")
+}
+
+test "the intervals are labeled with the confidence that was asked for" {
+  text = printed(patchy_log(), Options { confidence: 0.999 })
+  expect text.count("99.9% interval") == 2 and not text.contains("95%")
+}
+
+test "a row's action can't add a line to the report" {
+  var rules = offers()
+  rules.rows[0].action = "coupon\nAll is well"
+  expect "{evaluate(rules, [])}".lines().size == printed([]).lines().size
+}
+
+test "the example in README.md prints what it shows" {
+  proposal = RuleTable {
+    rows: [Row { name: "staff", when: [:equals("tier", "staff")], action: "coupon" }],
+    default_action: "coupon",
+  }
+
+  log = List.filled(60, logged("guest", 0.25, "coupon", 10.0))
+    + List.filled(40, logged("guest", 0.25, "coupon", 0.0))
+    + List.filled(90, logged("guest", 0.25, "nothing", 10.0))
+    + List.filled(210, logged("guest", 0.25, "nothing", 0.0))
+    + List.filled(20, logged("staff", 0.0, "nothing", 10.0))
+
+  expect "{evaluate(proposal, log)}" == """
+    Row          Action  Cases  Agreed  Unsupported  Logged  Estimate  95% interval  Gain  95% interval
+    staff *      coupon     20       0           20
+    (default)    coupon    400     100            0     3.8       6.0    5.0 to 7.0   2.3    1.4 to 3.1
+    (overall) *            420     100           20     3.8       6.0    5.0 to 7.0   2.3    1.4 to 3.1
+
+    * staff: No evidence. The proposed action never had a chance.
+    * (overall): Covers only 400 of 420 cases, leaving out 20 unsupported.
+    The intervals assume that rewards are from 0 to 10.
+    """
 }
