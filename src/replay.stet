@@ -7,10 +7,10 @@ import ./estimate { finding_for }
 import ./groups { Group, Observation, counts_of }
 import ./options { InvalidSetup, Options, check_setup }
 import ./promises {
-  adds_up, are_totals, belongs, capping_in, names_cap, counts_every_case, counts_row, coverable,
-  disclosed, discloses_cap, hides_no_gap, is_agreed, is_over_cap, lists_unsupported, owns_up,
-  has_intervals_if, spans, states_range, warns_if_thin, warns_where_thin, is_supported,
-  names_every_row, names_row, positions_of, proposed_action,
+  adds_up, are_totals, belongs, capping_in, counts_every_case, counts_row, coverable, disclosed,
+  discloses_cap, has_intervals_if, hides_no_gap, is_agreed, is_over_cap, is_supported,
+  lists_unsupported, names_cap, names_every_row, names_row, owns_up, positions_of, proposed_action,
+  spans, states_range, warns_if_thin, warns_where_thin,
 }
 import ./report { Interval, Report, RowReport }
 import ./rules { RuleTable }
