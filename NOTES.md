@@ -29,8 +29,10 @@ None.
   few cases to show their range (fewer than 6, at 95%). Unsupported cases count toward that range.
 - Where every row has plenty of evidence, the overall intervals are at most a tenth wider than those
   of the rows' average would be.
-- A reward's interval stays inside the range of rewards. An interval is stretched to reach a capped
-  estimate that falls outside it.
+- An estimated or logged reward, and a reward's interval, stay inside the report's range of rewards.
+  An interval is stretched to reach a capped estimate that falls outside it.
+- The gain's interval is for what each side earns on average on such cases, so it counts the old
+  rules' luck in this log as noise too.
 - The warning that a few cases dominate is about weights. One huge reward widens the interval, but
   doesn't cause a warning.
 - A cap is compared with 1 over a case's chance, so it cuts the same cases overall as in the rows.
