@@ -1,5 +1,5 @@
 import rule_replay { Case, Options, Row, RuleTable, evaluate }
-import ./helpers { logged, offers }
+import ./helpers { logged, offers, shoppers }
 
 fn printed(log: [Case], options: Options = Options {}) -> Text {
   "{evaluate(offers(), log, options)}"
@@ -49,6 +49,17 @@ test "a report says so when it has no intervals, no cases or suspect weights" {
 
 test "small rewards aren't rounded away" {
   expect printed([logged("gold", 0.5, "coupon", 0.00000123)]).contains("0.00000123")
+}
+
+test "a small gain that's sure isn't printed as none" {
+  log = shoppers("gold", 30_000, 0.9996, "coupon", 15_000)
+    + shoppers("gold", 12, 0.9996, "nothing", 0)
+  expect printed(log).contains("0.00020  0.00007 to 0.00033")
+}
+
+test "an estimate of 0 doesn't round the other figures away" {
+  log = shoppers("gold", 2, 0.5, "coupon", 0) + shoppers("gold", 3, 0.5, "nothing", 2)
+  expect printed(log).contains("0.400000  0.000000       unknown  -0.400000")
 }
 
 test "a row's name can't add a line to the report" {
