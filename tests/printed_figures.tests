@@ -1,0 +1,54 @@
+// Reads the figures back from a printed report, and compares them with the report's own.
+import rule_replay { Case, Estimate, Figure, evaluate }
+import ./helpers { coupons_for_all, estimate_in, shoppers, width_of }
+
+type Digit = Int where 0 <= it <= 3
+
+// Shoppers who all had the same chance of a coupon, and the same luck.
+data Crowd { row: Digit, size: Digit, odds: Digit, got_coupon: Bool, sales: Digit }
+
+fn Crowd.cases(self) -> List<Case> {
+  size = [1, 2, 30, 900][@size]
+  chance = [0.05, 0.5, 0.999, 1.0][@odds]
+  action = if @got_coupon or chance == 1.0 { "coupon" } else { "nothing" }
+  shoppers("{@row}", size, chance, action, size * @sales / 3)
+}
+
+// Returns the numbers that follow a line's name, action and three counts.
+fn figures_in(line: Str) -> List<F64> {
+  line.words().list()[1..].filter_map(word => word.to_float())[3..]
+}
+
+fn ends_of(figure: Figure) -> List<F64> {
+  if figure.interval is some(interval) { [interval.low, interval.high] } else { [] }
+}
+
+// Rounding may move a figure by a twentieth of its line's narrower interval, or if there are none,
+// in the sixth digit of the larger reward.
+fn expect_readable(line: Str, estimate: Estimate) {
+  slack = if estimate.reward.interval is none {
+    max(estimate.reward.value.abs(), estimate.logged_reward.abs()) * 5e-6
+  } else {
+    min(width_of(estimate.reward), width_of(estimate.gain)) / 20.0
+  }
+
+  var wanted: List<F64> = [estimate.logged_reward]
+  for figure in [estimate.reward, estimate.gain] { wanted += [figure.value] + ends_of(figure) }
+
+  printed = figures_in(line)
+  expect printed.size == wanted.size
+  for i, figure in printed { expect (figure - wanted[i]).abs() <= slack * 1.001 }
+}
+
+test "rounding hides nothing that a reader could go by" (crowds: [Crowd; 3]) {
+  var log = crowds.flat_map(crowd => crowd.cases())
+  scale = each(1e-6, 1.0, -5e4)
+  for edit case in log { case.reward *= scale }
+
+  report = evaluate(coupons_for_all(3), log)
+  text = "{report}"
+  lines = text.lines()
+  for i, finding in report.rows.map(row => row.finding) + [report.finding] {
+    if finding is not :no_evidence(_) { expect_readable(lines[i + 1], estimate_in(finding)) }
+  }
+}
