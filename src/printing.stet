@@ -130,19 +130,27 @@ fn caveats(estimate: Estimate, places: Places) -> List<Text> {
 
 fn percent(fraction: F64) -> Text { "{(fraction * 100.0).to_fixed(1)}%" }
 
-// Returns enough places to show two digits of the narrowest interval's width. If there are no
-// intervals, it's enough for six digits of each estimate.
+// Returns enough places to show two digits of every line's finest detail.
 fn decimal_places(lines: [RowReport]) -> Places {
   var places: Places = 0
   for line in lines {
-    reward = (estimate_in(line.finding) else continue).reward
-    detail = reward.interval.map(known => known.high - known.low) else (reward.value.abs() / 1e4)
+    detail = finest_detail(estimate_in(line.finding) else continue)
     if detail > 0.0 {
       places = max(places, (1.0 - detail.log10().floor()).to_int_clamped(0, 100))
     }
   }
 
   places
+}
+
+// It's the narrower interval's width, and the gain's is far narrower if the table changes little.
+// With no intervals, it's small enough to give six digits of the larger reward.
+fn finest_detail(estimate: Estimate) -> F64 {
+  if estimate.reward.interval is some(reward) and estimate.gain.interval is some(gain) {
+    min(reward.high - reward.low, gain.high - gain.low)
+  } else {
+    max(estimate.reward.value.abs(), estimate.logged_reward.abs()) / 1e4
+  }
 }
 
 fn estimate_in(finding: Finding) -> Estimate? {
