@@ -34,6 +34,12 @@ test "one agreeing case could mean anything" {
   expect reward_for(log, zero_to_one).interval == Interval { low: 0.0, high: 1.0 }
 }
 
+test "with no reward_range, the cases that disagreed don't make that one look certain" {
+  log = List.filled(99, logged("gold", 0.01, "nothing", 10.0))
+    + [logged("gold", 0.01, "coupon", 10.01)]
+  expect reward_for(log).interval is none
+}
+
 test "a fluke that outweighs every other case doesn't pin the interval to its own reward" {
   log = coin_tosses(100) + [logged("gold", 1e-6, "coupon", 0.9)]
   expect reward_for(log).interval == Interval { low: 0.0, high: 1.0 }
