@@ -10,8 +10,8 @@ None.
 3. A row that the logs have no evidence for is named, and gets no number.
 4. The estimate is of what the table would have earned, whichever actions the old rules favored, and
    however finely the table is divided.
-5. Thin evidence never looks certain, however many rows it's spread over: the interval is wide, and
-   I'm warned if a few cases dominate.
+5. Thin evidence never looks certain, however many rows it's spread over: the interval is wide or
+   unknown, and I'm warned if a few cases dominate.
 6. No weight is capped unless I ask, and I'm told of every one that is.
 
 ## Other rules that a user would notice
@@ -25,8 +25,9 @@ None.
 - So that nothing overflows, a reward has to be within 1e100 of 0, and the action that was taken
   needs a probability of at least 1e-100.
 - Probabilities are used as they're logged, and aren't rescaled to add up to 1.
-- With no `reward_range`, there are no intervals if all the log's rewards are equal, or if it has too
-  few cases to show their range (fewer than 6, at 95%). Unsupported cases count toward that range.
+- With no `reward_range`, the range is the whole log's, unsupported cases included. There are then no
+  intervals if all the log's rewards are equal. Nor has an estimate any if 1 over its heaviest case's
+  uncapped share rounds to too few cases (fewer than 6 at 95%, and 8 at 99%).
 - Where every row has plenty of evidence, the overall intervals are at most a tenth wider than those
   of the rows' average would be.
 - An estimated or logged reward, and a reward's interval, stay inside the report's range of rewards.

@@ -2,16 +2,16 @@
 import ./groups { Group, capped_cases, counts_of }
 import ./options { Options }
 import ./pool { Pool }
-import ./promises { capping_in, disclosed, has_intervals_if, names_cap, owns_up, warns_if_thin }
+import ./promises { capping_in, disclosed, has_due_intervals, names_cap, owns_up, warns_if_thin }
 import ./report { Capping, Estimate, Figure, Finding, Interval }
 import ./sample { estimated_cases }
-import ./uncertainty { Yardstick }
+import ./uncertainty { Yardstick, can_trust_range }
 import ./warnings { effective_cases, warnings_for }
 
 pub fn finding_for(groups: [Group], options: Options, yardstick: Yardstick?) -> Finding {
   claim owns_up(result, counts_of(groups), estimated_cases(groups))
   claim warns_if_thin(result, options.min_effective_cases)
-  claim has_intervals_if(result, yardstick is not none)
+  claim has_due_intervals(result, yardstick is not none, options)
   claim disclosed(result) == groups.flat_map(group => group.capped(options.weight_cap))
   claim names_cap(capping_in(result), options.weight_cap)
 
@@ -27,7 +27,7 @@ pub fn finding_for(groups: [Group], options: Options, yardstick: Yardstick?) -> 
 fn estimate_for(groups: [Group], options: Options, yardstick: Yardstick?) -> Estimate {
   claim result.cases == estimated_cases(groups)
   claim warns_if_thin(:complete(result), options.min_effective_cases)
-  claim has_intervals_if(:complete(result), yardstick is not none)
+  claim has_due_intervals(:complete(result), yardstick is not none, options)
   claim (result.capping?.cases else [])
     == groups.flat_map(group => group.capped(options.weight_cap))
   claim names_cap(result.capping, options.weight_cap)
@@ -37,7 +37,11 @@ fn estimate_for(groups: [Group], options: Options, yardstick: Yardstick?) -> Est
 
   // Capped weights would give a narrower interval around a biased value, and so a false confidence.
   uncapped = if options.weight_cap is none { copy pool } else { Pool.of(groups, none, range) }
-  intervals = yardstick.map(known => known.intervals(uncapped))
+  intervals = if yardstick is some(known) and can_trust_range(uncapped, options) {
+    some(known.intervals(uncapped))
+  } else {
+    none
+  }
 
   Estimate {
     cases: estimated_cases(groups),

@@ -46,6 +46,22 @@ pub fn Pool.share_of(self, row: Sample, seen: Observation) -> F64 {
     * (seen.capped_weight(row.cap) / row.total_weight)
 }
 
+// Returns the position of the case that has the largest part of the estimate, and that part.
+pub fn Pool.heaviest(self) -> (Size, F64) {
+  var position: Size = 0, largest = 0.0
+  for row in @rows {
+    for seen in row.observations {
+      share = @share_of(row, seen)
+      if share > largest {
+        position = seen.position
+        largest = share
+      }
+    }
+  }
+
+  (position, largest)
+}
+
 // Returns the fraction of an uncapped estimate's weight that's left if each case is cut to a cap.
 pub fn Pool.weight_kept_by(self, cap: F64?) -> F64 {
   @rows.sum(row => row.size() / @counted_cases * row.adjusted_sum(seen => seen.capped_weight(cap)))

@@ -1,7 +1,7 @@
 // Writes a report for people to read. Whatever qualifies a number is printed with it.
 import printf
 import unicode
-import ./report { Counts, Estimate, Figure, Finding, Report, RowReport }
+import ./report { Counts, Estimate, Figure, Finding, Interval, Report, RowReport }
 
 // How many digits follow the decimal point. `to_fixed` writes at most 100.
 type Places = Int where 0 <= it <= 100
@@ -16,7 +16,8 @@ pub fn report_text(report: Report) -> Text {
   }
 
   lines = report.rows + [overall]
-  places = decimal_places(lines)
+  estimates = lines.filter_map(line => estimate_in(line.finding))
+  places = decimal_places(estimates)
   interval = "{printf.format_double(report.confidence * 100.0, 'g', 15)}% interval"
   var cells: List<List<Text>> = [
     [
@@ -46,14 +47,7 @@ pub fn report_text(report: Report) -> Text {
     notes.add("Weights are capped at {cap}, except in the intervals.\n")
   }
 
-  if report.reward_range is some(range) {
-    notes.add("The intervals assume that rewards are from {range.low} to {range.high}.")
-  } else {
-    notes.add(
-      "There are no intervals, since the log doesn't show how far rewards vary (see reward_range)."
-    )
-  }
-
+  notes.add(range_note(report.reward_range, estimates))
   alignments: List<unicode.Align> = [:left, :left] + List.filled(8, unicode.Align.right)
   "{unicode.format_table(cells, alignments)}\n{notes}"
 }
@@ -128,30 +122,36 @@ fn caveats(estimate: Estimate, places: Places) -> List<Text> {
   notes
 }
 
+fn range_note(reward_range: Interval?, estimates: [Estimate]) -> Text {
+  range = reward_range
+    else return "There are no intervals, since the log doesn't show how far rewards vary (see reward_range)."
+
+  assumption = "The intervals assume that rewards are from {range.low} to {range.high}."
+  if estimates.all(has_intervals) { return assumption }
+  "{assumption}\nThey're unknown where too few cases bear that out (see reward_range)."
+}
+
 fn percent(fraction: F64) -> Text { "{(fraction * 100.0).to_fixed(1)}%" }
 
-// Returns enough places to show two digits of every line's finest detail.
-fn decimal_places(lines: [RowReport]) -> Places {
-  var places: Places = 0
-  for line in lines {
-    detail = finest_detail(estimate_in(line.finding) else continue)
-    if detail > 0.0 {
-      places = max(places, (1.0 - detail.log10().floor()).to_int_clamped(0, 100))
-    }
-  }
-
-  places
+// Returns enough places to show two digits of every estimate's finest detail, or six if there are
+// no intervals to say how many matter.
+fn decimal_places(estimates: [Estimate]) -> Places {
+  digits = if estimates.any(has_intervals) { 2.0 } else { 6.0 }
+  finest = estimates.map(finest_detail).filter(detail => detail > 0.0).min() else return 0
+  (digits - 1.0 - finest.log10().floor()).to_int_clamped(0, 100)
 }
 
 // It's the narrower interval's width, and the gain's is far narrower if the table changes little.
-// With no intervals, it's small enough to give six digits of the larger reward.
+// With no intervals, it's the larger reward.
 fn finest_detail(estimate: Estimate) -> F64 {
   if estimate.reward.interval is some(reward) and estimate.gain.interval is some(gain) {
     min(reward.high - reward.low, gain.high - gain.low)
   } else {
-    max(estimate.reward.value.abs(), estimate.logged_reward.abs()) / 1e4
+    max(estimate.reward.value.abs(), estimate.logged_reward.abs())
   }
 }
+
+fn has_intervals(estimate: Estimate) -> Bool { estimate.reward.interval is not none }
 
 fn estimate_in(finding: Finding) -> Estimate? {
   match finding {

@@ -161,28 +161,31 @@ pub spec fn spans(range: Interval, log: [Case]) -> Bool {
     and any case in log { case.reward == range.high }
 }
 
-pub spec fn has_intervals_if(finding: Finding, is_range_known: Bool) -> Bool {
+// An estimate has both of its intervals or neither. They need a range of rewards, and one that was
+// given is always enough.
+pub spec fn has_due_intervals(finding: Finding, is_range_known: Bool, options: Options) -> Bool {
   estimate = estimate_of(finding) else return true
-  (estimate.reward.interval is not none) == is_range_known
-    and (estimate.gain.interval is not none) == is_range_known
+  has_intervals = estimate.reward.interval is not none
+  (estimate.gain.interval is not none) == has_intervals
+    and (if has_intervals { is_range_known })
+    and if is_range_known and options.reward_range is not none { has_intervals }
 }
 
 // The report gives the range that was asked for, or else the log's own, unless that's just a point.
-// Every estimate has intervals if it gives one, and none does if it doesn't.
 pub spec fn states_range(report: Report, options: Options, log: [Case]) -> Bool {
   (if options.reward_range is none {
     if report.reward_range is some(range) {
       range.low < range.high and spans(range, log)
     } else {
-      true
+      every case in log { case.reward == log[0].reward }
     }
   } else {
     identical(report.reward_range, options.reward_range)
   })
     and (every line in report.rows {
-      has_intervals_if(line.finding, report.reward_range is not none)
+      has_due_intervals(line.finding, report.reward_range is not none, options)
     })
-    and has_intervals_if(report.finding, report.reward_range is not none)
+    and has_due_intervals(report.finding, report.reward_range is not none, options)
 }
 
 pub spec fn is_over_cap(case: Case, rules: RuleTable, row: Int, cap: F64?) -> Bool {

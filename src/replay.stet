@@ -8,13 +8,13 @@ import ./groups { Group, Observation, counts_of }
 import ./options { InvalidSetup, Options, check_setup }
 import ./promises {
   adds_up, are_totals, belongs, capping_in, counts_every_case, counts_row, coverable, disclosed,
-  discloses_cap, has_intervals_if, hides_no_gap, is_agreed, is_over_cap, is_supported,
+  discloses_cap, has_due_intervals, hides_no_gap, is_agreed, is_over_cap, is_supported,
   lists_unsupported, names_cap, names_every_row, names_row, owns_up, positions_of, proposed_action,
   spans, states_range, warns_if_thin, warns_where_thin,
 }
 import ./report { Interval, Report, RowReport }
 import ./rules { RuleTable }
-import ./uncertainty { Yardstick, shows_range }
+import ./uncertainty { Yardstick }
 
 // Takes a log one case at a time, so that the whole of it needn't be in memory.
 pub type Replay {
@@ -129,7 +129,7 @@ pub fn Replay.report(self) -> Report {
 fn Replay.reward_range(self) -> Interval? {
   if @options.reward_range is some(given) { return given }
   seen = try @rewards_seen
-  if shows_range(seen, @size, @options.confidence) { seen } else { none }
+  if seen.low < seen.high { seen } else { none }
 }
 
 fn Replay.row_report(self, row: Size, yardstick: Yardstick?) -> RowReport {
@@ -138,7 +138,7 @@ fn Replay.row_report(self, row: Size, yardstick: Yardstick?) -> RowReport {
   claim counts_row(result, @rules, row, @log) and counts_group(result, @groups[row])
   claim owns_up(result.finding, result.counts, coverable(result))
   claim warns_if_thin(result.finding, @options.min_effective_cases)
-  claim has_intervals_if(result.finding, yardstick is not none)
+  claim has_due_intervals(result.finding, yardstick is not none, @options)
   claim disclosed(result.finding) == @groups[row].capped(@options.weight_cap)
   claim names_cap(capping_in(result.finding), @options.weight_cap)
 

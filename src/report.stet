@@ -12,8 +12,8 @@ pub data Counts {
 
 pub data Interval { low: F64, high: F64 }
 
-// There's no interval if the log doesn't show how far rewards vary, and `Options.reward_range`
-// doesn't say.
+// There's no interval if the estimate's cases don't show how far its rewards vary, and
+// `Options.reward_range` doesn't say.
 pub data Figure { value: F64, interval: Interval? }
 
 pub type Warning =

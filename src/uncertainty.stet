@@ -6,6 +6,7 @@
 // reward on that side. The gain's also allow for one more case in which the old rules did something
 // else, since its rewards can be just as rare. The allowance fades as the evidence grows.
 import sorted
+import ./options { Options }
 import ./pool { Pool }
 import ./report { Interval }
 
@@ -30,11 +31,15 @@ pub fn Yardstick.new(reward_range: Interval, confidence: F64) -> Yardstick {
   Yardstick { reward_range, standard_errors: normal_half_width(confidence) }
 }
 
-// Whether the lowest and highest of a log's rewards can be taken as the range of rewards. They
-// can't if they're equal, or if there are so few that they may well all be on one side of the
-// median.
-pub fn shows_range(seen: Interval, cases: Size, confidence: F64) -> Bool {
-  seen.low < seen.high and 0.5.pow(F64(cases - 1)) <= 1.0 - confidence
+// Whether an estimate can go by the report's range of rewards. If that's only the log's own, it
+// can't when it rests on so few cases that they may well all be on one side of their median. The
+// log's other cases are no help, since another action or row may earn on quite another scale. For
+// the same reason, light cases can't speak for a heavy one, so the count goes by the heaviest.
+pub fn can_trust_range(pool: Pool, options: Options) -> Bool {
+  if options.reward_range is not none { return true }
+  (_, share) = pool.heaviest()
+  cases = (1.0 / share).round()
+  0.5.pow(cases - 1.0) <= 1.0 - options.confidence
 }
 
 pub fn Yardstick.intervals(self, pool: Pool) -> Intervals {

@@ -33,29 +33,13 @@ pub fn warnings_for(pool: Pool, uncapped: Pool, min_effective_cases: Int) -> Lis
 
   // It's rounded so that 30 equal weights count as 30 cases, and not as 29.999999.
   if effective_cases(pool).round() < F64(min_effective_cases) {
-    (heaviest_case, share) = heaviest(pool)
+    (heaviest_case, share) = pool.heaviest()
     warnings.push(:few_cases_dominate(heaviest_case, share))
   }
 
   mismatch = weight_mismatch(uncapped.rows)
   if mismatch > harmless_mismatch { warnings.push(:weights_dont_add_up(mismatch)) }
   warnings
-}
-
-// Returns the position of the case that has the largest part of the estimate, and that part.
-fn heaviest(pool: Pool) -> (Size, F64) {
-  var position: Size = 0, largest = 0.0
-  for row in pool.rows {
-    for seen in row.observations {
-      share = pool.share_of(row, seen)
-      if share > largest {
-        position = seen.position
-        largest = share
-      }
-    }
-  }
-
-  (position, largest)
 }
 
 // Returns how far the weights are from the number of cases, as a fraction of it. A small row often

@@ -42,7 +42,8 @@ test "with no reward_range, the cases that disagreed don't make that one look ce
 
 test "a fluke that outweighs every other case doesn't pin the interval to its own reward" {
   log = coin_tosses(100) + [logged("gold", 1e-6, "coupon", 0.9)]
-  expect reward_for(log).interval == Interval { low: 0.0, high: 1.0 }
+  expect reward_for(log, zero_to_one).interval == Interval { low: 0.0, high: 1.0 }
+  expect reward_for(log).interval is none
 }
 
 test "there's no interval if the log doesn't show how far rewards vary" {
@@ -56,8 +57,21 @@ test "more confidence takes more cases to show the range" {
   expect reward_for(coin_tosses(8), Options { confidence: 0.99 }).interval is not none
 }
 
-test "unsupported cases count toward showing the range" {
-  expect reward_for(coin_tosses(5) + [logged("gold", 0.0, "nothing", 0.0)]).interval is not none
+test "unsupported cases don't make up the number" {
+  expect reward_for(coin_tosses(5) + [logged("gold", 0.0, "nothing", 0.0)]).interval is none
+}
+
+test "nor do light ones, if one case has two elevenths of the weight, even under a cap" {
+  log = coin_tosses(45)
+  options = Options { weight_cap: each(none, some(1.0)) }
+  expect reward_for(log + [logged("gold", 1.0 / 10.1, "coupon", 1.0)], options).interval is none
+  expect reward_for(log + [logged("gold", 1.0 / 9.9, "coupon", 1.0)], options).interval is not none
+}
+
+test "a thin row has no interval from the log's range, but the others and the whole do" {
+  report = evaluate(offers(), coin_tosses(100) + shoppers("blue", 5, 1.0, "coupon", 2))
+  findings = [report.rows[0].finding, report.rows[1].finding, report.finding]
+  expect findings.map(finding => estimate_in(finding).gain.interval is none) == [false, true, false]
 }
 
 test "the report says what range the intervals assume, which is the whole log's" {

@@ -381,7 +381,9 @@ test "the most extreme cases that are accepted still give finite figures" {
   log = List.filled(3, logged("gold", each(1e-100, 1.0), "coupon", each(1e100, -1e100, 5e-324)))
     + List.filled(3, logged(each("gold", "blue"), 0.5, "coupon", each(1e100, -1e100, 0.0)))
     + [logged("gold", 5e-324, "nothing", 1e-300)]
-  estimate = estimate_in(evaluate(offers(), log, Options { weight_cap: each(1.0, 1e300) }).finding)
+  range = evaluate(offers(), log).reward_range
+  options = Options { weight_cap: each(1.0, 1e300), reward_range: range }
+  estimate = estimate_in(evaluate(offers(), log, options).finding)
   expect 0.999 <= estimate.effective_cases <= 6.001
   for figure in [estimate.reward, estimate.gain] {
     interval = interval_of(figure)

@@ -23,11 +23,12 @@ fn ends_of(figure: Figure) -> List<F64> {
   if figure.interval is some(interval) { [interval.low, interval.high] } else { [] }
 }
 
-// Rounding may move a figure by a twentieth of its line's narrower interval, or if there are none,
-// in the sixth digit of the larger reward.
-fn expect_readable(line: Str, estimate: Estimate) {
+// Rounding may move a figure by a twentieth of its line's narrower interval, or else of its larger
+// reward. In a report with no intervals, that reward is good to six digits.
+fn expect_readable(line: Str, estimate: Estimate, has_any_intervals: Bool) {
   slack = if estimate.reward.interval is none {
-    max(estimate.reward.value.abs(), estimate.logged_reward.abs()) * 5e-6
+    larger = max(estimate.reward.value.abs(), estimate.logged_reward.abs())
+    if has_any_intervals { larger / 20.0 } else { larger * 5e-6 }
   } else {
     min(width_of(estimate.reward), width_of(estimate.gain)) / 20.0
   }
@@ -48,7 +49,14 @@ test "rounding hides nothing that a reader could go by" (crowds: [Crowd; 3]) {
   report = evaluate(coupons_for_all(3), log)
   text = "{report}"
   lines = text.lines()
-  for i, finding in report.rows.map(row => row.finding) + [report.finding] {
-    if finding is not :no_evidence(_) { expect_readable(lines[i + 1], estimate_in(finding)) }
+  findings = report.rows.map(row => row.finding) + [report.finding]
+  has_any_intervals = findings.any(finding => {
+    finding is not :no_evidence(_) and estimate_in(finding).reward.interval is not none
+  })
+
+  for i, finding in findings {
+    if finding is not :no_evidence(_) {
+      expect_readable(lines[i + 1], estimate_in(finding), has_any_intervals)
+    }
   }
 }

@@ -1,5 +1,5 @@
 import rule_replay { Case, Options, Row, RuleTable, evaluate }
-import ./helpers { logged, offers, shoppers }
+import ./helpers { logged, offers, shoppers, zero_to_one }
 
 fn printed(log: [Case], options: Options = Options {}) -> Text {
   "{evaluate(offers(), log, options)}"
@@ -19,7 +19,7 @@ fn patchy_log() -> List<Case> {
 }
 
 test "a printed report has every gap, warning and cap" {
-  expect printed(patchy_log(), Options { weight_cap: 4.0 }) == """
+  expect printed(patchy_log(), Options { ..zero_to_one, weight_cap: 4.0 }) == """
     Row          Action   Cases  Agreed  Unsupported  Logged  Estimate  95% interval  Gain   95% interval
     gold *       coupon      42      21            1    0.51      0.55  0.15 to 0.96  0.03  -0.33 to 0.41
     blue *       coupon       1       0            0
@@ -45,6 +45,12 @@ test "a report says so when it has no intervals, no cases or suspect weights" {
   expect text.contains("There are no intervals")
   expect text.contains("* blue: No evidence. There are no cases.")
   expect text.contains("* gold: The weights are off by 100.0%.")
+}
+
+test "a report says why a thin row's intervals are unknown" {
+  text = printed(shoppers("gold", 100, 1.0, "coupon", 50) + shoppers("blue", 5, 1.0, "coupon", 2))
+  expect text.contains("0.400     0.400         unknown  0.000          unknown")
+  expect text.ends_with("\nThey're unknown where too few cases bear that out (see reward_range).")
 }
 
 test "small rewards aren't rounded away" {

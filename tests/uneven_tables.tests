@@ -96,7 +96,13 @@ fn run_trials(world: [Store], options: Options = zero_to_one) -> Trials {
     if overall.capping is not none { run.capped += 1 }
     if overall.warnings.any(warning => warning is :weights_dont_add_up(_)) { run.doubted += 1 }
     for row, truth in truths {
-      run.rows[row].push(outcome_of(estimate_in(report.rows[row].finding), truth))
+      estimate = estimate_in(report.rows[row].finding)
+      if options.reward_range is none and estimate.reward.interval is none {
+        expect report.rows[row].counts.agreed < 6
+        continue
+      }
+
+      run.rows[row].push(outcome_of(estimate, truth))
     }
   }
 
