@@ -29,6 +29,12 @@ test "a hundred cases with no sale don't show that there will never be one" {
   expect interval.low == 0.0 and interval.high.is_near(0.03, 0.001)  // The "rule of three".
 }
 
+// If 0.5% of shoppers bought, a thousand would all go by without a sale once in 150 logs.
+test "a thousand don't rule out a rate of 0.5% with 99.9% confidence" {
+  log = List.filled(1000, logged("gold", 1.0, "coupon", 0.0))
+  expect interval_of(reward_for(log, Options { ..zero_to_one, confidence: 0.999 })).high > 0.005
+}
+
 test "one agreeing case could mean anything" {
   log = [logged("gold", 0.5, "coupon", 0.5), logged("gold", 0.5, "nothing", 0.5)]
   expect reward_for(log, zero_to_one).interval == Interval { low: 0.0, high: 1.0 }
