@@ -11,7 +11,11 @@ import ./pool { Pool }
 import ./report { Interval }
 
 // What all the intervals in a report have in common.
-pub data Yardstick { reward_range: Interval, standard_errors: F64 }
+pub data Yardstick {
+  reward_range: Interval,
+  standard_errors: F64,
+  missed_cases: F64,  // How many times a missed case's move is allowed for, besides its error.
+}
 
 pub data Intervals { reward: Interval, gain: Interval }
 
@@ -28,7 +32,13 @@ data Stake {
 }
 
 pub fn Yardstick.new(reward_range: Interval, confidence: F64) -> Yardstick {
-  Yardstick { reward_range, standard_errors: normal_half_width(confidence) }
+  errors = normal_half_width(confidence)
+
+  // A reward that's due to turn up n times stays away with a chance of e^-n. So where it did, the
+  // interval has to reach this many of them, which is 3 at 95% and 7 at 99.9%. That grows faster
+  // than the standard errors do, and the missed cases make up the rest.
+  unseen = -(1.0 - confidence).ln()
+  Yardstick { reward_range, standard_errors: errors, missed_cases: max(1.0, unseen - errors) }
 }
 
 // Whether an estimate can go by the report's range of rewards. If that's only the log's own, it
@@ -61,7 +71,6 @@ pub fn Yardstick.intervals(self, pool: Pool) -> Intervals {
   }
 }
 
-// A missed case would both move the estimate and add to its error.
 fn Yardstick.around(
   self,
   value: F64,
@@ -70,9 +79,14 @@ fn Yardstick.around(
   possible: Interval,
 ) -> Interval {
   Interval {
-    low: max(possible.low, value - missed.down - @standard_errors * error.hypot(missed.down)),
-    high: min(possible.high, value + missed.up + @standard_errors * error.hypot(missed.up)),
+    low: max(possible.low, value - @margin(error, missed.down)),
+    high: min(possible.high, value + @margin(error, missed.up)),
   }
+}
+
+// A missed case would both move the estimate and add to its error.
+fn Yardstick.margin(self, error: F64, missed: F64) -> F64 {
+  @missed_cases * missed + @standard_errors * error.hypot(missed)
 }
 
 // Returns the standard errors of the reward and of the gain, by the delta method: each is the root

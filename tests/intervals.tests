@@ -12,7 +12,8 @@ fn coin_tosses(cases: Size) -> List<Case> {
 
 test "with even weights, an interval is the textbook one, widened by one more case" {
   // The standard error is 0.5 / 10, and one more case would move the mean by about 0.5 / 100.
-  half_width = 0.005 + 1.9599639845 * (0.05 * 0.05 + 0.005 * 0.005).sqrt()
+  // At 95%, that move counts 1.036 times, which is ln 20 less 1.96.
+  half_width = 1.035768289 * 0.005 + 1.9599639845 * (0.05 * 0.05 + 0.005 * 0.005).sqrt()
   interval = interval_of(reward_for(coin_tosses(100)))
   expect is_close(interval.low, 0.5 - half_width) and is_close(interval.high, 0.5 + half_width)
 }

@@ -257,7 +257,9 @@ fn rows_allowance(visits: [Visit], extreme: F64) -> F64 {
 fn model_end(mean: F64, values: [F64], allowance: F64, direction: F64) -> F64 {
   size = F64(values.size)
   variance = values.sum(value => (value - mean).powi(2)) / (size * size)
-  mean + direction * (allowance + 1.959963984540054 * (variance + allowance * allowance).sqrt())
+  z = 1.959963984540054
+  shift = (20.0.ln() - z) * allowance  // With no variance, the end is ln 20 allowances away.
+  mean + direction * (shift + z * (variance + allowance * allowance).sqrt())
 }
 
 const any_i8 = Options { reward_range: Interval { low: -128.0, high: 127.0 } }

@@ -21,10 +21,10 @@ fn patchy_log() -> List<Case> {
 test "a printed report has every gap, warning and cap" {
   expect printed(patchy_log(), Options { ..zero_to_one, weight_cap: 4.0 }) == """
     Row          Action   Cases  Agreed  Unsupported  Logged  Estimate  95% interval  Gain   95% interval
-    gold *       coupon      42      21            1    0.51      0.55  0.15 to 0.96  0.03  -0.33 to 0.41
+    gold *       coupon      42      21            1    0.51      0.55  0.14 to 0.97  0.03  -0.34 to 0.41
     blue *       coupon       1       0            0
     (default) *  nothing      1       0            1
-    (overall) *              44      21            2    0.51      0.55  0.15 to 0.96  0.03  -0.33 to 0.41
+    (overall) *              44      21            2    0.51      0.55  0.14 to 0.97  0.03  -0.34 to 0.41
 
     * gold: Covers only 41 of 42 cases, leaving out 1 unsupported.
     * gold: A few cases dominate (20.2 effective). Case 40 has 9.1% of the weight.
@@ -60,7 +60,7 @@ test "small rewards aren't rounded away" {
 test "a small gain that's sure isn't printed as none" {
   log = shoppers("gold", 30_000, 0.9996, "coupon", 15_000)
     + shoppers("gold", 12, 0.9996, "nothing", 0)
-  expect printed(log).contains("0.00020  0.00007 to 0.00033")
+  expect printed(log).contains("0.00020  0.00006 to 0.00033")
 }
 
 test "an estimate of 0 doesn't round the other figures away" {
