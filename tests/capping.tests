@@ -54,6 +54,14 @@ test "a cap can't make an interval narrower, however far it moves the estimate" 
   expect capped.warnings == []
 }
 
+// In an F64, 1 - 0.9 is just under 0.1, so its weight is just over 10.
+test "a cap that barely cuts a case still removes some weight" {
+  barely = List.filled(each(1..30), logged("gold", 0.3, "coupon", 0.0))
+    + [logged("gold", 1.0 - 0.9, "coupon", 1.0), logged("blue", 0.7, "coupon", 1.0)]
+  overall = estimate_in(evaluate(offers(), barely, Options { weight_cap: 10.0 }).finding)
+  expect overall.capping is some(capping) and capping.removed_weight > 0.0
+}
+
 test "a cap under 1 is refused" {
   expect Replay.new(offers(), Options {
     weight_cap: each(0.5, -1.0, F64.nan()),
