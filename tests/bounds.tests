@@ -84,10 +84,9 @@ test "a cap changes nothing that doesn't tell of it, and one that's told of remo
 ) {
   log = draw_log(seed)
   plain = estimates_for(log, Options { reward_range: range })
-  for i, estimate in estimates_for(log, Options {
-    reward_range: range,
-    weight_cap: each(1.0, 3.0, 50.0),
-  }) {
+  barely_cutting = chances[1..7].map(chance => F64.from_bits((1.0 / chance).bits() - 1))
+  weight_cap = each(barely_cutting + [1.0, 3.0, 50.0])
+  for i, estimate in estimates_for(log, Options { reward_range: range, weight_cap }) {
     if estimate.capping is some(capping) {
       expect 0.0 < capping.removed_weight < 1.0
       expect capping.uncapped_reward == plain[i].reward.value
