@@ -68,7 +68,7 @@ fn capping_of(groups: [Group], cap: F64?, uncapped: Pool) -> Capping? {
   Capping {
     cap: try cap,
     cases,
-    removed_weight: 1.0 - uncapped.weight_kept_by(cap),
+    removed_weight: uncapped.weight_removed_by(cap),
     uncapped_reward: uncapped.reward,
   }
 }

@@ -62,9 +62,15 @@ pub fn Pool.heaviest(self) -> (Size, F64) {
   (position, largest)
 }
 
-// Returns the fraction of an uncapped estimate's weight that's left if each case is cut to a cap.
-pub fn Pool.weight_kept_by(self, cap: F64?) -> F64 {
-  @rows.sum(row => row.size() / @counted_cases * row.adjusted_sum(seen => seen.capped_weight(cap)))
+// Returns the fraction of an uncapped estimate's weight that's lost if each case is cut to a cap.
+// Both parts are added up, since rounding would lose a small one that was found by subtraction.
+pub fn Pool.weight_removed_by(self, cap: F64?) -> F64 {
+  removed = @adjusted_sum(seen => seen.weight() - seen.capped_weight(cap))
+  removed / (removed + @adjusted_sum(seen => seen.capped_weight(cap)))
+}
+
+fn Pool.adjusted_sum(self, amount: fn(Observation) -> F64) -> F64 {
+  @rows.sum(row => row.size() * row.adjusted_sum(amount))
 }
 
 // Returns what the other cases suggest that this one would have earned under the table. That's what
