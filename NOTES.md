@@ -1,7 +1,19 @@
 # Notes
 
 ## Open questions about the spec
-None.
+- **Should the gain be withheld when most rows are left out?** Here it's given, for the covered
+  cases, which are those where the old rules did most like the table. With a row for each of 2,000
+  cases, a plan that gains 0.5 gets a partial estimate of 0, from -0.003 to 0.003, and no warning.
+- **Should intervals need a `reward_range`?** Here the log's own range stands in, unless an estimate
+  rests on too few cases. But a kind of case or an action that was hardly tried may earn more than
+  anything in the log. In the worst such world that was simulated, a 95% interval missed 31% of the
+  time. Requiring a range would end that, but the default report would have no intervals.
+- **Should intervals allow for two kinds of missed case at once?** Here they allow for the larger.
+  With 3,000 cases that never sell, and 160 that always would, 50 with almost no chance and 110 with
+  2%, a 95% interval misses 11% of the time. Allowing for both would widen many that are honest now.
+- **Should a report tell of cases that `Replay.add` refused?** Here it doesn't. If a caller skips
+  them, an estimate can be complete without them, and later positions aren't those of the caller's
+  file. They could be counted, and keep their positions.
 
 ## Rules that must always hold
 1. Each case belongs to exactly one row or the default, and the counts add up.
@@ -33,7 +45,7 @@ None.
 - An estimated or logged reward, and a reward's interval, stay inside the report's range of rewards.
   An interval is stretched to reach a capped estimate that falls outside it.
 - The gain's interval is for what each side earns on average on such cases, so it counts the old
-  rules' luck in this log as noise too.
+  rules' luck in this log as noise too. That's given that their rows had evidence.
 - The warning that a few cases dominate is about weights. One huge reward widens the interval, but
   doesn't cause a warning.
 - A cap is compared with 1 over a case's chance, so it cuts the same cases overall as in the rows.
@@ -41,4 +53,5 @@ None.
   `min_effective_cases`.
 - The weights "don't add up" if they miss the number of cases by over 5%, counting only the rows that
   are off by more than three standard deviations. Rows with under a quarter of the cases count as one
-  row, apart from any that's further off than its own chances could explain.
+  row, apart from any that's further off than its own chances could explain. The deviation goes by the
+  cases that agreed, so if those were all certain to, any others can cause the warning.
