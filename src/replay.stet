@@ -20,7 +20,7 @@ import ./uncertainty { Yardstick }
 pub type Replay {
   pub readonly rules: RuleTable,
   pub readonly options: Options,
-  pub readonly log: ProofOnly<List<Case>>,  // The cases that were accepted. Only claims have it.
+  pub readonly log: ProofOnly<List<Case>>,  // The cases that were offered. Only claims have it.
   groups: List<Group>,
   pub readonly size: Size,  // How many there were, which is also the position of the next.
   rewards_seen: Interval?,
@@ -76,11 +76,13 @@ pub fn Replay.new(take rules: RuleTable, options: Options = Options {}) -> Repla
 pub fn Replay.add(edit self, case: Case) fails InvalidCase {
   claim fails == (case.fault(@rules, @options) is not none)
   claim succeeds == is_usable(case, @rules, @options)
-  claim if fails refusal { refusal.position == @log.size }
-  claim if fails { identical(self, old self) } else { identical(@log, old @log + [case]) }
+  claim if fails refusal { refusal.position == (old @log).size }
+  claim identical(@log, old @log + [case])
+  claim if fails { identical(self, Replay { ..old self, log: @log }) }
   claim identical(@rules, old @rules) and identical(@options, old @options)
 
   position = @size
+  @log = proof_only(@log + [case])
   if case.fault(@rules, @options) is some(fault) { fail InvalidCase { position, fault } }
 
   row = @rules.row_for(case.facts)
@@ -96,7 +98,6 @@ pub fn Replay.add(edit self, case: Case) fails InvalidCase {
   so_far = @rewards_seen else Interval { low: case.reward, high: case.reward }
   @rewards_seen = so_far.including(case.reward)
   @size += 1
-  @log = proof_only(@log + [case])
 }
 
 // Reports on the cases that have been added so far.

@@ -1,5 +1,8 @@
 // A caller may skip the cases that `Replay.add` refuses, and carry on.
-import rule_replay { Case, Interval, Options, Replay, Report, RuleTable }
+import random
+import rule_replay {
+  Capping, Case, Estimate, Finding, Interval, Options, Replay, Report, RuleTable, evaluate,
+}
 import ./helpers { coupons_for_all, estimate_in, logged, shoppers, zero_to_one }
 
 // Returns the report, and the position that each refusal gave.
@@ -37,4 +40,72 @@ test "a refused case makes the overall estimate partial, and no row's" {
   (report, _) = skipping(coupons_for_all(0), log, zero_to_one)
   expect report.rows[0].finding is :complete(_)
   expect report.finding is :partial(_)
+}
+
+// Cases that are refused for each kind of fault. Their rewards would widen the log's range.
+fn bad_cases() -> List<Case> {
+  [
+    logged("0", 0.0, "coupon", 99.0),
+    logged("1", 0.5, "coupon", F64.nan()),
+    logged("2", 1.5, "coupon", -99.0),
+    Case { ..logged("0", 0.5, "coupon", 99.0), facts: Map() },
+  ]
+}
+
+// Returns a log, and the positions of its good cases.
+fn draw_log(seed: Int) -> (List<Case>, List<Size>) {
+  var rng = random.new(seed), log = List<Case>(), good = List<Size>()
+  bad = bad_cases()
+  bad_rate = [0.03, 0.3, 0.9][rng.below(3)]
+  chances = [0.5, 1.0, 0.1, 0.0][..1 + rng.below(4)]
+  for _ in 0..rng.below(40) {
+    if rng.chance(bad_rate) {
+      log.push(bad[rng.below(bad.size)])
+      continue
+    }
+
+    chance = chances[rng.below(chances.size)]
+    action = if rng.chance(chance.sqrt()) { "coupon" } else { "nothing" }
+    good.push(log.size)
+    log.push(logged("{rng.below(3)}", chance, action, rng.float().powi(8)))
+  }
+
+  (log, good)
+}
+
+// Returns an estimate with each of its positions looked up in `places`.
+fn moved(estimate: Estimate, places: [Size]) -> Estimate {
+  Estimate {
+    ..estimate,
+    warnings: estimate.warnings.map(warning => match warning {
+      :few_cases_dominate(at, share) => :few_cases_dominate(places[at], share)
+      :weights_dont_add_up(_) => warning
+    }),
+    capping: estimate.capping.map(cut => Capping { ..cut, cases: cut.cases.map(at => places[at]) }),
+  }
+}
+
+fn expected_finding(without_refusals: Finding, places: [Size], is_whole: Bool) -> Finding {
+  match without_refusals {
+    :complete(estimate) if is_whole => :complete(moved(estimate, places))
+    :complete(estimate) | :partial(estimate) => :partial(moved(estimate, places))
+    :no_evidence(gap) => :no_evidence(gap)
+  }
+}
+
+test "refusals move the positions and make the whole partial, and change nothing else" (seed: Int) {
+  (log, good) = draw_log(seed)
+  rules = coupons_for_all(2)
+  options = Options { weight_cap: each(none, some(3.0)), min_effective_cases: each(0, 30) }
+  (report, refusals) = skipping(rules, log, options)
+  expect (refusals + good).sorted() == List.filled_by(log.size, at => at)
+
+  var expected = evaluate(rules, good.map(at => log[at]), options)
+  expected.finding = expected_finding(expected.finding, good, refusals.is_empty())
+  for edit row in expected.rows {
+    row.finding = expected_finding(row.finding, good, true)
+    row.unsupported_cases = row.unsupported_cases.map(at => good[at])
+  }
+
+  expect report == expected
 }
