@@ -11,14 +11,13 @@
 - **Should intervals allow for two kinds of missed case at once?** Here they allow for the larger.
   With 3,000 cases that never sell, and 160 that always would, 50 with almost no chance and 110 with
   2%, a 95% interval misses 11% of the time. Allowing for both would widen many that are honest now.
-- **Should a report tell of cases that `Replay.add` refused?** Here it doesn't. If a caller skips
-  them, an estimate can be complete without them, and later positions aren't those of the caller's
-  file. They could be counted, and keep their positions.
 
 ## Rules that must always hold
-1. Each case belongs to exactly one row or the default, and the counts add up.
+1. Every case that I offer is either counted in exactly one row or the default, or listed as refused.
+   The counts add up, and each position is that case's place among all that I offered.
 2. A case in which the proposed action had no chance is reported as unsupported, and no estimate
-   speaks for it. An estimate that leaves cases out says so.
+   speaks for it. An estimate that leaves cases out says so, and the overall one is complete only if
+   it speaks for every case that I offered.
 3. A row that the logs have no evidence for is named, and gets no number.
 4. The estimate is of what the table would have earned, whichever actions the old rules favored, and
    however finely the table is divided.
@@ -27,7 +26,8 @@
 6. No weight is capped unless I ask, and I'm told of every one that is.
 
 ## Other rules that a user would notice
-- A case's position counts from 0. One that `Replay.add` refuses takes up no position.
+- `Replay.size` counts only the cases that were accepted, as a report's counts do. The printed note
+  on a partial overall estimate counts the refused ones too, as in "Covers only 100 of 101 cases".
 - Facts and actions are compared exactly, so "Gold" isn't "gold". A blank fact passes only
   `:is_blank`.
 - A case is refused if the table tests one of its facts as the wrong kind, or compares a NaN, even
@@ -37,9 +37,9 @@
 - So that nothing overflows, a reward has to be within 1e100 of 0, and the action that was taken
   needs a probability of at least 1e-100.
 - Probabilities are used as they're logged, and aren't rescaled to add up to 1.
-- With no `reward_range`, the range is the whole log's, unsupported cases included. There are then no
-  intervals if all the log's rewards are equal. Nor has an estimate any if 1 over its heaviest case's
-  uncapped share rounds to too few cases (fewer than 6 at 95%, and 8 at 99%).
+- With no `reward_range`, the range is the whole log's, with unsupported cases but not refused ones.
+  There are then no intervals if all those rewards are equal. Nor has an estimate any if 1 over its
+  heaviest case's uncapped share rounds to too few cases (fewer than 6 at 95%, and 8 at 99%).
 - Where every row has plenty of evidence, the overall intervals are at most a tenth wider than those
   of the rows' average would be.
 - An estimated or logged reward, and a reward's interval, stay inside the report's range of rewards.

@@ -48,16 +48,14 @@ pub fn evaluate(proposal: RuleTable, log: [Case], chosen: Options = Options {}) 
   }
 
   claim if succeeds { promises.names_every_row(result, proposal) }
-  claim if succeeds { promises.counts_every_case(result, proposal, log) }
+  claim if succeeds { promises.counts_every_case(result, proposal, chosen, log) }
   claim if succeeds { promises.hides_no_gap(result) }
-  claim if succeeds { promises.states_range(result, chosen, log) }
+  claim if succeeds { promises.states_range(result, proposal, chosen, log) }
   claim if succeeds {
     promises.warns_where_thin(result, chosen.min_effective_cases)
   }
 
-  claim if succeeds {
-    promises.discloses_cap(result, proposal, log, chosen.weight_cap)
-  }
+  claim if succeeds { promises.discloses_cap(result, proposal, chosen, log) }
 
   var run = Replay.new(proposal, chosen)
   for position, case in log {

@@ -22,7 +22,7 @@ pub type CaseFault =
   | bad_total(F64)
   | impossible_action(Text)
 
-// `position` counts from 0, among the cases that were accepted before it.
+// `position` counts from 0, among all the cases that were offered.
 pub data InvalidCase { position: Size, fault: CaseFault }
 
 pub InvalidCase is Shown {

@@ -8,8 +8,15 @@ import ./sample { estimated_cases }
 import ./uncertainty { Yardstick, can_trust_range }
 import ./warnings { effective_cases, warnings_for }
 
-pub fn finding_for(groups: [Group], options: Options, yardstick: Yardstick?) -> Finding {
-  claim owns_up(result, counts_of(groups), estimated_cases(groups))
+// `refused` counts the cases that are in none of these rows, but that a complete estimate would
+// have to speak for.
+pub fn finding_for(
+  groups: [Group],
+  refused: Size,
+  options: Options,
+  yardstick: Yardstick?,
+) -> Finding {
+  claim owns_up(result, counts_of(groups), estimated_cases(groups), refused)
   claim warns_if_thin(result, options.min_effective_cases)
   claim has_due_intervals(result, yardstick is not none, options)
   claim disclosed(result) == groups.flat_map(group => group.capped(options.weight_cap))
@@ -21,7 +28,11 @@ pub fn finding_for(groups: [Group], options: Options, yardstick: Yardstick?) -> 
   if counts.agreed == 0 { return :no_evidence(:never_tried) }
 
   estimate = estimate_for(groups, options, yardstick)
-  if estimate.cases == counts.cases { :complete(estimate) } else { :partial(estimate) }
+  if estimate.cases == counts.cases and refused == 0 {
+    :complete(estimate)
+  } else {
+    :partial(estimate)
+  }
 }
 
 fn estimate_for(groups: [Group], options: Options, yardstick: Yardstick?) -> Estimate {

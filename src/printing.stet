@@ -35,12 +35,18 @@ pub fn report_text(report: Report) -> Text {
   ]
 
   var notes = ""
-  for line in lines {
-    own_notes = notes_for(line, places)
+  refused = report.refused_cases.size
+  for at, line in lines {
+    is_overall = at == report.rows.size
+    own_notes = notes_for(line, if is_overall { refused } else { 0 }, places)
     cells.push(cells_for(line, places, not own_notes.is_empty()))
     for note in own_notes {
       notes.add("* {printf.replace_control_chars(line.name)}: {note}\n")
     }
+  }
+
+  if refused > 0 {
+    notes.add("The counts leave out {refused.with_noun("refused case")}.\n")
   }
 
   if report.weight_cap is some(cap) {
@@ -77,27 +83,30 @@ fn interval_text(figure: Figure, places: Places) -> Text {
   "{interval.low.to_fixed(places)} to {interval.high.to_fixed(places)}"
 }
 
-fn notes_for(line: RowReport, places: Places) -> List<Text> {
+fn notes_for(line: RowReport, refused: Size, places: Places) -> List<Text> {
   match line.finding {
     :no_evidence(:no_cases) => ["No evidence. There are no cases."]
     :no_evidence(:unsupported) => ["No evidence. The proposed action never had a chance."]
     :no_evidence(:never_tried) => [
       "No evidence. The proposed action had a chance, but was never taken.",
     ]
-    :partial(estimate) => [partial_note(line.counts, estimate.cases)] + caveats(estimate, places)
+    :partial(estimate) =>
+      [partial_note(line.counts, refused, estimate.cases)] + caveats(estimate, places)
     :complete(estimate) => caveats(estimate, places)
   }
 }
 
-fn partial_note(counts: Counts, estimated: Size) -> Text {
+fn partial_note(counts: Counts, refused: Size, estimated: Size) -> Text {
   untried = counts.cases - estimated - counts.unsupported
   var left_out = List<Text>()
+  if refused > 0 { left_out.push("{refused} refused") }
   if counts.unsupported > 0 { left_out.push("{counts.unsupported} unsupported") }
   if untried > 0 {
     left_out.push("{untried} in rows whose action was never taken")
   }
 
-  "Covers only {estimated} of {counts.cases} cases, leaving out {left_out.join(" and ")}."
+  offered = counts.cases + refused
+  "Covers only {estimated} of {offered} cases, leaving out {left_out.join(" and ")}."
 }
 
 fn caveats(estimate: Estimate, places: Places) -> List<Text> {

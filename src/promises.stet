@@ -1,5 +1,6 @@
 // The terms that the claims are stated in. They speak only of the table, the log and the report,
-// and are never compiled.
+// and are never compiled. The log is every case that was offered, whether or not it was refused.
+import ./acceptance { is_usable }
 import ./cases { Case }
 import ./options { Options }
 import ./report { Capping, Counts, Estimate, Finding, Interval, Report, RowReport }
@@ -22,23 +23,24 @@ pub spec fn proposed_action(rules: RuleTable, row: Int) -> Text {
   if rules.rows.get(row) is some(found) { found.action } else { rules.default_action }
 }
 
-// The claims of `row_for` say exactly which row that is, in terms of `meets`.
-pub spec fn belongs(case: Case, rules: RuleTable, row: Int) -> Bool {
-  rules.row_for(case.facts) == row
+// A refused case belongs to no row. For any other, the claims of `row_for` say exactly which, in
+// terms of `meets`.
+pub spec fn belongs(case: Case, rules: RuleTable, options: Options, row: Int) -> Bool {
+  is_usable(case, rules, options) and rules.row_for(case.facts) == row
 }
 
-pub spec fn is_supported(case: Case, rules: RuleTable, row: Int) -> Bool {
-  belongs(case, rules, row)
+pub spec fn is_supported(case: Case, rules: RuleTable, options: Options, row: Int) -> Bool {
+  belongs(case, rules, options, row)
     and case.probabilities.get(proposed_action(rules, row)) is some(chance)
     and chance > 0.0
 }
 
-pub spec fn is_unsupported(case: Case, rules: RuleTable, row: Int) -> Bool {
-  belongs(case, rules, row) and not is_supported(case, rules, row)
+pub spec fn is_unsupported(case: Case, rules: RuleTable, options: Options, row: Int) -> Bool {
+  belongs(case, rules, options, row) and not is_supported(case, rules, options, row)
 }
 
-pub spec fn is_agreed(case: Case, rules: RuleTable, row: Int) -> Bool {
-  is_supported(case, rules, row) and case.action == proposed_action(rules, row)
+pub spec fn is_agreed(case: Case, rules: RuleTable, options: Options, row: Int) -> Bool {
+  is_supported(case, rules, options, row) and case.action == proposed_action(rules, row)
 }
 
 // The positions of the cases that pass a test, in order.
@@ -56,11 +58,19 @@ pub spec fn positions_of(log: [Case], is_wanted: fn(Case) -> Bool) -> [Int] {
 }
 
 // Whether `positions` has each of a row's unsupported cases, and no other.
-pub spec fn lists_unsupported(positions: [Size], rules: RuleTable, row: Int, log: [Case]) -> Bool {
-  positions.size == log.count(case => is_unsupported(case, rules, row))
-    and (every at in positions { at < log.size and is_unsupported(log[at], rules, row) })
+pub spec fn lists_unsupported(
+  positions: [Int],
+  rules: RuleTable,
+  options: Options,
+  row: Int,
+  log: [Case],
+) -> Bool {
+  positions.size == log.count(case => is_unsupported(case, rules, options, row))
+    and (every at in positions {
+      at < log.size and is_unsupported(log[at], rules, options, row)
+    })
     and every at, case in log {
-      if is_unsupported(case, rules, row) { positions.has(at) }
+      if is_unsupported(case, rules, options, row) { positions.has(at) }
     }
 }
 
@@ -68,12 +78,18 @@ pub spec fn adds_up(counts: Counts) -> Bool {
   counts.cases == counts.agreed + counts.disagreed + counts.unsupported
 }
 
-pub spec fn counts_row(line: RowReport, rules: RuleTable, row: Int, log: [Case]) -> Bool {
+pub spec fn counts_row(
+  line: RowReport,
+  rules: RuleTable,
+  options: Options,
+  row: Int,
+  log: [Case],
+) -> Bool {
   adds_up(line.counts)
-    and line.counts.cases == log.count(case => belongs(case, rules, row))
-    and line.counts.agreed == log.count(case => is_agreed(case, rules, row))
+    and line.counts.cases == log.count(case => belongs(case, rules, options, row))
+    and line.counts.agreed == log.count(case => is_agreed(case, rules, options, row))
     and line.counts.unsupported == line.unsupported_cases.size
-    and lists_unsupported(line.unsupported_cases, rules, row, log)
+    and lists_unsupported(line.unsupported_cases, rules, options, row, log)
 }
 
 pub spec fn names_row(line: RowReport, rules: RuleTable, row: Int) -> Bool {
@@ -98,12 +114,19 @@ pub spec fn are_totals(counts: Counts, rows: [RowReport]) -> Bool {
     and counts.unsupported == rows.sum(line => line.counts.unsupported)
 }
 
-// Each case is counted in its own row and in no other, and the rows add up to the whole log.
-pub spec fn counts_every_case(report: Report, rules: RuleTable, log: [Case]) -> Bool {
+// Each case is listed as refused, or else counted in its own row and in no other. Together, they're
+// the whole log.
+pub spec fn counts_every_case(
+  report: Report,
+  rules: RuleTable,
+  options: Options,
+  log: [Case],
+) -> Bool {
   report.rows.size == rules.rows.size + 1
-    and (every row, line in report.rows { counts_row(line, rules, row, log) })
+    and (every row, line in report.rows { counts_row(line, rules, options, row, log) })
     and adds_up(report.counts)
-    and report.counts.cases == log.size
+    and report.refused_cases == positions_of(log, case => not is_usable(case, rules, options))
+    and report.counts.cases + report.refused_cases.size == log.size
     and are_totals(report.counts, report.rows)
 }
 
@@ -112,14 +135,16 @@ pub spec fn coverable(line: RowReport) -> Int {
   if line.counts.agreed > 0 { line.counts.cases - line.counts.unsupported } else { 0 }
 }
 
-pub spec fn owns_up(finding: Finding, counts: Counts, covered: Int) -> Bool {
+pub spec fn owns_up(finding: Finding, counts: Counts, covered: Int, refused: Int) -> Bool {
   match finding {
     :complete(estimate) => {
-      counts.agreed > 0 and estimate.cases == covered == counts.cases and counts.unsupported == 0
+      counts.agreed > 0
+        and estimate.cases == covered == counts.cases + refused
+        and counts.unsupported == refused == 0
     }
     :partial(estimate) => {
       counts.agreed > 0
-        and estimate.cases == covered < counts.cases
+        and estimate.cases == covered < counts.cases + refused
         and covered <= counts.cases - counts.unsupported
     }
     :no_evidence(:no_cases) => counts.agreed == 0 and counts.cases == 0
@@ -129,10 +154,16 @@ pub spec fn owns_up(finding: Finding, counts: Counts, covered: Int) -> Bool {
 }
 
 // There's an estimate just where some case agreed. It never counts an unsupported case, or one from
-// a row with no evidence, and it's called complete only if it leaves nothing out.
+// a row with no evidence, and it's called complete only if it leaves nothing out. The whole leaves
+// out any case that was refused.
 pub spec fn hides_no_gap(report: Report) -> Bool {
-  (every line in report.rows { owns_up(line.finding, line.counts, coverable(line)) })
-    and owns_up(report.finding, report.counts, report.rows.sum(line => coverable(line)))
+  (every line in report.rows { owns_up(line.finding, line.counts, coverable(line), 0) })
+    and owns_up(
+      report.finding,
+      report.counts,
+      report.rows.sum(line => coverable(line)),
+      report.refused_cases.size,
+    )
 }
 
 pub spec fn estimate_of(finding: Finding) -> Estimate? {
@@ -154,11 +185,15 @@ pub spec fn warns_where_thin(report: Report, min_effective_cases: Int) -> Bool {
     and warns_if_thin(report.finding, min_effective_cases)
 }
 
-// Whether a range runs from the least of a log's rewards to the most.
-pub spec fn spans(range: Interval, log: [Case]) -> Bool {
-  (every case in log { range.low <= case.reward <= range.high })
-    and (any case in log { case.reward == range.low })
-    and any case in log { case.reward == range.high }
+pub spec fn accepted_rewards(log: [Case], rules: RuleTable, options: Options) -> [F64] {
+  log.filter(case => is_usable(case, rules, options)).map(case => case.reward)
+}
+
+// Whether a range runs from the least of some rewards to the most.
+pub spec fn spans(range: Interval, rewards: [F64]) -> Bool {
+  (every reward in rewards { range.low <= reward <= range.high })
+    and (any reward in rewards { reward == range.low })
+    and any reward in rewards { reward == range.high }
 }
 
 // An estimate has both of its intervals or neither. They need a range of rewards, and one that was
@@ -172,12 +207,13 @@ pub spec fn has_due_intervals(finding: Finding, is_range_known: Bool, options: O
 }
 
 // The report gives the range that was asked for, or else the log's own, unless that's just a point.
-pub spec fn states_range(report: Report, options: Options, log: [Case]) -> Bool {
+pub spec fn states_range(report: Report, rules: RuleTable, options: Options, log: [Case]) -> Bool {
+  rewards = accepted_rewards(log, rules, options)
   (if options.reward_range is none {
     if report.reward_range is some(range) {
-      range.low < range.high and spans(range, log)
+      range.low < range.high and spans(range, rewards)
     } else {
-      every case in log { case.reward == log[0].reward }
+      every reward in rewards { reward == rewards[0] }
     }
   } else {
     identical(report.reward_range, options.reward_range)
@@ -188,9 +224,9 @@ pub spec fn states_range(report: Report, options: Options, log: [Case]) -> Bool 
     and has_due_intervals(report.finding, report.reward_range is not none, options)
 }
 
-pub spec fn is_over_cap(case: Case, rules: RuleTable, row: Int, cap: F64?) -> Bool {
-  is_agreed(case, rules, row)
-    and cap is some(most)
+pub spec fn is_over_cap(case: Case, rules: RuleTable, options: Options, row: Int) -> Bool {
+  is_agreed(case, rules, options, row)
+    and options.weight_cap is some(most)
     and case.probabilities.get(case.action) is some(chance)
     and 1.0 / chance > most
 }
@@ -208,10 +244,11 @@ pub spec fn names_cap(capping: Capping?, cap: F64?) -> Bool {
 }
 
 // Each row lists just the cases whose weights are over the cap, and the whole lists the rows'.
-pub spec fn discloses_cap(report: Report, rules: RuleTable, log: [Case], cap: F64?) -> Bool {
+pub spec fn discloses_cap(report: Report, rules: RuleTable, options: Options, log: [Case]) -> Bool {
+  cap = options.weight_cap
   identical(report.weight_cap, cap)
     and (every row, line in report.rows {
-      disclosed(line.finding) == positions_of(log, case => is_over_cap(case, rules, row, cap))
+      disclosed(line.finding) == positions_of(log, case => is_over_cap(case, rules, options, row))
         and names_cap(capping_in(line.finding), cap)
     })
     and disclosed(report.finding) == report.rows.flat_map(line => disclosed(line.finding))

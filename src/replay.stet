@@ -7,10 +7,10 @@ import ./estimate { finding_for }
 import ./groups { Group, Observation, counts_of }
 import ./options { InvalidSetup, Options, check_setup }
 import ./promises {
-  adds_up, are_totals, belongs, capping_in, counts_every_case, counts_row, coverable, disclosed,
-  discloses_cap, has_due_intervals, hides_no_gap, is_agreed, is_over_cap, is_supported,
-  lists_unsupported, names_cap, names_every_row, names_row, owns_up, positions_of, proposed_action,
-  spans, states_range, warns_if_thin, warns_where_thin,
+  accepted_rewards, adds_up, are_totals, belongs, capping_in, counts_every_case, counts_row,
+  coverable, disclosed, discloses_cap, has_due_intervals, hides_no_gap, is_agreed, is_over_cap,
+  is_supported, lists_unsupported, names_cap, names_every_row, names_row, owns_up, positions_of,
+  proposed_action, spans, states_range, warns_if_thin, warns_where_thin,
 }
 import ./report { Interval, Report, RowReport }
 import ./rules { RuleTable }
@@ -22,29 +22,42 @@ pub type Replay {
   pub readonly options: Options,
   pub readonly log: ProofOnly<List<Case>>,  // The cases that were offered. Only claims have it.
   groups: List<Group>,
-  pub readonly size: Size,  // How many there were, which is also the position of the next.
+  pub readonly size: Size,  // How many were accepted.
+  refused: List<Size>,      // The positions of the others.
   rewards_seen: Interval?,
 } where groups.size == rules.rows.size + 1
-  claim @size == @log.size
+  claim @size + @refused.size == @log.size
     and @size == @groups.sum(group => group.observations.size + group.unsupported.size)
-  claim every row, group in @groups { holds_row(group, @rules, row, @log) }
-  claim every row, group in @groups { copies_row(group.observations, @rules, row, @log) }
+  claim @refused == positions_of(@log, case => not is_usable(case, @rules, @options))
+  claim every row, group in @groups { holds_row(group, @rules, @options, row, @log) }
+  claim every row, group in @groups { copies_row(group.observations, @rules, @options, row, @log) }
   claim every row, group in @groups {
     group.capped(@options.weight_cap)
-      == positions_of(@log, case => is_over_cap(case, @rules, row, @options.weight_cap))
+      == positions_of(@log, case => is_over_cap(case, @rules, @options, row))
   }
-  claim if @rewards_seen is some(range) { spans(range, @log) } else { @log.size == 0 }
+  claim if @rewards_seen is some(range) {
+    spans(range, accepted_rewards(@log, @rules, @options))
+  } else {
+    accepted_rewards(@log, @rules, @options).size == 0
+  }
 
-spec fn holds_row(group: Group, rules: RuleTable, row: Int, log: [Case]) -> Bool {
-  group.observations.size + group.unsupported.size == log.count(case => belongs(case, rules, row))
-    and group.agreed() == log.count(case => is_agreed(case, rules, row))
-    and lists_unsupported(group.unsupported, rules, row, log)
+spec fn holds_row(group: Group, rules: RuleTable, options: Options, row: Int, log: [Case]) -> Bool {
+  group.observations.size + group.unsupported.size
+      == log.count(case => belongs(case, rules, options, row))
+    and group.agreed() == log.count(case => is_agreed(case, rules, options, row))
+    and lists_unsupported(group.unsupported, rules, options, row, log)
 }
 
 // Whether these are a row's supported cases, each once and in order, just as the log has them.
-spec fn copies_row(observations: [Observation], rules: RuleTable, row: Int, log: [Case]) -> Bool {
+spec fn copies_row(
+  observations: [Observation],
+  rules: RuleTable,
+  options: Options,
+  row: Int,
+  log: [Case],
+) -> Bool {
   observations.map(seen => seen.position)
-      == positions_of(log, case => is_supported(case, rules, row))
+      == positions_of(log, case => is_supported(case, rules, options, row))
     and every seen in observations {
       seen.position < log.size and copies(seen, log[seen.position], proposed_action(rules, row))
     }
@@ -69,21 +82,27 @@ pub fn Replay.new(take rules: RuleTable, options: Options = Options {}) -> Repla
 
   check_setup(rules, options)
   groups = List.filled(rules.rows.size + 1, Group {})
-  Replay { rules, options, log: proof_only([]), groups, size: 0, rewards_seen: none }
+  Replay { rules, options, log: proof_only([]), groups, size: 0, refused: [], rewards_seen: none }
 }
 
-// Adds the log's next case. One that's refused changes nothing, and so takes up no position.
+// Adds the log's next case. One that's refused keeps its position, and the report lists it.
 pub fn Replay.add(edit self, case: Case) fails InvalidCase {
   claim fails == (case.fault(@rules, @options) is not none)
   claim succeeds == is_usable(case, @rules, @options)
   claim if fails refusal { refusal.position == (old @log).size }
   claim identical(@log, old @log + [case])
-  claim if fails { identical(self, Replay { ..old self, log: @log }) }
+  claim if fails {
+    identical(self, Replay { ..old self, log: @log, refused: @refused })
+  }
+
   claim identical(@rules, old @rules) and identical(@options, old @options)
 
-  position = @size
+  position = @size + @refused.size
   @log = proof_only(@log + [case])
-  if case.fault(@rules, @options) is some(fault) { fail InvalidCase { position, fault } }
+  if case.fault(@rules, @options) is some(fault) {
+    @refused.push(position)
+    fail InvalidCase { position, fault }
+  }
 
   row = @rules.row_for(case.facts)
   proposed = @rules.action_at(row)
@@ -100,14 +119,14 @@ pub fn Replay.add(edit self, case: Case) fails InvalidCase {
   @size += 1
 }
 
-// Reports on the cases that have been added so far.
+// Reports on the cases that have been offered so far.
 pub fn Replay.report(self) -> Report {
   claim names_every_row(result, @rules)
-  claim counts_every_case(result, @rules, @log)
+  claim counts_every_case(result, @rules, @options, @log)
   claim hides_no_gap(result)
   claim warns_where_thin(result, @options.min_effective_cases)
-  claim states_range(result, @options, @log)
-  claim discloses_cap(result, @rules, @log, @options.weight_cap)
+  claim states_range(result, @rules, @options, @log)
+  claim discloses_cap(result, @rules, @options, @log)
 
   reward_range = @reward_range()
   yardstick = reward_range.map(range => Yardstick.new(range, @options.confidence))
@@ -119,8 +138,9 @@ pub fn Replay.report(self) -> Report {
 
   Report {
     counts,
-    finding: finding_for(@groups, @options, yardstick),
+    finding: finding_for(@groups, @refused.size, @options, yardstick),
     rows,
+    refused_cases: @refused,
     weight_cap: @options.weight_cap,
     confidence: @options.confidence,
     reward_range,
@@ -136,8 +156,8 @@ fn Replay.reward_range(self) -> Interval? {
 fn Replay.row_report(self, row: Size, yardstick: Yardstick?) -> RowReport {
   require row < @groups.size
   claim names_row(result, @rules, row)
-  claim counts_row(result, @rules, row, @log) and counts_group(result, @groups[row])
-  claim owns_up(result.finding, result.counts, coverable(result))
+  claim counts_row(result, @rules, @options, row, @log) and counts_group(result, @groups[row])
+  claim owns_up(result.finding, result.counts, coverable(result), 0)
   claim warns_if_thin(result.finding, @options.min_effective_cases)
   claim has_due_intervals(result.finding, yardstick is not none, @options)
   claim disclosed(result.finding) == @groups[row].capped(@options.weight_cap)
@@ -148,7 +168,7 @@ fn Replay.row_report(self, row: Size, yardstick: Yardstick?) -> RowReport {
     name: if row < @rules.rows.size { @rules.rows[row].name } else { "(default)" },
     action: @rules.action_at(row),
     counts: counts_of(alone),
-    finding: finding_for(alone, @options, yardstick),
+    finding: finding_for(alone, 0, @options, yardstick),
     unsupported_cases: @groups[row].unsupported,
   }
 }

@@ -1,8 +1,8 @@
-// What a replay finds.
+// What a replay finds. A position counts from 0, among all the cases that were offered.
 import ./printing { report_text }
 import ./promises { hides_no_gap }
 
-// Each case is counted in `cases`, and in just one of the other three.
+// Each case that was accepted is counted in `cases`, and in just one of the other three.
 pub data Counts {
   cases: Size,
   agreed: Size,       // The log took the action that the table proposes.
@@ -48,7 +48,8 @@ pub type Gap =
   | never_tried  // It had a chance in some, but was never taken.
 
 // A partial estimate leaves out the unsupported cases, and those of any row that has no evidence.
-// They may differ from the rest, so it says nothing about them.
+// The overall one is partial too if any case was refused. Those that are left out may differ from
+// the rest, so it says nothing about them.
 pub type Finding = complete(Estimate) | partial(Estimate) | no_evidence(Gap)
 
 pub data RowReport {
@@ -62,7 +63,8 @@ pub data RowReport {
 pub data Report {
   counts: Counts,
   finding: Finding,
-  rows: List<RowReport>,  // The table's rows in order, and then the default, named "(default)".
+  rows: List<RowReport>,      // The table's rows in order, and then the default, named "(default)".
+  refused_cases: List<Size>,  // The positions of those that `Replay.add` refused, in order.
   weight_cap: F64?,
   confidence: F64,
   reward_range: Interval?,  // The intervals assume that every reward is in this range.

@@ -1,5 +1,5 @@
 import rule_replay { Counts, InvalidCase, InvalidSetup, Options, Replay, evaluate }
-import ./helpers { logged, offers }
+import ./helpers { estimate_in, logged, offers }
 
 test "each case is counted once, in its own row" {
   report = evaluate(offers(), [
@@ -30,14 +30,19 @@ test "a bad case fails the whole evaluation, and is named" {
   expect evaluate(offers(), log) fails InvalidCase { position: 1, fault: :impossible_action(_) }
 }
 
-test "a replay carries on after a case that it refused, as if it hadn't seen it" {
+test "a replay carries on after a case that it refused, and counts it in no row" {
   good = logged("gold", 0.5, "coupon", 1.0)
   var replay = Replay.new(offers())
   replay.add(good)
   expect replay.add(logged("gold", 0.0, "coupon", 99.0)) fails InvalidCase { .. }
   expect replay.size == 1
   replay.add(good)
-  expect replay.report() == evaluate(offers(), [good, good])
+
+  (report, without) = (replay.report(), evaluate(offers(), [good, good]))
+  expect report.refused_cases == [1] and report.counts == without.counts
+  expect report.rows.map(row => row.counts) == without.rows.map(row => row.counts)
+  expect estimate_in(report.finding).reward == estimate_in(without.finding).reward
+  expect report.reward_range == without.reward_range
 }
 
 test "a bound that no number can be compared with is refused" {

@@ -1,9 +1,9 @@
 // A caller may skip the cases that `Replay.add` refuses, and carry on.
 import random
 import rule_replay {
-  Capping, Case, Estimate, Finding, Interval, Options, Replay, Report, RuleTable, evaluate,
+  Capping, Case, Counts, Estimate, Finding, Interval, Options, Replay, Report, RuleTable, evaluate,
 }
-import ./helpers { coupons_for_all, estimate_in, logged, shoppers, zero_to_one }
+import ./helpers { coupons_for_all, estimate_in, interval_of, logged, shoppers, zero_to_one }
 
 // Returns the report, and the position that each refusal gave.
 fn skipping(rules: RuleTable, log: [Case], options: Options) -> (Report, List<Size>) {
@@ -27,7 +27,8 @@ test "positions count the cases that were refused" {
 
   options = Options { reward_range: Interval { low: 0.0, high: 100.0 }, weight_cap: 5.0 }
   (report, refusals) = skipping(coupons_for_all(0), log, options)
-  expect refusals == [1, 2]
+  expect refusals == [1, 2] and report.refused_cases == [1, 2]
+  expect report.counts == Counts { cases: 4, agreed: 2, disagreed: 1, unsupported: 1 }
   expect report.rows[0].unsupported_cases == [3]
 
   estimate = estimate_in(each(report.finding, report.rows[0].finding))
@@ -39,7 +40,41 @@ test "a refused case makes the overall estimate partial, and no row's" {
   log = [logged("any", 1.0, "coupon", 500.0)] + shoppers("any", 100, 1.0, "coupon", 50)
   (report, _) = skipping(coupons_for_all(0), log, zero_to_one)
   expect report.rows[0].finding is :complete(_)
-  expect report.finding is :partial(_)
+
+  :partial(overall) = report.finding else panic("not partial")
+  expect overall.cases == 100 and overall.reward.value == 0.5
+  expect interval_of(overall.reward).low.is_near(0.396, 0.0005)
+  expect interval_of(overall.reward).high.is_near(0.604, 0.0005)
+  expect "{report}" == """
+    Row          Action  Cases  Agreed  Unsupported  Logged  Estimate    95% interval   Gain     95% interval
+    (default)    coupon    100     100            0   0.500     0.500  0.396 to 0.604  0.000  -0.015 to 0.015
+    (overall) *            100     100            0   0.500     0.500  0.396 to 0.604  0.000  -0.015 to 0.015
+
+    * (overall): Covers only 100 of 101 cases, leaving out 1 refused.
+    The counts leave out 1 refused case.
+    The intervals assume that rewards are from 0 to 1.
+    """
+}
+
+test "a report with nothing but refusals has no evidence, and still tells of them" {
+  (report, _) = skipping(coupons_for_all(0), [logged("any", 1.0, "coupon", 500.0)], zero_to_one)
+  expect report.finding == :no_evidence(:no_cases) and report.refused_cases == [0]
+  expect "{report}".contains("\nThe counts leave out 1 refused case.\n")
+}
+
+test "the overall note gives refusals beside its other reasons, and a row's note doesn't" {
+  log = bad_cases() + [
+    logged("0", 0.5, "nothing", 0.0),
+    logged("any", 0.5, "coupon", 1.0),
+    logged("any", 0.0, "nothing", 0.0),
+  ]
+
+  text = "{skipping(coupons_for_all(1), log, zero_to_one).0}"
+  expect text.contains("* (default): Covers only 1 of 2 cases, leaving out 1 unsupported.\n")
+  expect text.contains(
+    "* (overall): Covers only 1 of 7 cases, leaving out 4 refused and 1 unsupported and 1 in"
+  )
+  expect text.contains("\nThe counts leave out 4 refused cases.\n")
 }
 
 // Cases that are refused for each kind of fault. Their rewards would widen the log's range.
@@ -101,6 +136,7 @@ test "refusals move the positions and make the whole partial, and change nothing
   expect (refusals + good).sorted() == List.filled_by(log.size, at => at)
 
   var expected = evaluate(rules, good.map(at => log[at]), options)
+  expected.refused_cases = refusals
   expected.finding = expected_finding(expected.finding, good, refusals.is_empty())
   for edit row in expected.rows {
     row.finding = expected_finding(row.finding, good, true)
