@@ -55,6 +55,7 @@ pub fn evaluate(proposal: RuleTable, log: [Case], chosen: Options = Options {}) 
     promises.warns_where_thin(result, chosen.min_effective_cases)
   }
 
+  claim if succeeds { replay.has_every_due_interval(result, proposal, chosen, log) }
   claim if succeeds { promises.discloses_cap(result, proposal, chosen, log) }
 
   var run = Replay.new(proposal, chosen)

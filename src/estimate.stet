@@ -1,8 +1,9 @@
 // Decides what the log can say about one row, or about several together.
+import ./due_intervals { has_due_intervals }
 import ./groups { Group, capped_cases, counts_of }
 import ./options { Options }
 import ./pool { Pool }
-import ./promises { capping_in, disclosed, has_due_intervals, names_cap, owns_up, warns_if_thin }
+import ./promises { capping_in, disclosed, names_cap, owns_up, warns_if_thin }
 import ./report { Capping, Estimate, Figure, Finding, Interval }
 import ./sample { estimated_cases }
 import ./uncertainty { Yardstick, can_trust_range }
@@ -18,7 +19,7 @@ pub fn finding_for(
 ) -> Finding {
   claim owns_up(result, counts_of(groups), estimated_cases(groups), refused)
   claim warns_if_thin(result, options.min_effective_cases)
-  claim has_due_intervals(result, yardstick is not none, options)
+  claim has_due_intervals(result, groups, yardstick?.reward_range, options)
   claim disclosed(result) == groups.flat_map(group => group.capped(options.weight_cap))
   claim names_cap(capping_in(result), options.weight_cap)
 
@@ -38,7 +39,7 @@ pub fn finding_for(
 fn estimate_for(groups: [Group], options: Options, yardstick: Yardstick?) -> Estimate {
   claim result.cases == estimated_cases(groups)
   claim warns_if_thin(:complete(result), options.min_effective_cases)
-  claim has_due_intervals(:complete(result), yardstick is not none, options)
+  claim has_due_intervals(:complete(result), groups, yardstick?.reward_range, options)
   claim (result.capping?.cases else [])
     == groups.flat_map(group => group.capped(options.weight_cap))
   claim names_cap(result.capping, options.weight_cap)

@@ -48,6 +48,16 @@ pub fn Pool.share_of(self, row: Sample, seen: Observation) -> F64 {
 
 // Returns the position of the case that has the largest part of the estimate, and that part.
 pub fn Pool.heaviest(self) -> (Size, F64) {
+  claim every row in @rows {
+    every seen in row.observations { not (@share_of(row, seen) > result.1) }
+  }
+
+  claim result.1 == 0.0 or any row in @rows {
+    any seen in row.observations {
+      seen.position == result.0 and @share_of(row, seen) == result.1
+    }
+  }
+
   var position: Size = 0, largest = 0.0
   for row in @rows {
     for seen in row.observations {

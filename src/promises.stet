@@ -196,20 +196,10 @@ pub spec fn spans(range: Interval, rewards: [F64]) -> Bool {
     and any reward in rewards { reward == range.high }
 }
 
-// An estimate has both of its intervals or neither. They need a range of rewards, and one that was
-// given is always enough.
-pub spec fn has_due_intervals(finding: Finding, is_range_known: Bool, options: Options) -> Bool {
-  estimate = estimate_of(finding) else return true
-  has_intervals = estimate.reward.interval is not none
-  (estimate.gain.interval is not none) == has_intervals
-    and (if has_intervals { is_range_known })
-    and if is_range_known and options.reward_range is not none { has_intervals }
-}
-
 // The report gives the range that was asked for, or else the log's own, unless that's just a point.
 pub spec fn states_range(report: Report, rules: RuleTable, options: Options, log: [Case]) -> Bool {
   rewards = accepted_rewards(log, rules, options)
-  (if options.reward_range is none {
+  if options.reward_range is none {
     if report.reward_range is some(range) {
       range.low < range.high and spans(range, rewards)
     } else {
@@ -217,11 +207,7 @@ pub spec fn states_range(report: Report, rules: RuleTable, options: Options, log
     }
   } else {
     identical(report.reward_range, options.reward_range)
-  })
-    and (every line in report.rows {
-      has_due_intervals(line.finding, report.reward_range is not none, options)
-    })
-    and has_due_intervals(report.finding, report.reward_range is not none, options)
+  }
 }
 
 pub spec fn is_over_cap(case: Case, rules: RuleTable, options: Options, row: Int) -> Bool {

@@ -3,14 +3,15 @@ part proofs/replay
 
 import ./acceptance { is_sound_setup, is_usable, setup_has }
 import ./cases { Case, InvalidCase }
+import ./due_intervals { gives_due_intervals, has_due_intervals }
 import ./estimate { finding_for }
 import ./groups { Group, Observation, counts_of }
 import ./options { InvalidSetup, Options, check_setup }
 import ./promises {
   accepted_rewards, adds_up, are_totals, belongs, capping_in, counts_every_case, counts_row,
-  coverable, disclosed, discloses_cap, has_due_intervals, hides_no_gap, is_agreed, is_over_cap,
-  is_supported, lists_unsupported, names_cap, names_every_row, names_row, owns_up, positions_of,
-  proposed_action, spans, states_range, warns_if_thin, warns_where_thin,
+  coverable, disclosed, discloses_cap, hides_no_gap, is_agreed, is_over_cap, is_supported,
+  lists_unsupported, names_cap, names_every_row, names_row, owns_up, positions_of, proposed_action,
+  spans, states_range, warns_if_thin, warns_where_thin,
 }
 import ./report { Interval, Report, RowReport }
 import ./rules { RuleTable }
@@ -70,6 +71,19 @@ spec fn copies(seen: Observation, case: Case, proposed: Text) -> Bool {
     and seen.agrees == (case.action == proposed)
 }
 
+// Each figure has an interval just if it's due one, going by the log's supported cases, row by row.
+pub spec fn has_every_due_interval(
+  report: Report,
+  rules: RuleTable,
+  options: Options,
+  log: [Case],
+) -> Bool {
+  any groups: List<Group> {
+    (every row, group in groups { copies_row(group.observations, rules, options, row, log) })
+      and gives_due_intervals(report, groups, options)
+  }
+}
+
 pub fn Replay.new(take rules: RuleTable, options: Options = Options {}) -> Replay
     fails InvalidSetup {
   claim succeeds == is_sound_setup(old rules, options)
@@ -126,6 +140,7 @@ pub fn Replay.report(self) -> Report {
   claim hides_no_gap(result)
   claim warns_where_thin(result, @options.min_effective_cases)
   claim states_range(result, @rules, @options, @log)
+  claim has_every_due_interval(result, @rules, @options, @log)
   claim discloses_cap(result, @rules, @options, @log)
 
   reward_range = @reward_range()
@@ -159,7 +174,7 @@ fn Replay.row_report(self, row: Size, yardstick: Yardstick?) -> RowReport {
   claim counts_row(result, @rules, @options, row, @log) and counts_group(result, @groups[row])
   claim owns_up(result.finding, result.counts, coverable(result), 0)
   claim warns_if_thin(result.finding, @options.min_effective_cases)
-  claim has_due_intervals(result.finding, yardstick is not none, @options)
+  claim has_due_intervals(result.finding, @groups[row..row + 1], yardstick?.reward_range, @options)
   claim disclosed(result.finding) == @groups[row].capped(@options.weight_cap)
   claim names_cap(capping_in(result.finding), @options.weight_cap)
 

@@ -6,6 +6,7 @@
 // reward on that side. The gain's also allow for one more case in which the old rules did something
 // else, since its rewards can be just as rare. The allowance fades as the evidence grows.
 import sorted
+import ./due_intervals { bears_out_range }
 import ./options { Options }
 import ./pool { Pool }
 import ./report { Interval }
@@ -46,6 +47,8 @@ pub fn Yardstick.new(reward_range: Interval, confidence: F64) -> Yardstick {
 // log's other cases are no help, since another action or row may earn on quite another scale. For
 // the same reason, light cases can't speak for a heavy one, so the count goes by the heaviest.
 pub fn can_trust_range(pool: Pool, options: Options) -> Bool {
+  claim result == bears_out_range(pool, options)
+
   if options.reward_range is not none { return true }
   (_, share) = pool.heaviest()
   cases = (1.0 / share).round()

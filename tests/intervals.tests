@@ -1,5 +1,7 @@
 import rule_replay { Case, Figure, Interval, InvalidCase, Options, Replay, evaluate }
-import ./helpers { estimate_in, interval_of, is_close, logged, offers, shoppers, zero_to_one }
+import ./helpers {
+  coupons_for_all, estimate_in, interval_of, is_close, logged, offers, shoppers, zero_to_one,
+}
 
 fn reward_for(log: [Case], options: Options = Options {}) -> Figure {
   estimate_in(evaluate(offers(), log, options).finding).reward
@@ -79,6 +81,24 @@ test "a thin row has no interval from the log's range, but the others and the wh
   report = evaluate(offers(), coin_tosses(100) + shoppers("blue", 5, 1.0, "coupon", 2))
   findings = [report.rows[0].finding, report.rows[1].finding, report.finding]
   expect findings.map(finding => estimate_in(finding).gain.interval is none) == [false, true, false]
+}
+
+test "many thin rows are enough for the whole, though none of them is enough for itself" {
+  rows = each(2, 51, 100, 1000)
+  log = List.filled_by(rows, row => shoppers("{row}", 5, 1.0, "coupon", 2)).flat_map(row => row)
+  report = evaluate(coupons_for_all(rows), log)
+  for row in report.rows[..rows] {
+    own = estimate_in(row.finding)
+    expect own.reward.interval is none and own.gain.interval is none
+  }
+
+  overall = estimate_in(report.finding)
+  expect is_close(overall.reward.value, 0.4)
+  expect overall.reward.interval is not none and overall.gain.interval is not none
+  if rows == 100 {
+    expect interval_of(overall.reward).low.is_near(0.356, 0.0005)
+    expect interval_of(overall.reward).high.is_near(0.445, 0.0005)
+  }
 }
 
 test "the report says what range the intervals assume, which is the whole log's" {
