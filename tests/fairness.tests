@@ -58,6 +58,29 @@ test "with no noise, the overall estimate is what the covered cases would earn" 
   expect overall.reward.value.is_near(F64(sales) / F64(covered), 3.0 / F64(covered))
 }
 
+// Only a coupon makes these shoppers buy, so the plan gains a sale whenever the old rules give
+// none.
+test "with no noise, a gain has an interval just if it's within a twentieth of the plan's" (
+  shoppers_by_store: [Store; 2],
+) {
+  var stores = shoppers_by_store
+  for edit store in stores {
+    store = store.map(shopper => Shopper { ..shopper, buys_with: true, buys_without: false })
+  }
+
+  rows = every_run(stores)
+  var sides_missed = 0
+  for row, cases in rows {
+    if cases.any(case => case.action == "coupon") {
+      sides_missed += stores[row / runs].sum(shopper => 4 - shopper.sides)
+    }
+  }
+
+  overall = overall_for(rows)
+  true_gain = F64(sides_missed) / 4.0 / F64(overall.cases)
+  expect (overall.gain.interval is not none) == (overall.gain.value >= 0.95 * true_gain - 1e-9)
+}
+
 fn doubts_weights(estimate: Estimate) -> Bool {
   estimate.warnings.any(warning => warning is :weights_dont_add_up(_))
 }
