@@ -1,9 +1,6 @@
 # Notes
 
 ## Open questions about the spec
-- **Should the gain be withheld when most rows are left out?** Here it's given, for the covered
-  cases, which are those where the old rules did most like the table. With a row for each of 2,000
-  cases, a plan that gains 0.5 gets a partial estimate of 0, from -0.003 to 0.003, and no warning.
 - **Should intervals need a `reward_range`?** Here the log's own range stands in, unless an estimate
   rests on too few cases. But a kind of case or an action that was hardly tried may earn more than
   anything in the log. In the worst such world that was simulated, a 95% interval missed 31% of the
@@ -24,6 +21,7 @@
 5. Thin evidence never looks certain, however many rows it's spread over: the interval is wide or
    unknown, and I'm warned if a few cases dominate.
 6. No weight is capped unless I ask, and I'm told of every one that is.
+7. A gain that has shrunk because rows were left out never looks certain.
 
 ## Other rules that a user would notice
 - `Replay.size` counts only the cases that were accepted, as a report's counts do. The printed note
@@ -46,6 +44,8 @@
   An interval is stretched to reach a capped estimate that falls outside it.
 - The gain's interval is for what each side earns on average on such cases, so it counts the old
   rules' luck in this log as noise too. That's given that their rows had evidence.
+- A shrinkage has to be over a twentieth by more than 1e-12, so that rounding can't break a tie. A
+  cap doesn't change it, and it's warned of even if the estimate has no intervals anyway.
 - The warning that a few cases dominate is about weights. One huge reward widens the interval, but
   doesn't cause a warning.
 - A cap is compared with 1 over a case's chance, so it cuts the same cases overall as in the rows.

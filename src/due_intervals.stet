@@ -1,5 +1,5 @@
 // The terms in which the claims say which figures have intervals. They're never compiled. That
-// depends on each case's share of an estimate, which no report shows, so they ask `Pool` for it.
+// depends on numbers that a report needn't show, so they ask `Pool` for those.
 import ./groups { Group }
 import ./options { Options }
 import ./pool { Pool }
@@ -13,7 +13,15 @@ pub spec fn bears_out_range(uncapped: Pool, options: Options) -> Bool {
   options.reward_range is not none or 0.5.pow(cases - 1.0) <= 1.0 - options.confidence
 }
 
-// An estimate for these rows has both of its intervals if it can go by a range, and else neither.
+// Whether a row's action had a chance but was never taken, and the shrinkage is over a twentieth.
+spec fn has_shrunk(groups: [Group], uncapped: Pool) -> Bool {
+  (any group in groups {
+    group.observations.size > 0 and every seen in group.observations { not seen.agrees }
+  }) and uncapped.shrinkage() > 0.05 + 1e-12
+}
+
+// An estimate for these rows has intervals just if it can go by a range. But a gain that has shrunk
+// has none, and a warning says by how much.
 pub spec fn has_due_intervals(
   finding: Finding,
   groups: [Group],
@@ -21,9 +29,15 @@ pub spec fn has_due_intervals(
   options: Options,
 ) -> Bool {
   estimate = estimate_of(finding) else return true
-  is_due = range is not none and bears_out_range(Pool.of(groups, none, range), options)
+  uncapped = Pool.of(groups, none, range)
+  is_due = range is not none and bears_out_range(uncapped, options)
+  is_shrunk = has_shrunk(groups, uncapped)
   (estimate.reward.interval is not none) == is_due
-    and (estimate.gain.interval is not none) == is_due
+    and (estimate.gain.interval is not none) == (is_due and not is_shrunk)
+    and estimate.warnings.any(warning => warning is :gain_understated(_)) == is_shrunk
+    and every warning in estimate.warnings {
+      if warning is :gain_understated(told) { told == uncapped.shrinkage() }
+    }
 }
 
 pub spec fn gives_due_intervals(report: Report, groups: [Group], options: Options) -> Bool {

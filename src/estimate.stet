@@ -7,7 +7,7 @@ import ./promises { capping_in, disclosed, names_cap, owns_up, warns_if_thin }
 import ./report { Capping, Estimate, Figure, Finding, Interval }
 import ./sample { estimated_cases }
 import ./uncertainty { Yardstick, can_trust_range }
-import ./warnings { effective_cases, warnings_for }
+import ./warnings { effective_cases, harmful_shrinkage, warnings_for }
 
 // `refused` counts the cases that are in none of these rows, but that a complete estimate would
 // have to speak for.
@@ -55,13 +55,17 @@ fn estimate_for(groups: [Group], options: Options, yardstick: Yardstick?) -> Est
     none
   }
 
+  // A gain's interval would shrink with it, and be narrowest when none of the gain is left.
+  shrinkage = harmful_shrinkage(groups, uncapped)
+  gain_interval = if shrinkage is none { intervals?.gain } else { none }
+
   Estimate {
     cases: estimated_cases(groups),
     reward: figure(pool.reward, intervals?.reward),
     logged_reward: pool.logged_reward,
-    gain: figure(pool.reward - pool.logged_reward, intervals?.gain),
+    gain: figure(pool.reward - pool.logged_reward, gain_interval),
     effective_cases: effective_cases(pool),
-    warnings: warnings_for(pool, uncapped, options.min_effective_cases),
+    warnings: warnings_for(pool, uncapped, shrinkage, options.min_effective_cases),
     capping: capping_of(groups, options.weight_cap, uncapped),
   }
 }

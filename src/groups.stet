@@ -35,6 +35,7 @@ pub fn Observation.reliance_on(self, row_weight: F64) -> F64 {
 
 pub fn Group.agreed(self) -> Size { @observations.count(seen => seen.agrees) }
 pub fn Group.has_evidence(self) -> Bool { @agreed() > 0 }
+pub fn Group.was_never_tried(self) -> Bool { not @observations.is_empty() and not @has_evidence() }
 
 // The positions of the cases that count for less than their weight.
 pub spec fn Group.capped(self, cap: F64?) -> [Size] {

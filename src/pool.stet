@@ -8,6 +8,7 @@
 // that agreed corrects the guess by its weight. That's right on average for a row of any size (it's
 // a leave-one-out doubly robust estimate). The guesses are made of the rewards that agreed, so it
 // comes to a weighted mean of those, with each weight multiplied by `Sample.adjustment`.
+import math
 import ./groups { Group, Observation }
 import ./report { Interval }
 import ./sample { Sample, samples_of }
@@ -70,6 +71,17 @@ pub fn Pool.heaviest(self) -> (Size, F64) {
   }
 
   (position, largest)
+}
+
+// A gain comes from the cases in which the old rules do something else, and there are fewer of
+// those in a row that's known to have had one agree. This returns by what fraction.
+pub fn Pool.shrinkage(self) -> F64 {
+  expected = math.sum_of(@rows, row => math.sum_of(row.observations, seen => 1.0 - seen.chance))
+  lost = math.sum_of(@rows, row => {
+    math.sum_of(row.observations, seen => seen.chance / row.chance_of_evidence - seen.chance)
+  })
+
+  if expected > 0.0 { lost / expected } else { 0.0 }
 }
 
 // Returns the fraction of an uncapped estimate's weight that's lost if each case is cut to a cap.

@@ -119,6 +119,10 @@ fn caveats(estimate: Estimate, places: Places) -> List<Text> {
       "The weights are off by {percent(mismatch)}. "
         + "Some kind of case was hardly tried, or the probabilities are wrong."
     }
+    :gain_understated(shrinkage) => {
+      "The gain is understated, since leaving out untried rows shrinks it by {percent(shrinkage)}. "
+        + "Judge the plan with fewer rows."
+    }
   })
 
   if estimate.capping is some(capping) {
@@ -153,11 +157,10 @@ fn decimal_places(estimates: [Estimate]) -> Places {
 // It's the narrower interval's width, and the gain's is far narrower if the table changes little.
 // With no intervals, it's the larger reward.
 fn finest_detail(estimate: Estimate) -> F64 {
-  if estimate.reward.interval is some(reward) and estimate.gain.interval is some(gain) {
-    min(reward.high - reward.low, gain.high - gain.low)
-  } else {
-    max(estimate.reward.value.abs(), estimate.logged_reward.abs())
-  }
+  reward = estimate.reward.interval
+    else return max(estimate.reward.value.abs(), estimate.logged_reward.abs())
+  gain = estimate.gain.interval else reward
+  min(reward.high - reward.low, gain.high - gain.low)
 }
 
 fn has_intervals(estimate: Estimate) -> Bool { estimate.reward.interval is not none }

@@ -13,7 +13,7 @@ pub data Counts {
 pub data Interval { low: F64, high: F64 }
 
 // There's no interval if the estimate's cases don't show how far its rewards vary, and
-// `Options.reward_range` doesn't say.
+// `Options.reward_range` doesn't say. Nor is there one for a gain that's understated.
 pub data Figure { value: F64, interval: Interval? }
 
 pub type Warning =
@@ -22,6 +22,9 @@ pub type Warning =
   // The weights miss the number of cases by this fraction of it. Either some kind of case was
   // hardly ever given the proposed action, or the logged probabilities are wrong.
   | weights_dont_add_up(mismatch: F64)
+  // Leaving out the rows whose action was never taken has shrunk the overall gain toward 0, by
+  // about this fraction of it. Judge the same plan with fewer rows.
+  | gain_understated(shrinkage: F64)
 
 // A cap steadies an estimate, but biases it toward the cases that the old rules favored.
 pub data Capping {

@@ -1,5 +1,6 @@
 // Reasons to distrust an estimate.
 import math
+import ./groups { Group }
 import ./pool { Pool }
 import ./report { Warning }
 import ./sample { Sample }
@@ -12,6 +13,12 @@ const harmless_mismatch = 0.05
 
 // A row with this share of the cases is too large for the others to make up for its luck.
 const large_share = 0.25
+
+// A gain that has shrunk by no more than this keeps its interval.
+const harmless_shrinkage = 0.05
+
+// Keeps rounding from taking a fraction that's just at its limit over it.
+const rounding_slack = 1e-12
 
 // The cases that agree stand for all the others, so their weights should add up to about that many.
 data Tally {
@@ -27,8 +34,20 @@ pub fn effective_cases(pool: Pool) -> F64 {
     / pool.rows.sum(row => math.sum_of(row.observations, seen => pool.share_of(row, seen).powi(2)))
 }
 
+// Returns how far leaving out the rows that were never tried has shrunk the gain, if it matters.
+pub fn harmful_shrinkage(groups: [Group], uncapped: Pool) -> F64? {
+  if not groups.any(group => group.was_never_tried()) { return none }
+  shrinkage = uncapped.shrinkage()
+  if shrinkage > harmless_shrinkage + rounding_slack { shrinkage } else { none }
+}
+
 // `pool` has the weights that the estimate used. Only uncapped weights are meant to add up.
-pub fn warnings_for(pool: Pool, uncapped: Pool, min_effective_cases: Int) -> List<Warning> {
+pub fn warnings_for(
+  pool: Pool,
+  uncapped: Pool,
+  shrinkage: F64?,
+  min_effective_cases: Int,
+) -> List<Warning> {
   var warnings = List<Warning>()
 
   // It's rounded so that 30 equal weights count as 30 cases, and not as 29.999999.
@@ -39,6 +58,7 @@ pub fn warnings_for(pool: Pool, uncapped: Pool, min_effective_cases: Int) -> Lis
 
   mismatch = weight_mismatch(uncapped.rows)
   if mismatch > harmless_mismatch { warnings.push(:weights_dont_add_up(mismatch)) }
+  if shrinkage is some(lost) { warnings.push(:gain_understated(lost)) }
   warnings
 }
 

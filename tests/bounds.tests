@@ -1,8 +1,8 @@
 // What has to be true of every estimate, whatever its formula, on logs whose numbers don't round
 // neatly.
 import random
-import rule_replay { Case, Estimate, Interval, Options, evaluate }
-import ./helpers { coupons_for_all, estimate_in, interval_of, logged }
+import rule_replay { Case, Estimate, Figure, Interval, Options, evaluate }
+import ./helpers { coupons_for_all, estimate_in, interval_of, logged, shrinkage_in }
 
 const rows = 6
 const chances = [0.0, 1e-9, 0.013, 0.1, 0.3, 0.7, 0.99, 1.0]
@@ -71,7 +71,15 @@ test "every interval has some width, and a cap only ever stretches it" (seed: In
   capped = estimates_for(log, Options { reward_range: range, weight_cap: each(1.0, 3.0, 50.0) })
   expect capped.size == plain.size
   for i, estimate in plain {
-    for (before, after) in [(estimate.reward, capped[i].reward), (estimate.gain, capped[i].gain)] {
+    var figures: List<(Figure, Figure)> = [(estimate.reward, capped[i].reward)]
+    expect shrinkage_in(capped[i]) == shrinkage_in(estimate)
+    if shrinkage_in(estimate) is none {
+      figures.push((estimate.gain, capped[i].gain))
+    } else {
+      expect estimate.gain.interval is none and capped[i].gain.interval is none
+    }
+
+    for (before, after) in figures {
       expect interval_of(before).low < interval_of(before).high
       expect interval_of(after).low == min(interval_of(before).low, after.value)
       expect interval_of(after).high == max(interval_of(before).high, after.value)

@@ -1,7 +1,9 @@
 // However finely a table is divided, its estimate mustn't lean, look surer than the log allows, or
 // carry the wrong warning.
 import rule_replay { Case, Estimate, evaluate }
-import ./helpers { coupons_for_all, estimate_in, holds, logged, shoppers, zero_to_one }
+import ./helpers {
+  coupons_for_all, estimate_in, holds, is_close, logged, shoppers, shrinkage_in, zero_to_one,
+}
 
 // The old rules roll a four-sided die, and give a coupon on this many of its sides.
 type Sides = Int where 1 <= it <= 4
@@ -79,6 +81,10 @@ test "with no noise, a gain has an interval just if it's within a twentieth of t
   overall = overall_for(rows)
   true_gain = F64(sides_missed) / 4.0 / F64(overall.cases)
   expect (overall.gain.interval is not none) == (overall.gain.value >= 0.95 * true_gain - 1e-9)
+  expect (overall.gain.interval is none) == (shrinkage_in(overall) is not none)
+  if shrinkage_in(overall) is some(shrinkage) {
+    expect is_close(overall.gain.value, (1.0 - shrinkage) * true_gain)
+  }
 }
 
 fn doubts_weights(estimate: Estimate) -> Bool {

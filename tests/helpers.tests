@@ -67,6 +67,15 @@ pub fn estimate_in(finding: Finding) -> Estimate {
   }
 }
 
+// The shrinkage that an estimate warns of.
+pub fn shrinkage_in(estimate: Estimate) -> F64? {
+  for warning in estimate.warnings {
+    if warning is :gain_understated(shrinkage) { return shrinkage }
+  }
+
+  none
+}
+
 pub fn interval_of(figure: Figure) -> Interval { figure.interval else panic("there's no interval") }
 
 pub fn holds(figure: Figure, truth: F64) -> Bool {

@@ -2,7 +2,7 @@
 // it.
 import random
 import rule_replay { Case, Counts, Finding, Interval, Options, evaluate }
-import ./helpers { estimate_in, interval_of, is_close, logged, offers, width_of }
+import ./helpers { estimate_in, interval_of, is_close, logged, offers, shrinkage_in, width_of }
 
 type Tier = gold | blue | red
 
@@ -95,6 +95,16 @@ fn model_reward(visits: [Visit], cap: F64) -> F64 {
   weighted(model_shares(visits, cap), visits.map(visit => F64(visit.reward)))
 }
 
+// The shrinkage that an estimate for these visits should warn of.
+fn model_shrinkage(all: [Visit]) -> F64? {
+  visits = covered(all)
+  if visits.size == all.count(visit => visit.chance() > 0.0) { return none }
+  first = visits.sum(visit => 1.0 - visit.chance())
+  second = visits.sum(visit => 1.0 - visit.chance() / chance_of_evidence(visit.row(visits)))
+  shrinkage = if first == 0.0 { 0.0 } else { 1.0 - second / first }
+  if shrinkage > 0.05 and not is_close(shrinkage, 0.05) { shrinkage } else { none }
+}
+
 fn expect_as_model(finding: Finding, all: [Visit], cap: F64) {
   visits = covered(all)
   if visits.is_empty() {
@@ -115,6 +125,8 @@ fn expect_as_model(finding: Finding, all: [Visit], cap: F64) {
     estimate.effective_cases,
     1.0 / model_shares(visits, cap).sum(share => share * share),
   )
+
+  expect is_close(shrinkage_in(estimate) else -1.0, model_shrinkage(all) else -1.0)
 
   capped = visits.count(visit => visit.agrees() and 1.0 / visit.chance() > cap)
   expect estimate.capping.map(capping => capping.cases.size)
@@ -318,9 +330,10 @@ fn rows_intervals(visits: [Visit]) -> [Interval; 2] {
   intervals_from(in_order, guesses, rewards.sum() / F64(visits.size), rewards, down, up)
 }
 
-fn expect_intervals(finding: Finding, expected: [Interval; 2]) {
+fn expect_intervals(finding: Finding, expected: [Interval; 2], has_shrunk: Bool = false) {
   estimate = estimate_in(finding)
-  for i, figure in [estimate.reward, estimate.gain] {
+  expect (estimate.gain.interval is none) == has_shrunk
+  for i, figure in [estimate.reward, estimate.gain][..if has_shrunk { 1 } else { 2 }] {
     expect is_close(interval_of(figure).low, expected[i].low)
     expect is_close(interval_of(figure).high, expected[i].high)
   }
@@ -334,7 +347,7 @@ test "every interval is the model's" (some_visits: List<Visit>, repeats: u8) {
   if visits.is_empty() { return }
 
   report = evaluate(offers(), all.map(visit => visit.case()), any_i8)
-  expect_intervals(report.finding, model_intervals(visits))
+  expect_intervals(report.finding, model_intervals(visits), model_shrinkage(all) is not none)
   for tier, row in visits.group_by(visit => visit.tier) {
     expect_intervals(report.rows[Int(tier)].finding, rows_intervals(row))
   }

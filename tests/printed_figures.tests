@@ -29,6 +29,8 @@ fn expect_readable(line: Str, estimate: Estimate, has_any_intervals: Bool) {
   slack = if estimate.reward.interval is none {
     larger = max(estimate.reward.value.abs(), estimate.logged_reward.abs())
     if has_any_intervals { larger / 20.0 } else { larger * 5e-6 }
+  } else if estimate.gain.interval is none {
+    width_of(estimate.reward) / 20.0
   } else {
     min(width_of(estimate.reward), width_of(estimate.gain)) / 20.0
   }

@@ -52,8 +52,9 @@ test "so does the same plan with a row for each store" {
 }
 
 test "true probabilities aren't blamed for a small row's luck" {
-  (rows, log) = each((400, stores_log()), (100, seldom_tried_log()))
-  expect estimate_in(evaluate(coupons_for_all(rows), log).finding).warnings == []
+  expect estimate_in(evaluate(coupons_for_all(400), stores_log()).finding).warnings == []
+  expect estimate_in(evaluate(coupons_for_all(100), seldom_tried_log()).finding).warnings
+    is [:gain_understated(_)]
 }
 
 test "cutting a table into rows doesn't add effective cases, or change what a cap does" {

@@ -13,7 +13,13 @@ fn stores(count: Size, cases: Size, kinds: [Kind]) -> List<Store> {
 }
 
 // Totals over the cases that an estimate should speak for.
-data Truth { cases: Int = 0, reward: F64 = 0.0, gain: F64 = 0.0 }
+data Truth {
+  cases: Int,
+  reward: F64,
+  gain: F64,
+  without_coupon: F64,    // How many usually get no coupon.
+  without_if_tried: F64,  // How many get none on the days when their row has evidence.
+}
 
 // Returns what coupons for all would earn from a row's shoppers, on average, and how much more that
 // is than the old rules earn on the days when they give this row some evidence.
@@ -28,6 +34,10 @@ fn truth_for(shoppers: [Kind]) -> Truth {
       goes_without = 1.0 - shopper.coupon_chance / (1.0 - chance_of_none)
       goes_without * (shopper.buys_with - shopper.buys_without)
     }),
+    without_coupon: supported.sum(shopper => 1.0 - shopper.coupon_chance),
+    without_if_tried: supported.sum(
+      shopper => 1.0 - shopper.coupon_chance / (1.0 - chance_of_none)
+    ),
   }
 }
 
@@ -55,18 +65,21 @@ fn total_of(truths: [Truth]) -> Truth {
     cases: truths.sum(truth => truth.cases),
     reward: truths.sum(truth => truth.reward),
     gain: truths.sum(truth => truth.gain),
+    without_coupon: truths.sum(truth => truth.without_coupon),
+    without_if_tried: truths.sum(truth => truth.without_if_tried),
   }
 }
 
-// How one estimate did.
-data Outcome { holds_reward: Bool, holds_gain: Bool, error: F64, width: F64 }
+// How one estimate did. A gain that has shrunk has no interval to score.
+data Outcome { holds_reward: Bool, holds_gain: Bool?, error: F64, width: F64 }
 
-fn outcome_of(estimate: Estimate, truth: Truth) -> Outcome {
-  expect estimate.cases == truth.cases
+fn outcome_of(estimate: Estimate, truth: Truth, leaves_out_rows: Bool = false) -> Outcome {
+  has_shrunk = leaves_out_rows and truth.without_if_tried < 0.95 * truth.without_coupon
+  expect estimate.cases == truth.cases and (estimate.gain.interval is none) == has_shrunk
   reward = truth.reward / F64(truth.cases)
   Outcome {
     holds_reward: holds(estimate.reward, reward),
-    holds_gain: holds(estimate.gain, truth.gain / F64(truth.cases)),
+    holds_gain: if has_shrunk { none } else { holds(estimate.gain, truth.gain / F64(truth.cases)) },
     error: (estimate.capping?.uncapped_reward else estimate.reward.value) - reward,
     width: width_of(estimate.reward),
   }
@@ -91,7 +104,8 @@ fn run_trials(world: [Store], options: Options = zero_to_one) -> Trials {
 
     report = evaluate(rules, log, options)
     overall = estimate_in(report.finding)
-    run.overall.push(outcome_of(overall, total_of(truths.values())))
+    leaves_out_rows = report.rows.any(row => row.finding == :no_evidence(:never_tried))
+    run.overall.push(outcome_of(overall, total_of(truths.values()), leaves_out_rows))
     if report.finding is :partial(_) { run.partial += 1 }
     if overall.capping is not none { run.capped += 1 }
     if overall.warnings.any(warning => warning is :weights_dont_add_up(_)) { run.doubted += 1 }
@@ -111,10 +125,14 @@ fn run_trials(world: [Store], options: Options = zero_to_one) -> Trials {
 
 // Allows the misses that the confidence does, and some standard deviations more.
 fn expect_honest(outcomes: [Outcome], confidence: F64, deviations: F64) {
-  expected = F64(outcomes.size) * (1.0 - confidence)
-  most_misses = expected + deviations * (expected * confidence).sqrt()
-  expect F64(outcomes.count(outcome => not outcome.holds_reward)) <= most_misses
-  expect F64(outcomes.count(outcome => not outcome.holds_gain)) <= most_misses
+  for hits in [
+    outcomes.map(outcome => outcome.holds_reward),
+    outcomes.filter_map(outcome => outcome.holds_gain),
+  ] {
+    expected = F64(hits.size) * (1.0 - confidence)
+    most_misses = expected + deviations * (expected * confidence).sqrt()
+    expect F64(hits.count(is_hit => not is_hit)) <= most_misses
+  }
 }
 
 fn Trials.expect_honest(self, confidence: F64 = 0.95) {
@@ -177,6 +195,7 @@ test "a partial estimate of an uneven table centers on the truth, and its interv
 
   run = run_trials(world)
   expect run.partial == trials
+  expect run.overall.all(outcome => (outcome.holds_gain is none) == (world == untried_tail()))
   run.expect_centered()
   run.expect_honest()
 
