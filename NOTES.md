@@ -44,10 +44,9 @@
   An interval is stretched to reach a capped estimate that falls outside it.
 - The gain's interval is for what each side earns on average on such cases, so it counts the old
   rules' luck in this log as noise too. That's given that their rows had evidence.
-- A shrinkage has to be over a twentieth by more than 1e-12, so that rounding can't break a tie. A
-  cap doesn't change it, and it's warned of even if the estimate has no intervals anyway.
-- The warning that a few cases dominate is about weights. One huge reward widens the interval, but
-  doesn't cause a warning.
+- A cap doesn't change the shrinkage, and it's warned of even if the estimate has no intervals anyway.
+- A shrinkage, or one reward's part, has to be over its limit by more than 1e-12, so that rounding
+  can't break a tie.
 - A cap is compared with 1 over a case's chance, so it cuts the same cases overall as in the rows.
 - Effective cases are worked out from the capped weights, and rounded before they're compared with
   `min_effective_cases`.

@@ -59,13 +59,30 @@ pub fn Pool.heaviest(self) -> (Size, F64) {
     }
   }
 
+  @largest((row, seen) => @share_of(row, seen))
+}
+
+// Returns the position of the case whose weighted reward is furthest from 0, and its part of all
+// those distances.
+pub fn Pool.largest_reward(self) -> (Size, F64) {
+  (position, size) = @largest((row, seen) => @reward_size(row, seen))
+  total = math.sum_of(@rows, row => math.sum_of(row.observations, seen => @reward_size(row, seen)))
+  (position, if total > 0.0 { size / total } else { 0.0 })
+}
+
+fn Pool.reward_size(self, row: Sample, seen: Observation) -> F64 {
+  @share_of(row, seen) * seen.reward.abs()
+}
+
+// Returns the position of the first case that has the largest amount, and that amount.
+fn Pool.largest(self, amount_of: fn(Sample, Observation) -> F64) -> (Size, F64) {
   var position: Size = 0, largest = 0.0
   for row in @rows {
     for seen in row.observations {
-      share = @share_of(row, seen)
-      if share > largest {
+      amount = amount_of(row, seen)
+      if amount > largest {
         position = seen.position
-        largest = share
+        largest = amount
       }
     }
   }

@@ -115,6 +115,9 @@ fn caveats(estimate: Estimate, places: Places) -> List<Text> {
       "A few cases dominate ({estimate.effective_cases.to_fixed(1)} effective). "
         + "Case {position} has {percent(share)} of the weight."
     }
+    :one_reward_dominates(position, part) => {
+      "One reward dominates. Case {position} has {percent(part)} of the weighted rewards."
+    }
     :weights_dont_add_up(mismatch) => {
       "The weights are off by {percent(mismatch)}. "
         + "Some kind of case was hardly tried, or the probabilities are wrong."

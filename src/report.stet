@@ -25,6 +25,9 @@ pub type Warning =
   // Leaving out the rows whose action was never taken has shrunk the overall gain toward 0, by
   // about this fraction of it. Judge the same plan with fewer rows.
   | gain_understated(shrinkage: F64)
+  // The case at this position has this part of the weighted rewards, ignoring their signs, and it's
+  // over half. An estimate in which a few cases dominate doesn't get this too.
+  | one_reward_dominates(position: Size, part: F64)
 
 // A cap steadies an estimate, but biases it toward the cases that the old rules favored.
 pub data Capping {

@@ -54,6 +54,9 @@ pub fn warnings_for(
   if effective_cases(pool).round() < F64(min_effective_cases) {
     (heaviest_case, share) = pool.heaviest()
     warnings.push(:few_cases_dominate(heaviest_case, share))
+  } else {
+    (position, part) = pool.largest_reward()
+    if part > 0.5 + rounding_slack { warnings.push(:one_reward_dominates(position, part)) }
   }
 
   mismatch = weight_mismatch(uncapped.rows)

@@ -114,6 +114,7 @@ fn moved(estimate: Estimate, places: [Size]) -> Estimate {
     ..estimate,
     warnings: estimate.warnings.map(warning => match warning {
       :few_cases_dominate(at, share) => :few_cases_dominate(places[at], share)
+      :one_reward_dominates(at, part) => :one_reward_dominates(places[at], part)
       :weights_dont_add_up(_) | :gain_understated(_) => warning
     }),
     capping: estimate.capping.map(cut => Capping { ..cut, cases: cut.cases.map(at => places[at]) }),
