@@ -1,13 +1,12 @@
 # Notes
 
 ## Open questions about the spec
-- **Should intervals need a `reward_range`?** Here the log's own range stands in, unless an estimate
-  rests on too few cases. But a kind of case or an action that was hardly tried may earn more than
-  anything in the log. In the worst such world that was simulated, a 95% interval missed 31% of the
-  time. Requiring a range would end that, but the default report would have no intervals.
-- **Should intervals allow for two kinds of missed case at once?** Here they allow for the larger.
-  With 3,000 cases that never sell, and 160 that always would, 50 with almost no chance and 110 with
-  2%, a 95% interval misses 11% of the time. Allowing for both would widen many that are honest now.
+- **Is a twentieth enough to keep rule 7, if the gain is all in the thin rows?** Here the shrinkage is
+  of all the covered cases together, so a large row that gains nothing can dilute it. Take 2,000 rows
+  of one case that each gain 0.25, and a default of 20,000 that gains nothing, all at chance 0.5. The
+  shrinkage is 1/21, so there's no warning, and the gain is 0 (-0.0014 to 0.0014) where the truth is
+  0.012. The interval could also be widened by the most that may have been lost, but that would
+  change intervals that are meant to stay as they are.
 
 ## Rules that must always hold
 1. Every case that I offer is either counted in exactly one row or the default, or listed as refused.

@@ -80,7 +80,7 @@ pub spec fn has_tested_facts(case: Case, rules: RuleTable) -> Bool {
 }
 
 pub spec fn is_usable(case: Case, rules: RuleTable, options: Options) -> Bool {
-  opaque
+  opaque  // The proofs about rows only need to know whether it holds, and are quicker this way.
   -1e100 <= case.reward <= 1e100
     and is_in_range(case.reward, options)
     and has_sound_probabilities(case, options.probability_tolerance)
