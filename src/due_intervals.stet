@@ -1,5 +1,5 @@
-// The terms in which the claims say which figures have intervals. They're never compiled. That
-// depends on numbers that a report needn't show, so they ask `Pool` for those.
+// The terms in which the claims say which figures have intervals. They're never compiled. A
+// report needn't show an estimate's heaviest share or its shrinkage, so they ask `Pool` for those.
 import ./groups { Group }
 import ./options { Options }
 import ./pool { Pool }
