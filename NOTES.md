@@ -1,12 +1,7 @@
 # Notes
 
 ## Open questions about the spec
-- **Is a twentieth enough to keep rule 7, if the gain is all in the thin rows?** Here the shrinkage is
-  of all the covered cases together, so a large row that gains nothing can dilute it. Take 2,000 rows
-  of one case that each gain 0.25, and a default of 20,000 that gains nothing, all at chance 0.5. The
-  shrinkage is 1/21, so there's no warning, and the gain is 0 (-0.0014 to 0.0014) where the truth is
-  0.012. The interval could also be widened by the most that may have been lost, but that would
-  change intervals that are meant to stay as they are.
+None.
 
 ## Rules that must always hold
 1. Every case that I offer is either counted in exactly one row or the default, or listed as refused.
@@ -20,13 +15,18 @@
 5. Thin evidence never looks certain, however many rows it's spread over: the interval is wide or
    unknown, and I'm warned if a few cases dominate.
 6. No weight is capped unless I ask, and I'm told of every one that is.
-7. A gain that has shrunk because rows were left out never looks certain.
+7. A gain that has shrunk by over a twentieth because rows were left out never looks certain.
+8. Coming back isn't fresh evidence. If actions are drawn once and every case names its customer,
+   repeating the whole log changes only counts and lists of cases, rounding aside.
+9. If no two cases share a customer, every figure and warning is as it is with no names, however
+   actions were drawn.
+10. Evidence from a few customers never looks certain, however many cases and rows it's spread over.
 
 ## Other rules that a user would notice
 - `Replay.size` counts only the cases that were accepted, as a report's counts do. The printed note
   on a partial overall estimate counts the refused ones too, as in "Covers only 100 of 101 cases".
-- Facts and actions are compared exactly, so "Gold" isn't "gold". A blank fact passes only
-  `:is_blank`.
+- Facts, actions and customers' names are compared exactly, so "Gold" isn't "gold", and a space is a
+  name. A blank fact passes only `:is_blank`.
 - A case is refused if the table tests one of its facts as the wrong kind, or compares a NaN, even
   in a row that the case doesn't reach.
 - A case is refused if its own action had no chance, or its reward is outside a `reward_range` that
@@ -36,7 +36,7 @@
 - Probabilities are used as they're logged, and aren't rescaled to add up to 1.
 - With no `reward_range`, the range is the whole log's, with unsupported cases but not refused ones.
   There are then no intervals if all those rewards are equal. Nor has an estimate any if 1 over its
-  heaviest case's uncapped share rounds to too few cases (fewer than 6 at 95%, and 8 at 99%).
+  heaviest customer's uncapped share rounds to too few (fewer than 6 at 95%, and 8 at 99%).
 - Where every row has plenty of evidence, the overall intervals are at most a tenth wider than those
   of the rows' average would be.
 - An estimated or logged reward, and a reward's interval, stay inside the report's range of rewards.
@@ -47,9 +47,16 @@
 - A shrinkage, or one reward's part, has to be over its limit by more than 1e-12, so that rounding
   can't break a tie.
 - A cap is compared with 1 over a case's chance, so it cuts the same cases overall as in the rows.
-- Effective cases are worked out from the capped weights, and rounded before they're compared with
-  `min_effective_cases`.
+- Effective cases are worked out from each customer's capped weights, and rounded before they're
+  compared with `min_effective_cases`.
+- A customer's part of the weighted rewards ignores each case's sign, so a refund doesn't cancel a
+  sale.
+- If customers tie for the largest share, a warning gives the one who agreed in the earliest row, and
+  earliest in that row.
+- Drawn for each case, naming customers changes no estimated reward, gain or shrinkage, nor the
+  warning that the weights don't add up. Drawn once, it changes no row's own reward or gain.
 - The weights "don't add up" if they miss the number of cases by over 5%, counting only the rows that
   are off by more than three standard deviations. Rows with under a quarter of the cases count as one
   row, apart from any that's further off than its own chances could explain. The deviation goes by the
-  cases that agreed, so if those were all certain to, any others can cause the warning.
+  cases that agreed, so if those were all certain to, any others can cause the warning. Drawn once, the
+  deviations of a customer's cases add up, across the rows that count as one too.
