@@ -11,6 +11,7 @@ pub data Case {
   action: Text,                   // What the old rules did.
   reward: F64,                    // What came of it. More is better.
   probabilities: Map<Text, F64>,  // The chance that each action had. One that's absent had none.
+  customer: Text = "",            // Whose case it was. With no name, it's a customer of its own.
 }
 
 pub type CaseFault =

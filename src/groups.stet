@@ -1,11 +1,22 @@
 // What's kept of the cases of one row.
 import ./report { Counts }
+import ./roster { Roster }
 
 // A case in which the proposed action had a chance.
-pub data Observation { position: Size, chance: F64, agrees: Bool, reward: F64 }
+pub data Observation {
+  position: Size,
+  chance: F64,
+  agrees: Bool,
+  reward: F64,
+  customer: Size?,  // Their number in the row's roster, if they have a name.
+}
 
-// Only the position of an unsupported case is kept, so no estimate can use it.
-pub data Group { observations: List<Observation> = [], unsupported: List<Size> = [] }
+// An unsupported case's reward isn't kept, so no estimate can use it.
+pub data Group {
+  observations: List<Observation> = [],
+  unsupported: List<Size> = [],
+  customers: Roster = Roster {},  // Those of both kinds of case.
+}
 
 // An action that had one chance in four stands for four cases, in three of which it wasn't tried.
 pub fn Observation.weight(self) -> F64 {

@@ -11,6 +11,7 @@ pub fn report_text(report: Report) -> Text {
     name: "(overall)",
     action: "",
     counts: report.counts,
+    customers: report.customers,
     finding: report.finding,
     unsupported_cases: [],
   }

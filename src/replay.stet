@@ -14,6 +14,7 @@ import ./promises {
   spans, states_range, warns_if_thin, warns_where_thin,
 }
 import ./report { Interval, Report, RowReport }
+import ./roster { Roster }
 import ./rules { RuleTable }
 import ./uncertainty { Yardstick }
 
@@ -26,6 +27,7 @@ pub type Replay {
   pub readonly size: Size,  // How many were accepted.
   refused: List<Size>,      // The positions of the others.
   rewards_seen: Interval?,
+  customers: Roster,
 } where groups.size == rules.rows.size + 1
   claim @size + @refused.size == @log.size
     and @size == @groups.sum(group => group.observations.size + group.unsupported.size)
@@ -96,7 +98,16 @@ pub fn Replay.new(take rules: RuleTable, options: Options = Options {}) -> Repla
 
   check_setup(rules, options)
   groups = List.filled(rules.rows.size + 1, Group {})
-  Replay { rules, options, log: proof_only([]), groups, size: 0, refused: [], rewards_seen: none }
+  Replay {
+    rules,
+    options,
+    log: proof_only([]),
+    groups,
+    size: 0,
+    refused: [],
+    rewards_seen: none,
+    customers: Roster {},
+  }
 }
 
 // Adds the log's next case. One that's refused keeps its position, and the report lists it.
@@ -121,15 +132,18 @@ pub fn Replay.add(edit self, case: Case) fails InvalidCase {
   row = @rules.row_for(case.facts)
   proposed = @rules.action_at(row)
   chance = case.chance_of(proposed)
+  customer = @groups[row].customers.add(case.customer)
   if chance > 0.0 {
     agrees = case.action == proposed
-    @groups[row].observations.push(Observation { position, chance, agrees, reward: case.reward })
+    seen = Observation { position, chance, agrees, reward: case.reward, customer }
+    @groups[row].observations.push(seen)
   } else {
     @groups[row].unsupported.push(position)
   }
 
   so_far = @rewards_seen else Interval { low: case.reward, high: case.reward }
   @rewards_seen = so_far.including(case.reward)
+  _ = @customers.add(case.customer)
   @size += 1
 }
 
@@ -153,6 +167,7 @@ pub fn Replay.report(self) -> Report {
 
   Report {
     counts,
+    customers: @customers.size(),
     finding: finding_for(@groups, @refused.size, @options, yardstick),
     rows,
     refused_cases: @refused,
@@ -183,6 +198,7 @@ fn Replay.row_report(self, row: Size, yardstick: Yardstick?) -> RowReport {
     name: if row < @rules.rows.size { @rules.rows[row].name } else { "(default)" },
     action: @rules.action_at(row),
     counts: counts_of(alone),
+    customers: @groups[row].customers.size(),
     finding: finding_for(alone, 0, @options, yardstick),
     unsupported_cases: @groups[row].unsupported,
   }

@@ -62,12 +62,14 @@ pub data RowReport {
   name: Text,
   action: Text,
   counts: Counts,
+  customers: Size = 0,  // How many its cases are from, with the unsupported ones.
   finding: Finding,
   unsupported_cases: List<Size>,  // Their positions in the log.
 }
 
 pub data Report {
   counts: Counts,
+  customers: Size = 0,  // Each counts once, however many rows they're in.
   finding: Finding,
   rows: List<RowReport>,      // The table's rows in order, and then the default, named "(default)".
   refused_cases: List<Size>,  // The positions of those that `Replay.add` refused, in order.

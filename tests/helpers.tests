@@ -37,6 +37,8 @@ pub fn logged(tier: Str, coupon_chance: F64, action: Str, reward: F64) -> Case {
   }
 }
 
+pub fn named(customer: Str, case: Case) -> Case { Case { ..case, customer } }
+
 // Cases that all had the same chance of a coupon and got the same action. The first few earn 1.
 pub fn shoppers(tier: Str, cases: Size, chance: F64, action: Str, sales: Size) -> List<Case> {
   List.filled_by(cases, i => logged(tier, chance, action, if i < sales { 1.0 } else { 0.0 }))
