@@ -51,8 +51,7 @@ None.
   compared with `min_effective_cases`.
 - A customer's part of the weighted rewards ignores each case's sign, so a refund doesn't cancel a
   sale.
-- If customers tie for the largest share, a warning gives the one who agreed in the earliest row, and
-  earliest in that row.
+- If customers tie for the largest share, a warning gives the one who comes first, going row by row.
 - Drawn for each case, naming customers changes no estimated reward, gain or shrinkage, nor the
   warning that the weights don't add up. Drawn once, it changes no row's own reward or gain.
 - The weights "don't add up" if they miss the number of cases by over 5%, counting only the rows that

@@ -7,10 +7,10 @@ import ./promises { estimate_of }
 import ./report { Finding, Interval, Report }
 
 // Whether an estimate can go by the report's range: always if it was given, and else just if the
-// estimate has enough cases, counting 1 over the heaviest one's share.
+// estimate has enough customers, counting 1 over the heaviest one's share.
 pub spec fn bears_out_range(uncapped: Pool, options: Options) -> Bool {
-  cases = (1.0 / uncapped.heaviest().1).round()
-  options.reward_range is not none or 0.5.pow(cases - 1.0) <= 1.0 - options.confidence
+  customers = (1.0 / uncapped.heaviest().1).round()
+  options.reward_range is not none or 0.5.pow(customers - 1.0) <= 1.0 - options.confidence
 }
 
 // Whether a row's action had a chance but was never taken, and the shrinkage is over a twentieth.

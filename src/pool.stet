@@ -12,6 +12,7 @@ import math
 import ./groups { Group, Observation }
 import ./report { Interval }
 import ./sample { Sample, samples_of }
+import ./totals { Totals }
 
 pub data Pool {
   rows: List<Sample>,
@@ -47,25 +48,38 @@ pub fn Pool.share_of(self, row: Sample, seen: Observation) -> F64 {
     * (seen.capped_weight(row.cap) / row.total_weight)
 }
 
-// Returns the position of the case that has the largest part of the estimate, and that part.
+// Adds up the parts of each customer's cases.
+pub fn Pool.shares(self) -> Totals<F64> {
+  Totals.of(@rows, 0.0, (total, row, seen) => total + @share_of(row, seen))
+}
+
+spec fn Pool.customers_share(self, row: Sample, seen: Observation) -> F64 {
+  @shares().get(row, seen) else @share_of(row, seen)
+}
+
+// Returns the position that stands for the customer who has the largest part of the estimate, and
+// that part.
 pub fn Pool.heaviest(self) -> (Size, F64) {
   claim every row in @rows {
-    every seen in row.observations { not (@share_of(row, seen) > result.1) }
+    every seen in row.observations { not (@customers_share(row, seen) > result.1) }
   }
 
   claim result.1 == 0.0 or any row in @rows {
     any seen in row.observations {
-      seen.position == result.0 and @share_of(row, seen) == result.1
+      @position_for(row.customer_of(seen), seen.position) == result.0
+        and @customers_share(row, seen) == result.1
     }
   }
 
-  @largest((row, seen) => @share_of(row, seen))
+  shares = @shares()
+  @largest((row, seen) => shares.get(row, seen) else @share_of(row, seen))
 }
 
-// Returns the position of the case whose weighted reward is furthest from 0, and its part of all
-// those distances.
+// Returns the position that stands for the customer whose weighted rewards are furthest from 0, and
+// their part of all those distances.
 pub fn Pool.largest_reward(self) -> (Size, F64) {
-  (position, size) = @largest((row, seen) => @reward_size(row, seen))
+  sizes = Totals.of(@rows, 0.0, (total, row, seen) => total + @reward_size(row, seen))
+  (position, size) = @largest((row, seen) => sizes.get(row, seen) else @reward_size(row, seen))
   total = math.sum_of(@rows, row => math.sum_of(row.observations, seen => @reward_size(row, seen)))
   (position, if total > 0.0 { size / total } else { 0.0 })
 }
@@ -74,20 +88,34 @@ fn Pool.reward_size(self, row: Sample, seen: Observation) -> F64 {
   @share_of(row, seen) * seen.reward.abs()
 }
 
-// Returns the position of the first case that has the largest amount, and that amount.
+// Finds the first case that has the largest amount. Returns the position that stands for its
+// customer, and that amount.
 fn Pool.largest(self, amount_of: fn(Sample, Observation) -> F64) -> (Size, F64) {
-  var position: Size = 0, largest = 0.0
+  var customer: Size? = none, position: Size = 0, largest = 0.0
   for row in @rows {
     for seen in row.observations {
       amount = amount_of(row, seen)
       if amount > largest {
+        customer = row.customer_of(seen)
         position = seen.position
         largest = amount
       }
     }
   }
 
-  (position, largest)
+  (@position_for(customer, position), largest)
+}
+
+// A customer is known by their earliest case that agreed. One with no name has only the one case.
+fn Pool.position_for(self, customer: Size?, own_position: Size) -> Size {
+  if customer is none { return own_position }
+  in_each_row = @rows.filter_map(row => {
+    row.observations.first_where(
+      seen => seen.agrees and row.customer_of(seen) == customer
+    )?.position
+  })
+
+  in_each_row.min() else panic("a customer has no part of an estimate unless they agreed")
 }
 
 // A gain comes from the cases in which the old rules do something else, and there are fewer of

@@ -16,8 +16,9 @@ pub data Interval { low: F64, high: F64 }
 // `Options.reward_range` doesn't say. Nor is there one for a gain that's understated.
 pub data Figure { value: F64, interval: Interval? }
 
+// A warning about a customer gives the position of their earliest agreeing case in the estimate.
 pub type Warning =
-  // There are too few effective cases. The one at this position has this share of the weight.
+  // There are too few effective cases. The heaviest customer has this share of the weight.
   | few_cases_dominate(heaviest_case: Size, share: F64)
   // The weights miss the number of cases by this fraction of it. Either some kind of case was
   // hardly ever given the proposed action, or the logged probabilities are wrong.
@@ -25,8 +26,8 @@ pub type Warning =
   // Leaving out the rows whose action was never taken has shrunk the overall gain toward 0, by
   // about this fraction of it. Judge the same plan with fewer rows.
   | gain_understated(shrinkage: F64)
-  // The case at this position has this part of the weighted rewards, ignoring their signs, and it's
-  // over half. An estimate in which a few cases dominate doesn't get this too.
+  // One customer has this part of the weighted rewards, ignoring their signs, and it's over half.
+  // An estimate in which a few cases dominate doesn't get this too.
   | one_reward_dominates(position: Size, part: F64)
 
 // A cap steadies an estimate, but biases it toward the cases that the old rules favored.
@@ -43,7 +44,7 @@ pub data Estimate {
   reward: Figure,        // What the table would have earned on them.
   logged_reward: F64,    // What the old rules earned on those same cases.
   gain: Figure,          // The first less the second.
-  effective_cases: F64,  // How many equally weighted cases would be as good as those that agreed.
+  effective_cases: F64,  // How many equally weighted customers would be as good as these.
   warnings: List<Warning>,
   capping: Capping?,  // This is none if no weight was cut.
 }

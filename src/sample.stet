@@ -1,10 +1,13 @@
 // Reweights a row's cases, so that those which agree with the table stand for them all.
 import math
 import ./groups { Group, Observation }
+import ./roster { Roster }
 
 // The supported cases of a row, at least one of which agrees with the table.
 pub data Sample {
   observations: [Observation],
+  roster: read Roster,
+  customers: List<Size>,  // For each name in the roster, a number that's the same in every row.
   cap: F64?,
   share: F64,  // The row's part of all the cases that are being estimated.
   total_weight: F64,
@@ -17,9 +20,11 @@ pub data Sample {
 // Returns a sample for each row that has evidence.
 pub fn samples_of(groups: [Group], cap: F64?) -> List<Sample> {
   cases = estimated_cases(groups)
-  var samples = List<Sample>()
+  var samples = List<Sample>(), everyone = Roster {}
   for group in groups {
-    if group.has_evidence() { samples.push(Sample.of(group.observations, cap, cases)) }
+    if not group.has_evidence() { continue }
+    customers = group.customers.names.filter_map(name => everyone.add(name))
+    samples.push(Sample.of(group, customers, cap, cases))
   }
 
   samples
@@ -28,7 +33,8 @@ pub fn samples_of(groups: [Group], cap: F64?) -> List<Sample> {
 // Counts the cases that an estimate for these rows speaks for.
 pub fn estimated_cases(groups: [Group]) -> Size { groups.sum(group => group.covered()) }
 
-fn Sample.of(observations: [Observation], cap: F64?, all_cases: Size) -> Sample {
+fn Sample.of(group: Group, take customers: List<Size>, cap: F64?, all_cases: Size) -> Sample {
+  observations = group.observations[..]
   size = F64(observations.size)
   total_weight = math.sum_of(observations, seen => seen.capped_weight(cap))
 
@@ -42,6 +48,8 @@ fn Sample.of(observations: [Observation], cap: F64?, all_cases: Size) -> Sample 
 
   Sample {
     observations,
+    roster: group.customers,
+    customers,
     cap,
     share: size / F64(all_cases),
     total_weight,
@@ -54,6 +62,9 @@ fn Sample.of(observations: [Observation], cap: F64?, all_cases: Size) -> Sample 
 }
 
 pub fn Sample.size(self) -> F64 { F64(@observations.size) }
+
+// Returns the number that a case's customer has in every row, if they have a name.
+pub fn Sample.customer_of(self, seen: Observation) -> Size? { @customers[try seen.customer] }
 
 // Goes by the row's own figure as far as the row is the whole estimate, so a row alone gets just
 // its own. That's the steadier figure, and its lean only matters when many rows repeat it.

@@ -43,16 +43,17 @@ pub fn Yardstick.new(reward_range: Interval, confidence: F64) -> Yardstick {
 }
 
 // Whether an estimate can go by the report's range of rewards. If that's only the log's own, it
-// can't when it rests on so few cases that they may well all be on one side of their median. The
-// log's other cases are no help, since another action or row may earn on quite another scale. For
-// the same reason, light cases can't speak for a heavy one, so the count goes by the heaviest.
+// can't when it rests on so few customers that they may well all be on one side of their median.
+// The log's other cases are no help, since another action or row may earn on quite another scale.
+// For the same reason, light customers can't speak for a heavy one, so the count goes by the
+// heaviest.
 pub fn can_trust_range(pool: Pool, options: Options) -> Bool {
   claim result == bears_out_range(pool, options)
 
   if options.reward_range is not none { return true }
   (_, share) = pool.heaviest()
-  cases = (1.0 / share).round()
-  0.5.pow(cases - 1.0) <= 1.0 - options.confidence
+  customers = (1.0 / share).round()
+  0.5.pow(customers - 1.0) <= 1.0 - options.confidence
 }
 
 pub fn Yardstick.intervals(self, pool: Pool) -> Intervals {

@@ -28,10 +28,14 @@ data Tally {
   variance: F64 = 0.0,
 }
 
-// Returns how many equally weighted cases would give as steady an estimate (Kish's formula).
+// Returns how many equally weighted customers would give as steady an estimate (Kish's formula).
 pub fn effective_cases(pool: Pool) -> F64 {
-  1.0
-    / pool.rows.sum(row => math.sum_of(row.observations, seen => pool.share_of(row, seen).powi(2)))
+  var shares = pool.shares()
+  squares = pool.rows.sum(row => math.sum_of(row.observations, seen => {
+    (shares.collect(row, seen) else pool.share_of(row, seen)).powi(2)
+  }))
+
+  1.0 / squares
 }
 
 // Returns how far leaving out the rows that were never tried has shrunk the gain, if it matters.

@@ -1,6 +1,8 @@
 // Logs in which a customer can have several cases.
-import rule_replay { Case, Interval, Options, Replay, Report, evaluate }
-import ./helpers { coupons_for_all, logged, named, offers }
+import rule_replay { Case, Estimate, Interval, Options, Replay, Report, evaluate }
+import ./helpers {
+  coupons_for_all, estimate_in, expect_figure, is_close, logged, named, offers, zero_to_one,
+}
 
 // The first two are for the row, and the second of those earned too much to be accepted.
 fn eight_cases() -> Report {
@@ -43,4 +45,92 @@ test "only an empty name is no name, and names aren't trimmed" {
     name => named(name, logged("gold", 0.5, "coupon", 1.0))
   )
   expect evaluate(offers(), log).customers == 5
+}
+
+test "a customer's share is the sum of their cases', and a cap still cuts single cases" {
+  :partial(estimate) = eight_cases().rows[1].finding else panic("not partial")
+  expect estimate.reward.value.is_near(17.778, 0.0005) and (estimate.capping?.cases else []) == [6]
+  expect estimate.effective_cases.is_near(1.53, 0.005)
+  expect estimate.warnings is [:few_cases_dominate(6, share)] and is_close(share, 7.0 / 9.0)
+}
+
+fn overall_for(rows: Size, log: [Case], options: Options = zero_to_one) -> Estimate {
+  estimate_in(evaluate(coupons_for_all(rows), log, options).finding)
+}
+
+fn without_names(log: [Case]) -> List<Case> { log.map(case => named("", case)) }
+
+fn four_customers(visits: Size) -> List<Case> {
+  four = [
+    named("a", logged("0", 0.8, "coupon", 1.0)),
+    named("b", logged("0", 0.2, "nothing", 0.0)),
+    named("c", logged("other", 0.2, "coupon", 0.0)),
+    named("d", logged("other", 0.8, "coupon", 1.0)),
+  ]
+
+  List.filled_by(4 * visits, at => four[at % 4])
+}
+
+test "drawn for each case, names leave the reward alone, and show how few customers it rests on" {
+  estimate = overall_for(1, four_customers(5))
+  expect estimate.reward.value.is_near(0.535, 0.0005)
+  expect estimate.reward.value == overall_for(1, without_names(four_customers(5))).reward.value
+  expect estimate.effective_cases.is_near(2.40, 0.005)
+  expect estimate.warnings is [:few_cases_dominate(2, share)] and share.is_near(0.465, 0.0005)
+}
+
+fn half_from_ann() -> List<Case> {
+  List.filled_by(200, at => {
+    named(if at < 100 { "" } else { "ann" }, logged("any", 1.0, "coupon", F64(at % 2)))
+  })
+}
+
+test "a customer who is half of the log dominates it, and can't bear out its range" {
+  report = evaluate(coupons_for_all(0), half_from_ann())
+  estimate = estimate_in(each(report.finding, report.rows[0].finding))
+  expect report.customers == 101 and is_close(estimate.reward.value, 0.5)
+  expect estimate.reward.interval is none and estimate.gain.interval is none
+  expect estimate.effective_cases.is_near(3.96, 0.005)
+  expect estimate.warnings is [:few_cases_dominate(100, share)] and is_close(share, 0.5)
+
+  unnamed = overall_for(0, without_names(half_from_ann()), Options {})
+  expect_figure(unnamed.reward, 0.5, 0.428, 0.572)
+  expect unnamed.warnings == []
+}
+
+// Ann placed three large orders. The last two were for 1,000.
+fn three_large_orders(first_order: F64) -> List<Case> {
+  List.filled_by(2000, at => match at {
+    7 => named("ann", logged("any", 0.5, "coupon", first_order))
+    8 | 9 => named("ann", logged("any", 0.5, "coupon", 1000.0))
+    100..=199 => logged("any", 0.5, "coupon", 20.0)
+    else => logged("any", 0.5, if at < 1000 { "coupon" } else { "nothing" }, 0.0)
+  })
+}
+
+test "one customer's rewards can dominate, though none of them would alone" {
+  log = three_large_orders(1000.0)
+  report = evaluate(coupons_for_all(0), log)
+  estimate = estimate_in(each(report.finding, report.rows[0].finding))
+  expect is_close(estimate.reward.value, 5.0)
+  expect estimate.warnings is [:one_reward_dominates(7, part)] and is_close(part, 0.6)
+  expect overall_for(0, without_names(log), Options {}).warnings == []
+}
+
+test "a customer's refund doesn't cancel their orders" {
+  warnings = overall_for(0, three_large_orders(-1000.0), Options {}).warnings
+  expect warnings is [:one_reward_dominates(7, part)] and is_close(part, 0.6)
+}
+
+test "a warning gives the customer's earliest case that agreed, among the estimate's own rows" {
+  report = evaluate(coupons_for_all(2), [
+    named("ann", logged("0", 0.5, "nothing", 0.0)),
+    named("ann", logged("1", 0.5, "coupon", 1.0)),
+    named("bob", logged("0", 1.0, "coupon", 1.0)),
+    named("ann", logged("0", 0.5, "coupon", 1.0)),
+    named("ann", logged("0", 0.1, "coupon", 1.0)),
+  ])
+
+  expect estimate_in(report.rows[0].finding).warnings is [:few_cases_dominate(3, _), ..]
+  expect estimate_in(report.finding).warnings is [:few_cases_dominate(1, _), ..]
 }

@@ -87,3 +87,10 @@ pub fn holds(figure: Figure, truth: F64) -> Bool {
 pub fn width_of(figure: Figure) -> F64 { interval_of(figure).high - interval_of(figure).low }
 
 pub fn is_close(a: F64, b: F64) -> Bool { (a - b).abs() <= 1e-9 * max(1.0, b.abs()) }
+
+// The interval's ends are given to three places.
+pub fn expect_figure(figure: Figure, value: F64, low: F64, high: F64) {
+  expect is_close(figure.value, value)
+  expect interval_of(figure).low.is_near(low, 0.0005)
+  expect interval_of(figure).high.is_near(high, 0.0005)
+}

@@ -1,9 +1,9 @@
 // A row is left out if no case in it agreed. In those that remain, the old rules did more like the
 // table than they usually would, so the gain over them shrinks.
 import random
-import rule_replay { Case, Estimate, Figure, RuleTable, evaluate }
+import rule_replay { Case, Estimate, RuleTable, evaluate }
 import ./helpers {
-  coupons_for_all, estimate_in, holds, interval_of, is_close, kind, logged, offers, shoppers,
+  coupons_for_all, estimate_in, expect_figure, holds, is_close, kind, logged, offers, shoppers,
   zero_to_one,
 }
 
@@ -17,12 +17,6 @@ fn two_thousand_shoppers() -> List<Case> {
 
 fn overall_for(rows: Size, log: [Case]) -> Estimate {
   estimate_in(evaluate(coupons_for_all(rows), log, zero_to_one).finding)
-}
-
-fn expect_figure(figure: Figure, value: F64, low: F64, high: F64) {
-  expect is_close(figure.value, value)
-  expect interval_of(figure).low.is_near(low, 0.0005)
-  expect interval_of(figure).high.is_near(high, 0.0005)
 }
 
 test "with a row for each shopper, the gain is lost, and doesn't look sure" {
