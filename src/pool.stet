@@ -23,7 +23,7 @@ pub data Pool {
 
 pub fn Pool.of(groups: [Group], cap: F64?, reward_range: Interval?) -> Pool {
   rows = samples_of(groups, cap)
-  counted_cases = rows.sum(row => row.counted_cases())
+  counted_cases = rows.sum(row => row.counted_cases)
   reward = rows.sum(row => {
     row.size() / counted_cases * row.adjusted_sum(seen => seen.capped_weight(cap) * seen.reward)
   })

@@ -15,6 +15,9 @@ pub data Sample {
   logged_reward: F64,       // The plain mean of all the cases.
   chance_of_evidence: F64,  // The chance that any case would agree.
   reliance: F64,            // The sum of `reliance_on` over its cases.
+
+  // How many cases the row counts for. It's more than its size if its heavy cases were lucky.
+  counted_cases: F64 = 0.0,
 }
 
 // Returns a sample for each row that has evidence.
@@ -46,7 +49,7 @@ fn Sample.of(group: Group, take customers: List<Size>, cap: F64?, all_cases: Siz
     reliance += seen.reliance_on(uncapped_weight)
   }
 
-  Sample {
+  var sample = Sample {
     observations,
     roster: group.customers,
     customers,
@@ -59,6 +62,9 @@ fn Sample.of(group: Group, take customers: List<Size>, cap: F64?, all_cases: Siz
     chance_of_evidence,
     reliance,
   }
+
+  sample.counted_cases = size * sample.adjusted_sum(seen => seen.capped_weight(cap))
+  sample
 }
 
 pub fn Sample.size(self) -> F64 { F64(@observations.size) }
@@ -83,9 +89,4 @@ pub fn Sample.adjustment(self, seen: Observation) -> F64 {
 // Adjusts each case's amount and adds them up, as a fraction of the row's weight.
 pub fn Sample.adjusted_sum(self, amount: fn(Observation) -> F64) -> F64 {
   math.sum_of(@observations, seen => @adjustment(seen) * amount(seen)) / @total_weight
-}
-
-// Returns how many cases the row counts for. It's more than its size if its heavy cases were lucky.
-pub fn Sample.counted_cases(self) -> F64 {
-  @size() * @adjusted_sum(seen => seen.capped_weight(@cap))
 }

@@ -2,14 +2,18 @@
 //
 // The usual interval, a few standard errors each way, only knows about the cases that agreed. It
 // has no width if they all had the same reward, and can't tell that a kind of case was missed. So
-// each end here also allows for one more agreeing case, with a heavy weight and the most extreme
-// reward on that side. The gain's also allow for one more case in which the old rules did something
-// else, since its rewards can be just as rare. The allowance fades as the evidence grows.
+// each end here also allows for one more agreeing customer, with a heavy weight and the most
+// extreme reward on that side. The gain's also allow for one more for whom the old rules did
+// something else, since those rewards can be just as rare. The allowance fades as the evidence
+// grows.
 import sorted
 import ./due_intervals { bears_out_range }
+import ./groups { Observation }
 import ./options { Options }
 import ./pool { Pool }
 import ./report { Interval }
+import ./sample { Sample }
+import ./totals { Totals }
 
 // What all the intervals in a report have in common.
 pub data Yardstick {
@@ -23,14 +27,17 @@ pub data Intervals { reward: Interval, gain: Interval }
 // How far an estimate could move each way because of cases that the log happened to miss.
 data Allowance { down: F64, up: F64 }
 
-// How far missed cases could move each side of the comparison toward an extreme reward.
-data Reach { reward: F64, logged_reward: F64 }
+// How far some cases could move each side of the comparison toward an extreme reward.
+data Reach { reward: F64 = 0.0, logged_reward: F64 = 0.0 }
 
 // How far a case would move an estimate if it had an extreme reward.
 data Stake {
   weighted: F64,  // If it had agreed, and so stood for others too.
   alone: F64,     // If it stood only for itself.
 }
+
+// How far a case, or all of a customer's cases, pull each figure from where the others put it.
+data Pull { reward: F64 = 0.0, gain: F64 = 0.0 }
 
 pub fn Yardstick.new(reward_range: Interval, confidence: F64) -> Yardstick {
   errors = normal_half_width(confidence)
@@ -94,47 +101,80 @@ fn Yardstick.margin(self, error: F64, missed: F64) -> F64 {
 }
 
 // Returns the standard errors of the reward and of the gain, by the delta method: each is the root
-// of the sum of the squares of how far each case pulls it. The gain's are taken case by case, so
-// luck that the table shares with the old rules cancels.
+// of the sum of the squares of how far each customer pulls it. The gain's pulls are taken case by
+// case, so luck that the table shares with the old rules cancels.
 fn standard_errors(pool: Pool) -> (F64, F64) {
+  var pulls =
+    Totals.of(pool.rows, Pull {}, (total, row, seen) => total.plus(Pull.of(pool, row, seen)))
   var reward_error = 0.0, gain_error = 0.0
   for row in pool.rows {
-    case_share = row.share / row.size()
     for seen in row.observations {
-      guess = pool.guess_for(row, seen)
-      pull = case_share * (guess - pool.reward) + pool.share_of(row, seen) * (seen.reward - guess)
-      reward_error = reward_error.hypot(pull)
-      gain_error = gain_error.hypot(pull - case_share * (seen.reward - pool.logged_reward))
+      pull = pulls.collect(row, seen) else Pull.of(pool, row, seen)
+      reward_error = reward_error.hypot(pull.reward)
+      gain_error = gain_error.hypot(pull.gain)
     }
   }
 
   (reward_error, gain_error)
 }
 
+fn Pull.of(pool: Pool, row: Sample, seen: Observation) -> Pull {
+  case_share = row.share / row.size()
+  guess = pool.guess_for(row, seen)
+  reward = case_share * (guess - pool.reward) + pool.share_of(row, seen) * (seen.reward - guess)
+  Pull { reward, gain: reward - case_share * (seen.reward - pool.logged_reward) }
+}
+
+fn Pull.plus(self, other: Pull) -> Pull {
+  Pull { reward: @reward + other.reward, gain: @gain + other.gain }
+}
+
 // Returns how far what the log may have missed could move an estimate toward an extreme reward.
-// It's as far as any case that agreed could, or a fluke would leave a narrow interval around its
-// own reward. The rows are taken together, since they may all have missed the same kind of case.
-// The old rules' reward isn't weighted, so there a missed case counts only for itself.
+// It's as far as any customer could, or a fluke would leave a narrow interval around its own
+// reward. The rows are taken together, since they may all have missed the same kind of case.
 fn reach_toward(extreme: F64, pool: Pool) -> Reach {
+  reaches = Totals.of(pool.rows, Reach {}, (total, row, seen) => {
+    total.plus(Reach.of(extreme, pool, row, seen))
+  })
+
   var most = 0.0, most_logged = 0.0, untried = List<Stake>()
   for row in pool.rows {
-    share_per_weight = row.counted_cases() / pool.counted_cases / row.total_weight
-    share_alone = row.blend(share_per_weight, 1.0 / pool.counted_cases)
-    case_share = row.share / row.size()
     for seen in row.observations {
-      distance = (extreme - pool.guess_for(row, seen)).abs()
-      if seen.chance < 1.0 { most_logged = max(most_logged, distance * case_share) }
+      customer = reaches.get(row, seen) else Reach.of(extreme, pool, row, seen)
+      most = max(most, customer.reward)
+      most_logged = max(most_logged, customer.logged_reward)
+      if seen.agrees { continue }
 
-      weighted = distance * min(1.0, share_per_weight / seen.chance)
-      if seen.agrees {
-        most = max(most, weighted)
-      } else if weighted > most {
-        untried.push(Stake { weighted, alone: distance * share_alone })
-      }
+      stake = Stake.of(extreme, pool, row, seen)
+      if stake.weighted > most { untried.push(stake) }
     }
   }
 
   Reach { reward: max(most, missable_stake(untried)), logged_reward: most_logged }
+}
+
+fn Stake.of(extreme: F64, pool: Pool, row: Sample, seen: Observation) -> Stake {
+  distance = (extreme - pool.guess_for(row, seen)).abs()
+  share_per_weight = row.counted_cases / pool.counted_cases / row.total_weight
+  Stake {
+    weighted: distance * min(1.0, share_per_weight / seen.chance),
+    alone: distance * row.blend(share_per_weight, 1.0 / pool.counted_cases),
+  }
+}
+
+// A case that agreed counts for its weight, and any other only for itself. So does every case in
+// the old rules' reward, which isn't weighted.
+fn Reach.of(extreme: F64, pool: Pool, row: Sample, seen: Observation) -> Reach {
+  distance = (extreme - pool.guess_for(row, seen)).abs()
+  stake = Stake.of(extreme, pool, row, seen)
+  Reach {
+    reward: if seen.agrees { stake.weighted } else { min(stake.alone, stake.weighted) },
+    logged_reward: if seen.chance < 1.0 { distance * (row.share / row.size()) } else { 0.0 },
+  }
+}
+
+fn Reach.plus(self, other: Reach) -> Reach {
+  Reach { reward: @reward + other.reward, logged_reward: @logged_reward + other.logged_reward }
 }
 
 // If k cases each had at most one chance in k, they could easily all have been missed, so this is

@@ -1,7 +1,8 @@
 // Logs in which a customer can have several cases.
 import rule_replay { Case, Estimate, Interval, Options, Replay, Report, evaluate }
 import ./helpers {
-  coupons_for_all, estimate_in, expect_figure, is_close, logged, named, offers, zero_to_one,
+  coupons_for_all, estimate_in, expect_figure, interval_of, is_close, logged, named, offers,
+  width_of, zero_to_one,
 }
 
 // The first two are for the row, and the second of those earned too much to be accepted.
@@ -133,4 +134,26 @@ test "a warning gives the customer's earliest case that agreed, among the estima
 
   expect estimate_in(report.rows[0].finding).warnings is [:few_cases_dominate(3, _), ..]
   expect estimate_in(report.finding).warnings is [:few_cases_dominate(1, _), ..]
+}
+
+test "a hundred customers with no sale get the rule of three, however often they came" {
+  visits = each(1, 50)
+  log = List.filled_by(100 * visits, at => named("{at % 100}", logged("any", 1.0, "coupon", 0.0)))
+  expect interval_of(overall_for(0, log).reward).high.is_near(0.03, 0.001)
+}
+
+test "the gain allows for a whole customer of the old rules' other action" {
+  log = List.filled_by(3000, at => {
+    named("{at % 300}", logged("any", 0.8, if at % 300 < 240 { "coupon" } else { "nothing" }, 0.0))
+  })
+
+  expect interval_of(overall_for(0, log).gain).low.is_near(-3.0 / 300.0, 0.0002)
+}
+
+test "three customers could mean anything, however many cases and rows they're spread over" {
+  (rows, reward) = (each(1, 10, 1000), each(0.0, 0.5, 1.0))
+  log = List.filled_by(3000, at => named("{at % 3}", logged("{at % rows}", 1.0, "coupon", reward)))
+  estimate = overall_for(rows, log)
+  expect width_of(estimate.reward) >= 0.99 and width_of(estimate.gain) >= 0.99
+  expect estimate.warnings is [:few_cases_dominate(_, share)] and is_close(share, 1.0 / 3.0)
 }
