@@ -22,6 +22,7 @@ pub type InvalidCase = cases.InvalidCase
 pub type CaseFault = cases.CaseFault
 
 pub type Options = options.Options
+pub type Drawn = options.Drawn
 pub type InvalidSetup = options.InvalidSetup
 pub type Replay = replay.Replay
 

@@ -29,7 +29,7 @@ pub spec fn has_due_intervals(
   options: Options,
 ) -> Bool {
   estimate = estimate_of(finding) else return true
-  uncapped = Pool.of(groups, none, range)
+  uncapped = Pool.of(groups, none, options.drawn, range)
   is_due = range is not none and bears_out_range(uncapped, options)
   is_shrunk = has_shrunk(groups, uncapped)
   (estimate.reward.interval is not none) == is_due

@@ -45,10 +45,15 @@ fn estimate_for(groups: [Group], options: Options, yardstick: Yardstick?) -> Est
   claim names_cap(result.capping, options.weight_cap)
 
   range = yardstick?.reward_range
-  pool = Pool.of(groups, options.weight_cap, range)
+  pool = Pool.of(groups, options.weight_cap, options.drawn, range)
 
   // Capped weights would give a narrower interval around a biased value, and so a false confidence.
-  uncapped = if options.weight_cap is none { copy pool } else { Pool.of(groups, none, range) }
+  uncapped = if options.weight_cap is none {
+    copy pool
+  } else {
+    Pool.of(groups, none, options.drawn, range)
+  }
+
   intervals = if yardstick is some(known) and can_trust_range(uncapped, options) {
     some(known.intervals(uncapped))
   } else {

@@ -38,12 +38,6 @@ pub fn Observation.capped_weight(self, cap: F64?) -> F64 {
   if cap is some(most) and @is_capped(cap) { most } else { @weight() }
 }
 
-// How far the guess at this case's reward goes by its row, and not by the whole table. A row says
-// little about a kind of case that it could easily have missed.
-pub fn Observation.reliance_on(self, row_weight: F64) -> F64 {
-  if @agrees { 1.0 } else { row_weight / (row_weight + 1.0 / @chance) }
-}
-
 pub fn Group.agreed(self) -> Size { @observations.count(seen => seen.agrees) }
 pub fn Group.has_evidence(self) -> Bool { @agreed() > 0 }
 pub fn Group.was_never_tried(self) -> Bool { not @observations.is_empty() and not @has_evidence() }

@@ -6,6 +6,9 @@ import ./rules { RuleTable }
 // Rewards and weights are multiplied and squared. Up to this size, that can't overflow an F64.
 pub const largest_number = 1e100
 
+// How the old rules drew their actions: afresh for each case, or once for each customer.
+pub type Drawn = per_case | per_customer
+
 pub data Options {
   // The most that one case may weigh. A weight is 1 over the chance of the action that was taken.
   weight_cap: F64? = none,
@@ -21,6 +24,9 @@ pub data Options {
 
   // How far from 1 a case's probabilities may add up to, since logs round them.
   probability_tolerance: F64 = 0.01,
+
+  // It only matters if cases share a customer. Either way, each case has its own probabilities.
+  drawn: Drawn = :per_case,
 }
 
 pub type InvalidSetup =

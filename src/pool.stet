@@ -8,8 +8,12 @@
 // that agreed corrects the guess by its weight. That's right on average for a row of any size (it's
 // a leave-one-out doubly robust estimate). The guesses are made of the rewards that agreed, so it
 // comes to a weighted mean of those, with each weight multiplied by `Sample.adjustment`.
+//
+// If actions were drawn once for each customer, a case's luck is that of its customer's other cases
+// too. So then its guess leaves them all out, and they're corrected together as one `Draw`.
 import math
 import ./groups { Group, Observation }
+import ./options { Drawn }
 import ./report { Interval }
 import ./sample { Sample, samples_of }
 import ./totals { Totals }
@@ -21,8 +25,8 @@ pub data Pool {
   logged_reward: F64,
 }
 
-pub fn Pool.of(groups: [Group], cap: F64?, reward_range: Interval?) -> Pool {
-  rows = samples_of(groups, cap)
+pub fn Pool.of(groups: [Group], cap: F64?, drawn: Drawn, reward_range: Interval?) -> Pool {
+  rows = samples_of(groups, cap, drawn)
   counted_cases = rows.sum(row => row.counted_cases)
   reward = rows.sum(row => {
     row.size() / counted_cases * row.adjusted_sum(seen => seen.capped_weight(cap) * seen.reward)
@@ -140,10 +144,13 @@ fn Pool.adjusted_sum(self, amount: fn(Observation) -> F64) -> F64 {
   @rows.sum(row => row.size() * row.adjusted_sum(amount))
 }
 
-// Returns what the other cases suggest that this one would have earned under the table. That's what
-// its row's estimate would be if it had agreed, and had earned the overall reward.
+// Returns what the other draws suggest that this case would have earned under the table. That's
+// what its row's estimate would be if all of its own draw had agreed, and had earned the overall
+// reward.
 pub fn Pool.guess_for(self, row: Sample, seen: Observation) -> F64 {
-  from_row = seen.reliance_on(row.total_weight) * (row.reward - @reward)
-  from_itself = seen.weight() / row.total_weight * (seen.reward - @reward)
+  draw = row.draw_of(seen)
+  reliance = draw.reliance_on(row.total_weight)
+  from_row = reliance * (row.reward - @reward)
+  from_itself = reliance * draw.weight / row.total_weight * (draw.reward - @reward)
   row.blend(row.reward, @reward + from_row - from_itself)
 }

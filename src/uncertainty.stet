@@ -32,8 +32,15 @@ data Reach { reward: F64 = 0.0, logged_reward: F64 = 0.0 }
 
 // How far a case would move an estimate if it had an extreme reward.
 data Stake {
-  weighted: F64,  // If it had agreed, and so stood for others too.
+  weighted: F64,  // If its draw had agreed, and so stood for others too.
   alone: F64,     // If it stood only for itself.
+}
+
+// What one or more cases would count for if they had agreed.
+data Trial {
+  distance: F64 = 0.0,          // From the extreme reward to the furthest of their guesses.
+  share: F64 = 0.0,             // Their part of the estimate.
+  share_per_weight: F64 = 0.0,  // Their part if each weighed 1.
 }
 
 // How far a case, or all of a customer's cases, pull each figure from where the others put it.
@@ -134,42 +141,70 @@ fn Pull.plus(self, other: Pull) -> Pull {
 // reward. The rows are taken together, since they may all have missed the same kind of case.
 fn reach_toward(extreme: F64, pool: Pool) -> Reach {
   reaches = Totals.of(pool.rows, Reach {}, (total, row, seen) => {
-    total.plus(Reach.of(extreme, pool, row, seen))
+    total.plus(Reach.of(Trial.of(extreme, pool, row, seen), pool, row, seen))
+  })
+
+  // Cases that share their luck are missed together.
+  missed = Totals.of(pool.rows, Trial {}, (total, row, seen) => {
+    if seen.agrees or not row.shares_luck(seen) { return total }
+    total.plus(Trial.of(extreme, pool, row, seen))
   })
 
   var most = 0.0, most_logged = 0.0, untried = List<Stake>()
   for row in pool.rows {
     for seen in row.observations {
-      customer = reaches.get(row, seen) else Reach.of(extreme, pool, row, seen)
+      own = Trial.of(extreme, pool, row, seen)
+      customer = reaches.get(row, seen) else Reach.of(own, pool, row, seen)
       most = max(most, customer.reward)
       most_logged = max(most_logged, customer.logged_reward)
       if seen.agrees { continue }
 
-      stake = Stake.of(extreme, pool, row, seen)
-      if stake.weighted > most { untried.push(stake) }
+      draw = if row.shares_luck(seen) and missed.get(row, seen) is some(all) { all } else { own }
+      weighted = draw.weighted(seen.chance)
+      if weighted > most {
+        untried.push(Stake { weighted, alone: own.alone(pool, row) })
+      }
     }
   }
 
   Reach { reward: max(most, missable_stake(untried)), logged_reward: most_logged }
 }
 
-fn Stake.of(extreme: F64, pool: Pool, row: Sample, seen: Observation) -> Stake {
-  distance = (extreme - pool.guess_for(row, seen)).abs()
+fn Trial.of(extreme: F64, pool: Pool, row: Sample, seen: Observation) -> Trial {
   share_per_weight = row.counted_cases / pool.counted_cases / row.total_weight
-  Stake {
-    weighted: distance * min(1.0, share_per_weight / seen.chance),
-    alone: distance * row.blend(share_per_weight, 1.0 / pool.counted_cases),
+  Trial {
+    distance: (extreme - pool.guess_for(row, seen)).abs(),
+    share: share_per_weight / seen.chance,
+    share_per_weight,
   }
+}
+
+fn Trial.plus(self, other: Trial) -> Trial {
+  Trial {
+    distance: max(@distance, other.distance),
+    share: @share + other.share,
+    share_per_weight: @share_per_weight + other.share_per_weight,
+  }
+}
+
+// Returns how far these cases could move the estimate, if none were less likely than `chance`. That
+// limit keeps a customer's one long shot from making their other cases look easy to miss.
+fn Trial.weighted(self, chance: F64) -> F64 {
+  @distance * min(1.0, min(@share, @share_per_weight / chance))
+}
+
+// Returns how far one case could move it, if it stood only for itself.
+fn Trial.alone(self, pool: Pool, row: Sample) -> F64 {
+  @distance * row.blend(@share_per_weight, 1.0 / pool.counted_cases)
 }
 
 // A case that agreed counts for its weight, and any other only for itself. So does every case in
 // the old rules' reward, which isn't weighted.
-fn Reach.of(extreme: F64, pool: Pool, row: Sample, seen: Observation) -> Reach {
-  distance = (extreme - pool.guess_for(row, seen)).abs()
-  stake = Stake.of(extreme, pool, row, seen)
+fn Reach.of(own: Trial, pool: Pool, row: Sample, seen: Observation) -> Reach {
+  weighted = own.weighted(seen.chance)
   Reach {
-    reward: if seen.agrees { stake.weighted } else { min(stake.alone, stake.weighted) },
-    logged_reward: if seen.chance < 1.0 { distance * (row.share / row.size()) } else { 0.0 },
+    reward: if seen.agrees { weighted } else { min(own.alone(pool, row), weighted) },
+    logged_reward: if seen.chance < 1.0 { own.distance * (row.share / row.size()) } else { 0.0 },
   }
 }
 

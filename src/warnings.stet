@@ -81,9 +81,9 @@ fn weight_mismatch(rows: [Sample]) -> F64 {
     }
 
     // Only the rows that had evidence are here, so each is scaled by its chance of that. It's as
-    // high as the sum of its cases' chances if the old rules spread their tries evenly over rows.
-    most_chance = min(1.0, math.sum_of(row.observations, seen => seen.chance))
-    tally = Tally.of(row, row.chance_of_evidence, most_chance)
+    // high as the sum of its draws' chances if the old rules spread their tries evenly over rows.
+    chances = math.sum_of(row.observations, seen => row.draw_begun_by(seen)?.chance else 0.0)
+    tally = Tally.of(row, row.chance_of_evidence, min(1.0, chances))
     possible = math.sum_of(row.observations, seen => row.chance_of_evidence / seen.chance - 1.0)
     gap = Tally { ..tally, variance: max(tally.variance, possible) }.gap()
     if gap > 0.0 { gaps += gap } else { together.add(tally) }

@@ -2,7 +2,9 @@
 // logs were drawn with.
 import random
 import rule_replay { Case, Estimate, evaluate }
-import ./helpers { coupons_for_all, estimate_in, holds, logged, named, width_of, zero_to_one }
+import ./helpers {
+  coupons_for_all, drawn_once, estimate_in, holds, kind, logged, named, width_of, zero_to_one,
+}
 
 // How the overall estimates of many logs did.
 data Score {
@@ -52,4 +54,32 @@ test "an offer that does nothing seldom shows a gain or a loss, though customers
   expect score.rate(score.rewards_held) >= 0.93 and score.rate(score.gains_held) >= 0.93
   expect score.rate(score.weights_doubted) <= 0.03
   expect score.total_width / F64(score.logs) <= 0.085
+}
+
+// Each row has ten customers of five cases. A coupon for all would earn 0.4, and gain -0.0875.
+fn thin_rows(edit rng: random.Rng) -> List<Case> {
+  var log = List<Case>()
+  for customer in 0..2000 {
+    shopper = if rng.chance(0.5) { kind(0.95, 0.6, 0.3) } else { kind(0.05, 0.2, 0.4) }
+    is_given = rng.chance(shopper.coupon_chance)
+    buys = if is_given { shopper.buys_with } else { shopper.buys_without }
+    for _ in 0..5 {
+      log.push(visit(customer, customer / 10, shopper.coupon_chance, is_given, rng.chance(buys)))
+    }
+  }
+
+  log
+}
+
+test "drawn once, thin rows don't make the overall estimate lean" {
+  set_time_limit(300s)
+  var rng = random.new(1), score = Score {}, total = 0.0
+  for _ in 0..200 {
+    estimate = estimate_in(evaluate(coupons_for_all(200), thin_rows(edit rng), drawn_once).finding)
+    score.add(estimate, 0.4, -0.0875)
+    total += estimate.reward.value
+  }
+
+  expect (total / F64(score.logs)).is_near(0.4, 0.02)
+  expect score.rate(score.rewards_held) >= 0.93 and score.rate(score.gains_held) >= 0.93
 }

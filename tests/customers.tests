@@ -1,8 +1,8 @@
 // Logs in which a customer can have several cases.
-import rule_replay { Case, Estimate, Interval, Options, Replay, Report, evaluate }
+import rule_replay { Case, Drawn, Estimate, Interval, Options, Replay, Report, evaluate }
 import ./helpers {
-  coupons_for_all, estimate_in, expect_figure, interval_of, is_close, logged, named, offers,
-  width_of, zero_to_one,
+  coupons_for_all, drawn_once, estimate_in, expect_figure, interval_of, is_close, logged, named,
+  offers, shrinkage_in, width_of, zero_to_one,
 }
 
 // The first two are for the row, and the second of those earned too much to be accepted.
@@ -80,6 +80,17 @@ test "drawn for each case, names leave the reward alone, and show how few custom
   expect estimate.warnings is [:few_cases_dominate(2, share)] and share.is_near(0.465, 0.0005)
 }
 
+test "drawn once, five visits from each of four customers say what one from each does" {
+  estimate = overall_for(1, four_customers(each(1, 5)), drawn_once)
+  expect estimate.reward.value.is_near(0.415, 0.0005)
+  expect is_close(
+    estimate.reward.value,
+    overall_for(1, without_names(four_customers(1))).reward.value,
+  )
+  expect estimate.effective_cases.is_near(2.17, 0.005)
+  expect estimate.warnings is [:few_cases_dominate(2, share)] and share.is_near(0.585, 0.0005)
+}
+
 fn half_from_ann() -> List<Case> {
   List.filled_by(200, at => {
     named(if at < 100 { "" } else { "ann" }, logged("any", 1.0, "coupon", F64(at % 2)))
@@ -87,7 +98,7 @@ fn half_from_ann() -> List<Case> {
 }
 
 test "a customer who is half of the log dominates it, and can't bear out its range" {
-  report = evaluate(coupons_for_all(0), half_from_ann())
+  report = evaluate(coupons_for_all(0), half_from_ann(), Options { drawn: each(Drawn.all) })
   estimate = estimate_in(each(report.finding, report.rows[0].finding))
   expect report.customers == 101 and is_close(estimate.reward.value, 0.5)
   expect estimate.reward.interval is none and estimate.gain.interval is none
@@ -153,7 +164,69 @@ test "the gain allows for a whole customer of the old rules' other action" {
 test "three customers could mean anything, however many cases and rows they're spread over" {
   (rows, reward) = (each(1, 10, 1000), each(0.0, 0.5, 1.0))
   log = List.filled_by(3000, at => named("{at % 3}", logged("{at % rows}", 1.0, "coupon", reward)))
-  estimate = overall_for(rows, log)
+  estimate = overall_for(rows, log, each(zero_to_one, drawn_once))
   expect width_of(estimate.reward) >= 0.99 and width_of(estimate.gain) >= 0.99
   expect estimate.warnings is [:few_cases_dominate(_, share)] and is_close(share, 1.0 / 3.0)
+}
+
+// Each of 200 customers came ten times, and has a tier of their own. Half always got a coupon.
+fn ten_visits_each() -> List<Case> {
+  List.filled_by(2000, at => {
+    customer = at % 200
+    (action, buyers) = if customer < 100 { ("coupon", 70) } else { ("nothing", 20) }
+    reward = if customer % 100 < buyers { 1.0 } else { 0.0 }
+    named("{customer}", logged("{customer}", 0.5, action, reward))
+  })
+}
+
+test "two thousand cases from two hundred customers are the evidence of two hundred" {
+  report = evaluate(coupons_for_all(0), ten_visits_each(), drawn_once)
+  :complete(estimate) = report.finding else panic("not complete")
+  expect estimate.cases == 2000 and report.customers == 200
+  expect is_close(estimate.effective_cases, 100.0) and estimate.warnings == []
+  expect_figure(estimate.reward, 0.7, 0.602, 0.793)
+  expect_figure(estimate.gain, 0.25, 0.172, 0.323)
+
+  unnamed = overall_for(0, without_names(ten_visits_each()), drawn_once)
+  expect_figure(unnamed.reward, 0.7, 0.671, 0.729)
+  expect is_close(unnamed.effective_cases, 1000.0)
+}
+
+test "with a row for each customer, the gain is lost if actions were drawn once" {
+  report = evaluate(coupons_for_all(200), ten_visits_each(), drawn_once)
+  :partial(estimate) = report.finding else panic("not partial")
+  expect estimate.cases == 1000
+  expect_figure(estimate.reward, 0.7, 0.602, 0.793)
+  expect is_close(estimate.gain.value, 0.0) and estimate.gain.interval is none
+  expect estimate.warnings == [:gain_understated(1.0)]
+}
+
+test "if they're said to be drawn for each case, it's the weights that are doubted" {
+  estimate = overall_for(200, ten_visits_each())
+  expect estimate.gain.interval is not none
+  expect estimate.warnings is [:weights_dont_add_up(mismatch)] and mismatch.is_near(0.998, 0.0005)
+}
+
+test "a customer counts at their highest chance in a row, and may go against the option" {
+  log = [
+    named("ann", logged("0", 0.2, "coupon", 1.0)),
+    named("ann", logged("0", 0.5, "nothing", 0.0)),
+    named("bob", logged("0", 0.4, "nothing", 0.0)),
+    named("ann", logged("1", 0.9, "nothing", 0.0)),
+  ]
+
+  // Some case in the first row would agree with a chance of 1 - 0.5 * 0.6.
+  shrinkage = shrinkage_in(overall_for(2, log, drawn_once)) else panic("no warning")
+  expect is_close(shrinkage, 1.0 - (3.0 - 1.1 / 0.7) / (3.0 - 1.1))
+}
+
+// Each customer has nine coin tosses, and one case that had next to no chance.
+test "long shots leave room for what they might earn, and not for their customers' other cases" {
+  log = List.filled_by(4000, at => {
+    (customer, is_long_shot) = (at / 10, at % 10 == 0)
+    action = if is_long_shot or customer % 2 == 0 { "nothing" } else { "coupon" }
+    named("{customer}", logged("any", if is_long_shot { 1e-9 } else { 0.5 }, action, 0.0))
+  })
+
+  expect 0.1 <= interval_of(overall_for(0, log, drawn_once).reward).high <= 0.4
 }

@@ -4,6 +4,8 @@ import rule_replay { Case, Estimate, Figure, Finding, Interval, Options, Row, Ru
 
 pub const zero_to_one = Options { reward_range: Interval { low: 0.0, high: 1.0 } }
 
+pub const drawn_once = Options { ..zero_to_one, drawn: :per_customer }
+
 // Proposes a coupon for the tiers "gold" and "blue", and nothing for the rest.
 pub fn offers() -> RuleTable {
   RuleTable {
