@@ -1,6 +1,6 @@
 // Reasons to distrust an estimate.
 import math
-import ./groups { Group }
+import ./groups { Group, Observation }
 import ./pool { Pool }
 import ./report { Warning }
 import ./sample { Sample }
@@ -27,6 +27,9 @@ data Tally {
   most_weight: F64 = 0.0,
   variance: F64 = 0.0,
 }
+
+// The variance so far of each customer's weights, if their actions were drawn once.
+data Luck { variances: List<F64> = [] }
 
 // Returns how many equally weighted customers would give as steady an estimate (Kish's formula).
 pub fn effective_cases(pool: Pool) -> F64 {
@@ -73,7 +76,7 @@ pub fn warnings_for(
 // has none of its unlikely cases, or one too many, so small rows are judged together. But one that
 // its own chances can't explain is kept apart, where another's opposite fault can't cancel it.
 fn weight_mismatch(rows: [Sample]) -> F64 {
-  var gaps = 0.0, together = Tally {}
+  var gaps = 0.0, together = Tally {}, luck_together = Luck {}
   for row in rows {
     if row.share >= large_share {
       gaps += Tally.of(row, 1.0, 1.0).gap()
@@ -82,14 +85,50 @@ fn weight_mismatch(rows: [Sample]) -> F64 {
 
     // Only the rows that had evidence are here, so each is scaled by its chance of that. It's as
     // high as the sum of its draws' chances if the old rules spread their tries evenly over rows.
+    scale = row.chance_of_evidence
     chances = math.sum_of(row.observations, seen => row.draw_begun_by(seen)?.chance else 0.0)
-    tally = Tally.of(row, row.chance_of_evidence, min(1.0, chances))
-    possible = math.sum_of(row.observations, seen => row.chance_of_evidence / seen.chance - 1.0)
+    tally = Tally.of(row, scale, min(1.0, chances))
+    possible = variance_within(row, seen => scale / seen.chance - 1.0)
     gap = Tally { ..tally, variance: max(tally.variance, possible) }.gap()
-    if gap > 0.0 { gaps += gap } else { together.add(tally) }
+    if gap > 0.0 {
+      gaps += gap
+      continue
+    }
+
+    // A customer brings the same luck to each of their rows.
+    variance = math.sum_of(row.observations, seen => {
+      customer = if row.shares_luck(seen) { row.customer_of(seen) } else { none }
+      luck_together.add(customer, variance_of(scale * seen.weight()))
+    })
+
+    together.add(Tally { ..tally, variance })
   }
 
   (gaps + together.gap()) / rows.sum(row => row.size())
+}
+
+// On average, this is the variance of a case's weight, though it's 0 unless the case agreed.
+fn variance_of(weight: F64) -> F64 { weight * (weight - 1.0) }
+
+// Returns the variance of a row's total, given each case's own.
+fn variance_within(row: Sample, own: fn(Observation) -> F64) -> F64 {
+  var luck = Luck {}
+  math.sum_of(row.observations, seen => {
+    luck.add(if row.shares_luck(seen) { seen.customer } else { none }, own(seen))
+  })
+}
+
+// Returns what one more case adds to the variance of a total. That's its own, unless it shares a
+// customer's luck. Then its standard deviation adds to that of their other cases.
+fn Luck.add(edit self, customer: Size?, own: F64) -> F64 {
+  at = customer else return own
+  if not (0.0 < own < F64.infinity()) { return own }
+  @variances.grow_to(at + 1, 0.0)
+
+  // The ratio's root is exact for equal cases, and their product could overflow.
+  added = own * (1.0 + 2.0 * (@variances[at] / own).sqrt())
+  @variances[at] += added
+  added
 }
 
 fn Tally.of(row: Sample, least_scale: F64, most_scale: F64) -> Tally {
@@ -97,10 +136,7 @@ fn Tally.of(row: Sample, least_scale: F64, most_scale: F64) -> Tally {
     cases: row.size(),
     least_weight: least_scale * row.total_weight,
     most_weight: most_scale * row.total_weight,
-    variance: math.sum_of(row.observations, seen => {
-      weight = least_scale * seen.weight()
-      weight * (weight - 1.0)
-    }),
+    variance: variance_within(row, seen => variance_of(least_scale * seen.weight())),
   }
 }
 

@@ -1,7 +1,7 @@
 // Draws many logs whose customers come back, and scores the intervals against the odds that the
 // logs were drawn with.
 import random
-import rule_replay { Case, Estimate, evaluate }
+import rule_replay { Case, Drawn, Estimate, Options, evaluate }
 import ./helpers {
   coupons_for_all, drawn_once, estimate_in, holds, kind, logged, named, width_of, zero_to_one,
 }
@@ -31,12 +31,13 @@ fn visit(customer: Int, row: Int, chance: F64, is_given: Bool, is_sale: Bool) ->
 }
 
 // Some customers buy far more often than others, and a coupon makes no difference.
-fn regulars(edit rng: random.Rng) -> List<Case> {
+fn regulars(drawn: Drawn, edit rng: random.Rng) -> List<Case> {
   var log = List<Case>()
   for customer in 0..300 {
-    buys = 1.0 - rng.float().cbrt()
+    (buys, is_kept_on_coupons) = (1.0 - rng.float().cbrt(), rng.chance(0.3))
     for _ in 0..20 {
-      log.push(visit(customer, rng.below(10), 0.3, rng.chance(0.3), rng.chance(buys)))
+      is_given = if drawn == :per_customer { is_kept_on_coupons } else { rng.chance(0.3) }
+      log.push(visit(customer, rng.below(10), 0.3, is_given, rng.chance(buys)))
     }
   }
 
@@ -45,15 +46,17 @@ fn regulars(edit rng: random.Rng) -> List<Case> {
 
 test "an offer that does nothing seldom shows a gain or a loss, though customers come back" {
   set_time_limit(300s)
+  (drawn, widest) = each((Drawn.per_case, 0.085), (Drawn.per_customer, 0.12))
   var rng = random.new(1), score = Score {}
   for _ in 0..400 {
-    report = evaluate(coupons_for_all(10), regulars(edit rng), zero_to_one)
+    report =
+      evaluate(coupons_for_all(10), regulars(drawn, edit rng), Options { ..zero_to_one, drawn })
     score.add(estimate_in(report.finding), 0.25, 0.0)
   }
 
   expect score.rate(score.rewards_held) >= 0.93 and score.rate(score.gains_held) >= 0.93
   expect score.rate(score.weights_doubted) <= 0.03
-  expect score.total_width / F64(score.logs) <= 0.085
+  expect score.total_width / F64(score.logs) <= widest
 }
 
 // Each row has ten customers of five cases. A coupon for all would earn 0.4, and gain -0.0875.

@@ -1,5 +1,5 @@
-import rule_replay { Case, Estimate, Options, evaluate }
-import ./helpers { coupons_for_all, estimate_in, is_close, logged, offers }
+import rule_replay { Case, Drawn, Estimate, Options, evaluate }
+import ./helpers { coupons_for_all, estimate_in, is_close, logged, named, offers }
 
 fn overall(log: [Case], options: Options = Options {}) -> Estimate {
   estimate_in(evaluate(offers(), log, options).finding)
@@ -86,8 +86,8 @@ test "old rules that tried just one case in ten in every row aren't doubted" {
   expect estimate_in(evaluate(coupons_for_all(200), log).finding).warnings == []
 }
 
-fn doubts_weights(log: [Case], rows: Size = 0) -> Bool {
-  estimate = estimate_in(evaluate(coupons_for_all(rows), log).finding)
+fn doubts_weights(log: [Case], rows: Size = 0, drawn: Drawn = :per_case) -> Bool {
+  estimate = estimate_in(evaluate(coupons_for_all(rows), log, Options { drawn }).finding)
   estimate.warnings.any(warning => warning is :weights_dont_add_up(_))
 }
 
@@ -114,4 +114,33 @@ test "a row is judged alone from a quarter of the cases, and below that shares t
 test "one fluke in a small row isn't blamed on the probabilities" {
   log = batch("0", 1000, 0.5, 500) + batch("1", 9, 1.0, 9) + batch("1", 1, 0.001, 1)
   expect not doubts_weights(log, 2)
+}
+
+// A thousand customers come ten times each, and the first few always get a coupon.
+fn regulars(rows: Size, coupons: Size) -> List<Case> {
+  List.filled_by(10_000, at => {
+    action = if at / 10 < coupons { "coupon" } else { "nothing" }
+    named("{at / 10}", logged("{at % rows}", 0.25, action, 1.0))
+  })
+}
+
+test "drawn once, those limits go by customers, whether they keep to one row or visit ten" {
+  rows = each(1, 10)
+  doubted = [212, 213, 294, 295].map(coupons => {
+    doubts_weights(regulars(rows, coupons), rows, :per_customer)
+  })
+
+  expect doubted == [true, false, false, true]
+  expect doubts_weights(regulars(rows, 294), rows, :per_case)
+}
+
+// 75 coupons are 90 cases off, which is just three standard deviations.
+test "coming back doesn't break a tie at three standard deviations" {
+  once = List.filled_by(210, at => {
+    named("{at}", logged("0", 0.25, if at < 75 { "coupon" } else { "nothing" }, 1.0))
+  })
+
+  log = List.filled_by(210 * each(1..8), at => once[at % 210])
+  expect not doubts_weights(log, 0, :per_customer)
+  expect doubts_weights(log.filter(case => case.customer != "209"), 0, :per_customer)
 }
