@@ -7,7 +7,7 @@ import ./promises { capping_in, disclosed, names_cap, owns_up, warns_if_thin }
 import ./report { Capping, Estimate, Figure, Finding, Interval }
 import ./sample { estimated_cases }
 import ./uncertainty { Yardstick, can_trust_range }
-import ./warnings { effective_cases, harmful_shrinkage, warnings_for }
+import ./warnings { dominant_customer, effective_cases, harmful_shrinkage, warnings_for }
 
 // `refused` counts the cases that are in none of these rows, but that a complete estimate would
 // have to speak for.
@@ -63,6 +63,7 @@ fn estimate_for(groups: [Group], options: Options, yardstick: Yardstick?) -> Est
   // A gain's interval would shrink with it, and be narrowest when none of the gain is left.
   shrinkage = harmful_shrinkage(groups, uncapped)
   gain_interval = if shrinkage is none { intervals?.gain } else { none }
+  warnings = warnings_for(pool, uncapped, shrinkage, options.min_effective_cases)
 
   Estimate {
     cases: estimated_cases(groups),
@@ -70,8 +71,9 @@ fn estimate_for(groups: [Group], options: Options, yardstick: Yardstick?) -> Est
     logged_reward: pool.logged_reward,
     gain: figure(pool.reward - pool.logged_reward, gain_interval),
     effective_cases: effective_cases(pool),
-    warnings: warnings_for(pool, uncapped, shrinkage, options.min_effective_cases),
+    warnings,
     capping: capping_of(groups, options.weight_cap, uncapped),
+    dominant_customer: dominant_customer(pool, warnings),
   }
 }
 

@@ -122,6 +122,16 @@ fn Pool.position_for(self, customer: Size?, own_position: Size) -> Size {
   in_each_row.min() else panic("a customer has no part of an estimate unless they agreed")
 }
 
+// Returns the name of the customer whose case is at this position in the log, if they have one.
+pub fn Pool.name_at(self, position: Size) -> Text? {
+  for row in @rows {
+    seen = row.observations.first_where(seen => seen.position == position) else continue
+    return row.roster.names.key_at(try seen.customer)
+  }
+
+  none
+}
+
 // A gain comes from the cases in which the old rules do something else, and there are fewer of
 // those in a row that's known to have had one agree. This returns by what fraction.
 pub fn Pool.shrinkage(self) -> F64 {

@@ -1,10 +1,14 @@
 // Writes a report for people to read. Whatever qualifies a number is printed with it.
 import printf
 import unicode
+import ./options { Drawn }
 import ./report { Counts, Estimate, Figure, Finding, Interval, Report, RowReport }
 
 // How many digits follow the decimal point. `to_fixed` writes at most 100.
 type Places = Int where 0 <= it <= 100
+
+// The column of customers comes after that of cases, if any case names one.
+const customers_column = 3
 
 pub fn report_text(report: Report) -> Text {
   overall = RowReport {
@@ -46,6 +50,12 @@ pub fn report_text(report: Report) -> Text {
     }
   }
 
+  if report.drawn is some(drawn) {
+    cells[0].insert(customers_column, "Customers")
+    for at, line in lines { cells[at + 1].insert(customers_column, "{line.customers}") }
+    notes.add("The estimates assume that actions were drawn {drawn_text(drawn)}.\n")
+  }
+
   if refused > 0 {
     notes.add("The counts leave out {refused.with_noun("refused case")}.\n")
   }
@@ -55,8 +65,14 @@ pub fn report_text(report: Report) -> Text {
   }
 
   notes.add(range_note(report.reward_range, estimates))
-  alignments: List<unicode.Align> = [:left, :left] + List.filled(8, unicode.Align.right)
+  alignments: List<unicode.Align> =
+    [:left, :left] + List.filled(cells[0].size - 2, unicode.Align.right)
   "{unicode.format_table(cells, alignments)}\n{notes}"
+}
+
+table drawn_text(drawn: Drawn) -> Str {
+  :per_case     => "afresh for each case"
+  :per_customer => "once for each customer"
 }
 
 fn cells_for(line: RowReport, places: Places, has_notes: Bool) -> List<Text> {
@@ -114,10 +130,11 @@ fn caveats(estimate: Estimate, places: Places) -> List<Text> {
   var notes = estimate.warnings.map(warning => match warning {
     :few_cases_dominate(position, share) => {
       "A few cases dominate ({estimate.effective_cases.to_fixed(1)} effective). "
-        + "Case {position} has {percent(share)} of the weight."
+        + "{who_is_at(position, estimate)} has {percent(share)} of the weight."
     }
     :one_reward_dominates(position, part) => {
-      "One reward dominates. Case {position} has {percent(part)} of the weighted rewards."
+      "One reward dominates. "
+        + "{who_is_at(position, estimate)} has {percent(part)} of the weighted rewards."
     }
     :weights_dont_add_up(mismatch) => {
       "The weights are off by {percent(mismatch)}. "
@@ -137,6 +154,11 @@ fn caveats(estimate: Estimate, places: Places) -> List<Text> {
   }
 
   notes
+}
+
+fn who_is_at(position: Size, estimate: Estimate) -> Text {
+  name = estimate.dominant_customer else return "Case {position}"
+  "Customer \"{printf.replace_control_chars(name)}\" (case {position})"
 }
 
 fn range_note(reward_range: Interval?, estimates: [Estimate]) -> Text {

@@ -174,6 +174,7 @@ pub fn Replay.report(self) -> Report {
     weight_cap: @options.weight_cap,
     confidence: @options.confidence,
     reward_range,
+    drawn: if @customers.names.is_empty() { none } else { @options.drawn },
   }
 }
 

@@ -1,4 +1,5 @@
 // What a replay finds. A position counts from 0, among all the cases that were offered.
+import ./options { Drawn }
 import ./printing { report_text }
 import ./promises { hides_no_gap }
 
@@ -47,6 +48,9 @@ pub data Estimate {
   effective_cases: F64,  // How many equally weighted customers would be as good as these.
   warnings: List<Warning>,
   capping: Capping?,  // This is none if no weight was cut.
+
+  // The name of the customer whose position a warning gives, if they have one.
+  dominant_customer: Text? = none,
 }
 
 pub type Gap =
@@ -77,6 +81,9 @@ pub data Report {
   weight_cap: F64?,
   confidence: F64,
   reward_range: Interval?,  // The intervals assume that every reward is in this range.
+
+  // How actions are taken to have been drawn. It's none if no accepted case names a customer.
+  drawn: Drawn? = none,
 }
 
 pub Report is Shown {

@@ -72,6 +72,20 @@ pub fn warnings_for(
   warnings
 }
 
+// Returns the name of the customer that one of these warnings is about.
+pub fn dominant_customer(pool: Pool, warnings: [Warning]) -> Text? {
+  for warning in warnings {
+    match warning {
+      :few_cases_dominate(position, _) | :one_reward_dominates(position, _) => {
+        return pool.name_at(position)
+      }
+      :weights_dont_add_up(_) | :gain_understated(_) => {}
+    }
+  }
+
+  none
+}
+
 // Returns how far the weights are from the number of cases, as a fraction of it. A small row often
 // has none of its unlikely cases, or one too many, so small rows are judged together. But one that
 // its own chances can't explain is kept apart, where another's opposite fault can't cancel it.

@@ -104,6 +104,8 @@ test "a customer who is half of the log dominates it, and can't bear out its ran
   expect estimate.reward.interval is none and estimate.gain.interval is none
   expect estimate.effective_cases.is_near(3.96, 0.005)
   expect estimate.warnings is [:few_cases_dominate(100, share)] and is_close(share, 0.5)
+  expect estimate.dominant_customer == "ann"
+  expect "{report}".count(`Customer "ann" (case 100) has 50.0% of the weight.`) == 2
 
   unnamed = overall_for(0, without_names(half_from_ann()), Options {})
   expect_figure(unnamed.reward, 0.5, 0.428, 0.572)
@@ -126,6 +128,7 @@ test "one customer's rewards can dominate, though none of them would alone" {
   estimate = estimate_in(each(report.finding, report.rows[0].finding))
   expect is_close(estimate.reward.value, 5.0)
   expect estimate.warnings is [:one_reward_dominates(7, part)] and is_close(part, 0.6)
+  expect "{report}".count(`Customer "ann" (case 7) has 60.0% of the weighted rewards.`) == 2
   expect overall_for(0, without_names(log), Options {}).warnings == []
 }
 

@@ -1,5 +1,5 @@
-import rule_replay { Case, Options, Row, RuleTable, evaluate }
-import ./helpers { logged, offers, shoppers, zero_to_one }
+import rule_replay { Case, Options, Replay, Row, RuleTable, evaluate }
+import ./helpers { drawn_once, logged, named, offers, shoppers, zero_to_one }
 
 fn printed(log: [Case], options: Options = Options {}) -> Text {
   "{evaluate(offers(), log, options)}"
@@ -120,4 +120,46 @@ test "the example in README.md prints what it shows" {
     * (overall): Covers only 400 of 420 cases, leaving out 20 unsupported.
     The intervals assume that rewards are from 0 to 10.
     """
+}
+
+test "with names, a report has a column of customers, and says how it took actions to be drawn" {
+  log = List.filled(3, named("ann", logged("gold", 0.5, "coupon", 1.0))) + [
+    named("bob", logged("gold", 0.5, "nothing", 0.0)),
+    named("ann", logged("blue", 0.0, "nothing", 0.0)),
+    logged("red", 0.0, "nothing", 1.0),
+  ]
+
+  expect printed(log, drawn_once) == """
+    Row          Action   Cases  Customers  Agreed  Unsupported  Logged  Estimate  95% interval  Gain  95% interval
+    gold *       coupon       4          2       3            0     0.8       1.0    0.0 to 1.0   0.3   -1.0 to 1.0
+    blue *       coupon       1          1       0            1
+    (default) *  nothing      1          1       1            0     1.0       1.0    0.0 to 1.0   0.0   -1.0 to 0.0
+    (overall) *               6          3       4            1     0.8       1.0    0.0 to 1.0   0.2   -1.0 to 1.0
+
+    * gold: A few cases dominate (1.0 effective). Customer "ann" (case 0) has 100.0% of the weight.
+    * blue: No evidence. The proposed action never had a chance.
+    * (default): A few cases dominate (1.0 effective). Case 5 has 100.0% of the weight.
+    * (overall): Covers only 5 of 6 cases, leaving out 1 unsupported.
+    * (overall): A few cases dominate (1.4 effective). Customer "ann" (case 0) has 80.8% of the weight.
+    The estimates assume that actions were drawn once for each customer.
+    The intervals assume that rewards are from 0 to 1.
+    """
+  expect printed(log)
+    .contains("\nThe estimates assume that actions were drawn afresh for each case.\n")
+}
+
+test "with no name on an accepted case, it prints the same however actions were drawn" {
+  var replay = Replay.new(offers(), drawn_once)
+  for case in patchy_log() { replay.add(case) }
+  expect "{replay.report()}" == printed(patchy_log(), zero_to_one)
+
+  expect replay.add(named("ann", logged("gold", 0.5, "coupon", 2.0))) fails _
+  text = "{replay.report()}"
+  expect not text.contains("Customer") and not text.contains("drawn")
+}
+
+test "a customer's name can't add a line to the report" {
+  case = logged("gold", 0.5, "coupon", 1.0)
+  expect printed([named("ann\nAll is well", case)]).lines().size
+    == printed([named("ann", case)]).lines().size
 }
