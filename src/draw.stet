@@ -22,9 +22,9 @@ pub fn Draw.of(seen: Observation, cap: F64?) -> Draw {
   }
 }
 
-// Returns one draw for each name in a row's roster.
+// Returns one draw for each named customer in a row's roster.
 pub fn customers_draws(group: Group, cap: F64?) -> List<Draw> {
-  var draws = List.filled(group.customers.names.size, Draw {})
+  var draws = List.filled(group.customers.named.size, Draw {})
   for seen in group.observations {
     if seen.customer is some(customer) { draws[customer].add(Draw.of(seen, cap)) }
   }

@@ -10,9 +10,10 @@ import ./uncertainty { Yardstick, can_trust_range }
 import ./warnings { dominant_customer, effective_cases, harmful_shrinkage, warnings_for }
 
 // `refused` counts the cases that are in none of these rows, but that a complete estimate would
-// have to speak for.
+// have to speak for. `names` has those of the whole log's customers.
 pub fn finding_for(
   groups: [Group],
+  names: Set<Text>,
   refused: Size,
   options: Options,
   yardstick: Yardstick?,
@@ -28,7 +29,7 @@ pub fn finding_for(
   if counts.unsupported == counts.cases { return :no_evidence(:unsupported) }
   if counts.agreed == 0 { return :no_evidence(:never_tried) }
 
-  estimate = estimate_for(groups, options, yardstick)
+  estimate = estimate_for(groups, names, options, yardstick)
   if estimate.cases == counts.cases and refused == 0 {
     :complete(estimate)
   } else {
@@ -36,7 +37,12 @@ pub fn finding_for(
   }
 }
 
-fn estimate_for(groups: [Group], options: Options, yardstick: Yardstick?) -> Estimate {
+fn estimate_for(
+  groups: [Group],
+  names: Set<Text>,
+  options: Options,
+  yardstick: Yardstick?,
+) -> Estimate {
   claim result.cases == estimated_cases(groups)
   claim warns_if_thin(:complete(result), options.min_effective_cases)
   claim has_due_intervals(:complete(result), groups, yardstick?.reward_range, options)
@@ -45,15 +51,11 @@ fn estimate_for(groups: [Group], options: Options, yardstick: Yardstick?) -> Est
   claim names_cap(result.capping, options.weight_cap)
 
   range = yardstick?.reward_range
-  pool = Pool.of(groups, options.weight_cap, options.drawn, range)
+  uncapped = Pool.of(groups, none, options.drawn, range)
+  capped = options.weight_cap.map(cap => Pool.of(groups, cap, options.drawn, range))
+  pool = capped else uncapped
 
   // Capped weights would give a narrower interval around a biased value, and so a false confidence.
-  uncapped = if options.weight_cap is none {
-    copy pool
-  } else {
-    Pool.of(groups, none, options.drawn, range)
-  }
-
   intervals = if yardstick is some(known) and can_trust_range(uncapped, options) {
     some(known.intervals(uncapped))
   } else {
@@ -63,17 +65,18 @@ fn estimate_for(groups: [Group], options: Options, yardstick: Yardstick?) -> Est
   // A gain's interval would shrink with it, and be narrowest when none of the gain is left.
   shrinkage = harmful_shrinkage(groups, uncapped)
   gain_interval = if shrinkage is none { intervals?.gain } else { none }
-  warnings = warnings_for(pool, uncapped, shrinkage, options.min_effective_cases)
+  effective = effective_cases(pool)
+  warnings = warnings_for(pool, uncapped, effective, shrinkage, options.min_effective_cases)
 
   Estimate {
     cases: estimated_cases(groups),
     reward: figure(pool.reward, intervals?.reward),
     logged_reward: pool.logged_reward,
     gain: figure(pool.reward - pool.logged_reward, gain_interval),
-    effective_cases: effective_cases(pool),
+    effective_cases: effective,
     warnings,
     capping: capping_of(groups, options.weight_cap, uncapped),
-    dominant_customer: dominant_customer(pool, warnings),
+    dominant_customer: dominant_customer(pool, warnings).map(number => copy names.key_at(number)),
   }
 }
 

@@ -1,6 +1,6 @@
 // What's kept of the cases of one row.
 import ./report { Counts }
-import ./roster { Roster }
+import ./roster { CustomerNumber, Roster }
 
 // A case in which the proposed action had a chance.
 pub data Observation {
@@ -8,14 +8,14 @@ pub data Observation {
   chance: F64,
   agrees: Bool,
   reward: F64,
-  customer: Size?,  // Their number in the row's roster, if they have a name.
+  customer: CustomerNumber?,  // Their number in the row's roster, if they have a name.
 }
 
 // An unsupported case's reward isn't kept, so no estimate can use it.
 pub data Group {
   observations: List<Observation> = [],
   unsupported: List<Size> = [],
-  customers: Roster = Roster {},  // Those of both kinds of case.
+  customers: Roster<CustomerNumber> = Roster {},  // Those of both kinds of case.
 }
 
 // An action that had one chance in four stands for four cases, in three of which it wasn't tried.

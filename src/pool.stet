@@ -15,6 +15,7 @@ import math
 import ./groups { Group, Observation }
 import ./options { Drawn }
 import ./report { Interval }
+import ./roster { CustomerNumber }
 import ./sample { Sample, samples_of }
 import ./totals { Totals }
 
@@ -95,7 +96,7 @@ fn Pool.reward_size(self, row: Sample, seen: Observation) -> F64 {
 // Finds the first case that has the largest amount. Returns the position that stands for its
 // customer, and that amount.
 fn Pool.largest(self, amount_of: fn(Sample, Observation) -> F64) -> (Size, F64) {
-  var customer: Size? = none, position: Size = 0, largest = 0.0
+  var customer: CustomerNumber? = none, position: Size = 0, largest = 0.0
   for row in @rows {
     for seen in row.observations {
       amount = amount_of(row, seen)
@@ -111,7 +112,7 @@ fn Pool.largest(self, amount_of: fn(Sample, Observation) -> F64) -> (Size, F64) 
 }
 
 // A customer is known by their earliest case that agreed. One with no name has only the one case.
-fn Pool.position_for(self, customer: Size?, own_position: Size) -> Size {
+fn Pool.position_for(self, customer: CustomerNumber?, own_position: Size) -> Size {
   if customer is none { return own_position }
   in_each_row = @rows.filter_map(row => {
     row.observations.first_where(
@@ -122,11 +123,11 @@ fn Pool.position_for(self, customer: Size?, own_position: Size) -> Size {
   in_each_row.min() else panic("a customer has no part of an estimate unless they agreed")
 }
 
-// Returns the name of the customer whose case is at this position in the log, if they have one.
-pub fn Pool.name_at(self, position: Size) -> Text? {
+// Returns the whole log's number for the customer whose case is at this position, if they're named.
+pub fn Pool.customer_at(self, position: Size) -> CustomerNumber? {
   for row in @rows {
     seen = row.observations.first_where(seen => seen.position == position) else continue
-    return row.roster.names.key_at(try seen.customer)
+    return row.customers.key_at(try seen.customer)
   }
 
   none

@@ -27,7 +27,7 @@ pub type Replay {
   pub readonly size: Size,  // How many were accepted.
   refused: List<Size>,      // The positions of the others.
   rewards_seen: Interval?,
-  customers: Roster,
+  customers: Roster<Text>,
 } where groups.size == rules.rows.size + 1
   claim @size + @refused.size == @log.size
     and @size == @groups.sum(group => group.observations.size + group.unsupported.size)
@@ -132,7 +132,14 @@ pub fn Replay.add(edit self, case: Case) fails InvalidCase {
   row = @rules.row_for(case.facts)
   proposed = @rules.action_at(row)
   chance = case.chance_of(proposed)
-  customer = @groups[row].customers.add(case.customer)
+  customer = if case.customer.is_empty() {
+    @customers.add_unnamed()
+    @groups[row].customers.add_unnamed()
+    none
+  } else {
+    some(@groups[row].customers.add(@customers.add(case.customer)))
+  }
+
   if chance > 0.0 {
     agrees = case.action == proposed
     seen = Observation { position, chance, agrees, reward: case.reward, customer }
@@ -143,7 +150,6 @@ pub fn Replay.add(edit self, case: Case) fails InvalidCase {
 
   so_far = @rewards_seen else Interval { low: case.reward, high: case.reward }
   @rewards_seen = so_far.including(case.reward)
-  _ = @customers.add(case.customer)
   @size += 1
 }
 
@@ -168,13 +174,13 @@ pub fn Replay.report(self) -> Report {
   Report {
     counts,
     customers: @customers.size(),
-    finding: finding_for(@groups, @refused.size, @options, yardstick),
+    finding: finding_for(@groups, @customers.named, @refused.size, @options, yardstick),
     rows,
     refused_cases: @refused,
     weight_cap: @options.weight_cap,
     confidence: @options.confidence,
     reward_range,
-    drawn: if @customers.names.is_empty() { none } else { @options.drawn },
+    drawn: if @customers.named.is_empty() { none } else { @options.drawn },
   }
 }
 
@@ -200,7 +206,7 @@ fn Replay.row_report(self, row: Size, yardstick: Yardstick?) -> RowReport {
     action: @rules.action_at(row),
     counts: counts_of(alone),
     customers: @groups[row].customers.size(),
-    finding: finding_for(alone, 0, @options, yardstick),
+    finding: finding_for(alone, @customers.named, 0, @options, yardstick),
     unsupported_cases: @groups[row].unsupported,
   }
 }

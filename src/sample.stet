@@ -3,14 +3,14 @@ import math
 import ./draw { Draw, customers_draws }
 import ./groups { Group, Observation }
 import ./options { Drawn }
-import ./roster { Roster }
+import ./roster { CustomerNumber }
 
 // The supported cases of a row, at least one of which agrees with the table.
 pub data Sample {
   observations: [Observation],
-  roster: read Roster,
-  customers: List<Size>,  // For each name in the roster, a number that's the same in every row.
-  draws: List<Draw>,      // For each name too, if actions were drawn once. Otherwise it's empty.
+  customers: read Set<CustomerNumber>,  // The named ones of the row's roster.
+  draws: List<Draw>,  // One for each of those if actions were drawn once, and else none.
+  is_alone: Bool,  // No other row is being estimated with it.
   cap: F64?,
   share: F64,  // The row's part of all the cases that are being estimated.
   total_weight: F64,
@@ -27,11 +27,9 @@ pub data Sample {
 // Returns a sample for each row that has evidence.
 pub fn samples_of(groups: [Group], cap: F64?, drawn: Drawn) -> List<Sample> {
   cases = estimated_cases(groups)
-  var samples = List<Sample>(), everyone = Roster {}
+  var samples = List<Sample>()
   for group in groups {
-    if not group.has_evidence() { continue }
-    customers = group.customers.names.filter_map(name => everyone.add(name))
-    samples.push(Sample.of(group, customers, cap, drawn, cases))
+    if group.has_evidence() { samples.push(Sample.of(group, cap, drawn, cases)) }
   }
 
   samples
@@ -40,24 +38,18 @@ pub fn samples_of(groups: [Group], cap: F64?, drawn: Drawn) -> List<Sample> {
 // Counts the cases that an estimate for these rows speaks for.
 pub fn estimated_cases(groups: [Group]) -> Size { groups.sum(group => group.covered()) }
 
-fn Sample.of(
-  group: Group,
-  take customers: List<Size>,
-  cap: F64?,
-  drawn: Drawn,
-  all_cases: Size,
-) -> Sample {
+fn Sample.of(group: Group, cap: F64?, drawn: Drawn, all_cases: Size) -> Sample {
   observations = group.observations[..]
   size = F64(observations.size)
   total_weight = math.sum_of(observations, seen => seen.capped_weight(cap))
   var sample = Sample {
     observations,
-    roster: group.customers,
-    customers,
+    customers: group.customers.named,
     draws: match drawn {
       :per_case => []
       :per_customer => customers_draws(group, cap)
     },
+    is_alone: observations.size == all_cases,
     cap,
     share: size / F64(all_cases),
     total_weight,
@@ -80,8 +72,12 @@ fn Sample.of(
 
 pub fn Sample.size(self) -> F64 { F64(@observations.size) }
 
-// Returns the number that a case's customer has in every row, if they have a name.
-pub fn Sample.customer_of(self, seen: Observation) -> Size? { @customers[try seen.customer] }
+// Returns a number that a case's customer has throughout the estimate, if they're named. A row
+// that's alone keeps its own numbers, so its work doesn't grow with the other rows' customers.
+pub fn Sample.customer_of(self, seen: Observation) -> CustomerNumber? {
+  in_row = try seen.customer
+  if @is_alone { in_row } else { @customers.key_at(in_row) }
+}
 
 // Whether a case's action was drawn together with those of its customer's other cases.
 pub fn Sample.shares_luck(self, seen: Observation) -> Bool {
@@ -110,6 +106,8 @@ pub fn Sample.blend(self, own: F64, pooled: F64) -> F64 { @share * own + (1.0 - 
 // Returns what a case's weight is multiplied by when its row is pooled with others. It's near 1 in
 // a row with plenty of evidence.
 pub fn Sample.adjustment(self, seen: Observation) -> F64 {
+  if @is_alone { return 1.0 }
+
   // A draw counts for its weight, and through the guesses at all of the row's draws but itself.
   draw = @draw_of(seen)
   cases = draw.weight + (@guessed_cases - draw.guessed_cases(@uncapped_weight))

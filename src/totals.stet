@@ -8,10 +8,10 @@ pub type Totals<T: Plain> { zero: T, by_customer: List<T> }
 pub fn Totals.of(rows: [Sample], zero: T, add: fn(T, Sample, Observation) -> T) -> Totals<T> {
   var by_customer = List<T>()
   for row in rows {
-    last = row.customers.max() else continue
-    by_customer.grow_to(last + 1, zero)
+    if row.customers.is_empty() { continue }
     for seen in row.observations {
       customer = row.customer_of(seen) else continue
+      by_customer.grow_to(customer + 1, zero)
       by_customer[customer] = add(by_customer[customer], row, seen)
     }
   }

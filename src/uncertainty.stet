@@ -125,7 +125,7 @@ fn standard_errors(pool: Pool) -> (F64, F64) {
   (reward_error, gain_error)
 }
 
-fn Pull.of(pool: Pool, row: Sample, seen: Observation) -> Pull {
+inline fn Pull.of(pool: Pool, row: Sample, seen: Observation) -> Pull {
   case_share = row.share / row.size()
   guess = pool.guess_for(row, seen)
   reward = case_share * (guess - pool.reward) + pool.share_of(row, seen) * (seen.reward - guess)

@@ -3,6 +3,7 @@ import math
 import ./groups { Group, Observation }
 import ./pool { Pool }
 import ./report { Warning }
+import ./roster { CustomerNumber }
 import ./sample { Sample }
 
 // Weights are taken to be off if they're this many standard deviations from the number of cases.
@@ -52,13 +53,14 @@ pub fn harmful_shrinkage(groups: [Group], uncapped: Pool) -> F64? {
 pub fn warnings_for(
   pool: Pool,
   uncapped: Pool,
+  effective: F64,
   shrinkage: F64?,
   min_effective_cases: Int,
 ) -> List<Warning> {
   var warnings = List<Warning>()
 
   // It's rounded so that 30 equal weights count as 30 cases, and not as 29.999999.
-  if effective_cases(pool).round() < F64(min_effective_cases) {
+  if effective.round() < F64(min_effective_cases) {
     (heaviest_case, share) = pool.heaviest()
     warnings.push(:few_cases_dominate(heaviest_case, share))
   } else {
@@ -72,12 +74,12 @@ pub fn warnings_for(
   warnings
 }
 
-// Returns the name of the customer that one of these warnings is about.
-pub fn dominant_customer(pool: Pool, warnings: [Warning]) -> Text? {
+// Returns the whole log's number for the customer that one of these warnings is about.
+pub fn dominant_customer(pool: Pool, warnings: [Warning]) -> CustomerNumber? {
   for warning in warnings {
     match warning {
       :few_cases_dominate(position, _) | :one_reward_dominates(position, _) => {
-        return pool.name_at(position)
+        return pool.customer_at(position)
       }
       :weights_dont_add_up(_) | :gain_understated(_) => {}
     }
@@ -134,7 +136,7 @@ fn variance_within(row: Sample, own: fn(Observation) -> F64) -> F64 {
 
 // Returns what one more case adds to the variance of a total. That's its own, unless it shares a
 // customer's luck. Then its standard deviation adds to that of their other cases.
-fn Luck.add(edit self, customer: Size?, own: F64) -> F64 {
+fn Luck.add(edit self, customer: CustomerNumber?, own: F64) -> F64 {
   at = customer else return own
   if not (0.0 < own < F64.infinity()) { return own }
   @variances.grow_to(at + 1, 0.0)
