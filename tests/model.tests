@@ -1,8 +1,10 @@
 // Compares the package with a slow, plain model on generated logs. The model shares no code with
 // it.
 import random
-import rule_replay { Case, Counts, Finding, Interval, Options, evaluate }
-import ./helpers { estimate_in, interval_of, is_close, logged, offers, shrinkage_in, width_of }
+import rule_replay { Case, Counts, Drawn, Finding, Interval, Options, evaluate }
+import ./helpers {
+  estimate_in, interval_of, is_close, logged, named, offers, shrinkage_in, width_of,
+}
 
 type Tier = gold | blue | red
 
@@ -14,12 +16,46 @@ table Odds     | coupon: F64 {
   always_given | 1.0
 }
 
-data Visit { tier: Tier, odds: Odds, is_lucky: Bool, reward: i8 }
+type Name = nobody | ann | bob | cat
+
+data Sketch { tier: Tier, odds: Odds, is_lucky: Bool, reward: i8, name: Name }
+
+// Visits have the same `customer` if they're from one, and the same `draw` if they share their
+// luck.
+data Visit {
+  tier: Tier,
+  odds: Odds,
+  is_lucky: Bool,
+  reward: i8,
+  name: Name,
+  customer: Int,
+  draw: Int,
+}
+
+table Style    | has_names: Bool | drawn: Drawn {
+  unnamed      | false           | :per_case
+  drawn_afresh | true            | :per_case
+  drawn_once   | true            | :per_customer
+}
+
+fn Style.visits(self, sketches: [Sketch]) -> List<Visit> {
+  List.filled_by(sketches.size, at => {
+    Sketch { tier, odds, is_lucky, reward, name: given } = sketches[at]
+    name = if @has_names { given } else { :nobody }
+    customer = if name == :nobody { at } else { -Int(name) }
+    draw = if @drawn == :per_customer { customer } else { at }
+    Visit { tier, odds, is_lucky, reward, name, customer, draw }
+  })
+}
 
 fn Visit.got_coupon(self) -> Bool { @odds.coupon == 1.0 or (@odds.coupon > 0.0 and @is_lucky) }
 
 fn Visit.case(self) -> Case {
-  logged(@tier.name, @odds.coupon, if @got_coupon() { "coupon" } else { "nothing" }, F64(@reward))
+  action = if @got_coupon() { "coupon" } else { "nothing" }
+  named(
+    if @name == :nobody { "" } else { @name.name },
+    logged(@tier.name, @odds.coupon, action, F64(@reward)),
+  )
 }
 
 fn Visit.chance(self) -> F64 {
@@ -41,6 +77,15 @@ fn model_counts(visits: [Visit]) -> Counts {
   }
 }
 
+fn model_customers(visits: [Visit]) -> Size { visits.group_by(visit => visit.customer).size }
+
+// Adds up a value for each visit into one for each customer.
+fn by_customer(visits: [Visit], values: [F64]) -> Map<Int, F64> {
+  var totals = Map<Int, F64>()
+  for i, visit in visits { totals.get_or_insert(visit.customer, 0.0) += values[i] }
+  totals
+}
+
 // The visits that an estimate can speak for.
 fn covered(visits: [Visit]) -> List<Visit> {
   visits.filter(visit => {
@@ -60,13 +105,20 @@ fn row_reward(row: [Visit]) -> F64 {
 
 fn chance_of_evidence(row: [Visit]) -> F64 {
   var chance_of_none = 1.0
-  for visit in row { chance_of_none *= 1.0 - visit.chance() }
+  for _, draw in row.group_by(visit => visit.draw) {
+    chance_of_none *= 1.0 - (draw.map(visit => visit.chance()).max() else 0.0)
+  }
+
   1.0 - chance_of_none
 }
 
-// The weight that its row would have if this visit had agreed.
-fn Visit.weight_with_it(self, row_weight: F64) -> F64 {
-  row_weight - @weight(no_cap) + 1.0 / @chance()
+fn Visit.draw_in(self, visits: [Visit]) -> List<Visit> {
+  visits.filter(other => other.draw == @draw)
+}
+
+// The weight that its row would have if all of this visit's draw had agreed.
+fn Visit.weight_with_it(self, row: [Visit]) -> F64 {
+  row.sum(other => if other.draw == @draw { 1.0 / other.chance() } else { other.weight(no_cap) })
 }
 
 // How many visits each of the covered ones stands for.
@@ -75,8 +127,11 @@ fn model_stands_for(visits: [Visit], cap: F64) -> List<F64> {
     row = visit.row(visits)
     own = F64(row.size) / F64(visits.size)
     row_weight = total_weight(row, no_cap)
-    others = row.sum(other => row_weight / other.weight_with_it(row_weight)) - 1.0
-    pooled_size = chance_of_evidence(row) * (visit.weight(cap) + others)
+    pooled_size = chance_of_evidence(row) * row.sum(other => {
+      guessed = if other.draw == visit.draw { 0.0 } else { row_weight / other.weight_with_it(row) }
+      guessed + (1.0 - guessed) * other.weight(cap)
+    })
+
     (own * F64(row.size) + (1.0 - own) * pooled_size) * visit.weight(cap) / total_weight(row, cap)
   })
 }
@@ -123,7 +178,7 @@ fn expect_as_model(finding: Finding, all: [Visit], cap: F64) {
 
   expect is_close(
     estimate.effective_cases,
-    1.0 / model_shares(visits, cap).sum(share => share * share),
+    1.0 / by_customer(visits, model_shares(visits, cap)).values().sum(share => share * share),
   )
 
   expect is_close(shrinkage_in(estimate) else -1.0, model_shrinkage(all) else -1.0)
@@ -138,16 +193,18 @@ fn expect_as_model(finding: Finding, all: [Visit], cap: F64) {
   }
 }
 
-test "every count and estimate is the model's" (visits: List<Visit>) {
-  cap = each(1.0, 2.0, no_cap)
-  report = evaluate(offers(), visits.map(visit => visit.case()), Options { weight_cap: cap })
-  expect report.counts == model_counts(visits)
+test "every count and estimate is the model's" (sketches: List<Sketch>) {
+  (cap, style) = (each(1.0, 2.0, no_cap), each(Style.all))
+  visits = style.visits(sketches)
+  options = Options { weight_cap: cap, drawn: style.drawn }
+  report = evaluate(offers(), visits.map(visit => visit.case()), options)
+  expect report.counts == model_counts(visits) and report.customers == model_customers(visits)
   expect_as_model(report.finding, visits, cap)
 
   for tier in Tier.all {
     row = report.rows[Int(tier)]
     own = visits.filter(visit => visit.tier == tier)
-    expect row.counts == model_counts(own)
+    expect row.counts == model_counts(own) and row.customers == model_customers(own)
     expect_as_model(row.finding, own, cap)
     for position, visit in visits {
       expect row.unsupported_cases.has(position) == (visit.tier == tier and visit.chance() == 0.0)
@@ -156,10 +213,11 @@ test "every count and estimate is the model's" (visits: List<Visit>) {
 }
 
 test "a warning that a few cases dominate names the heaviest, by its place in the whole log" (
-  visits: List<Visit>,
+  sketches: List<Sketch>,
 ) {
-  cap = each(2.0, no_cap)
-  options = Options { weight_cap: cap, min_effective_cases: Int.max_value() }
+  (cap, style) = (each(2.0, no_cap), each(Style.all))
+  visits = style.visits(sketches)
+  options = Options { weight_cap: cap, min_effective_cases: Int.max_value(), drawn: style.drawn }
   report = evaluate(offers(), visits.map(visit => visit.case()), options)
   (finding, own) = match each(none, some(Tier.blue), some(Tier.red)) {
     some(tier) =>
@@ -167,27 +225,43 @@ test "a warning that a few cases dominate names the heaviest, by its place in th
     none => (report.finding, covered(visits))
   }
 
-  shares = model_shares(own, cap)
-  largest = shares.max() else return
+  shares = by_customer(own, model_shares(own, cap))
+  largest = shares.values().max() else return
   [:few_cases_dominate(position, share), ..] =
     estimate_in(finding).warnings else panic("no warning")
-  named = own.find(visits[position]) else panic("the estimate doesn't cover that case")
-  expect is_close(share, largest) and is_close(shares[named], largest)
+  heaviest = visits[position]
+  expect is_close(share, largest) and is_close(shares[heaviest.customer], largest)
+  expect visits.find_where(visit => {
+    visit.customer == heaviest.customer and visit.agrees() and own.has(visit)
+  }) == position
+
+  expect (estimate_in(finding).dominant_customer else "") == heaviest.case().customer
 }
 
-// What its row's estimate would be if this visit had agreed, and had earned the overall reward.
+// What its row's estimate would be if this visit's draw had agreed, and had earned the overall
+// reward.
 fn Visit.guess(self, row: [Visit], overall: F64) -> F64 {
-  earned = row_reward(row) * total_weight(row, no_cap) - @weight(no_cap) * F64(@reward)
-  (earned + overall / @chance()) / @weight_with_it(total_weight(row, no_cap))
+  earned = row.sum(other => {
+    if other.draw == @draw {
+      overall / other.chance()
+    } else {
+      other.weight(no_cap) * F64(other.reward)
+    }
+  })
+
+  earned / @weight_with_it(row)
 }
 
 // This is how README.md tells it, with no adjusted weights.
 test "guessing each reward and correcting the guesses gives back the overall estimate" (
-  all: List<Visit>,
+  sketches: List<Sketch>,
 ) {
+  style = each(Style.all)
+  all = style.visits(sketches)
   visits = covered(all)
   if visits.is_empty() { return }
-  overall = estimate_in(evaluate(offers(), all.map(visit => visit.case())).finding).reward.value
+  report = evaluate(offers(), all.map(visit => visit.case()), Options { drawn: style.drawn })
+  overall = estimate_in(report.finding).reward.value
 
   excess = visits.sum(visit => {
     row = visit.row(visits)
@@ -219,34 +293,48 @@ fn filled_in(visits: [Visit]) -> List<F64> {
   })
 }
 
-// The most that one visit that agreed, or all the visits that are as unlikely as some other, could
-// move the estimate toward `extreme`.
+// The most that one customer, or all the visits that are as easily missed as some other, could move
+// the estimate toward `extreme`.
 fn model_allowance(visits: [Visit], extreme: F64) -> F64 {
-  (guesses, shares) = (model_guesses(visits), model_shares(visits, no_cap))
+  shares = model_shares(visits, no_cap)
   counted = model_stands_for(visits, no_cap).sum()
-  stakes = List.filled_by(visits.size, i => {
-    row = visits[i].row(visits)
-    own = F64(row.size) / F64(visits.size)
-    is_in_row = visits.map(other => if other.tier == visits[i].tier { 1.0 } else { 0.0 })
-    unit = weighted(shares, is_in_row) / total_weight(row, no_cap)
-    distance = (extreme - guesses[i]).abs()
-    (
-      distance * min(1.0, unit / visits[i].chance()),
-      distance * (own * unit + (1.0 - own) / counted),
+  distances = model_guesses(visits).map(guess => (extreme - guess).abs())
+  units = visits.map(visit => {
+    is_in_row = visits.map(other => if other.tier == visit.tier { 1.0 } else { 0.0 })
+    weighted(shares, is_in_row) / total_weight(visit.row(visits), no_cap)
+  })
+
+  all = List.filled_by(visits.size, i => i)
+  alone = all.map(i => {
+    own = F64(visits[i].row(visits).size) / F64(visits.size)
+    distances[i] * (own * units[i] + (1.0 - own) / counted)
+  })
+
+  moves = all.map(i => {
+    stake = distances[i] * min(1.0, units[i] / visits[i].chance())
+    if visits[i].agrees() { stake } else { min(stake, alone[i]) }
+  })
+
+  untried = all.filter(i => not visits[i].agrees())
+  stakes = untried.map(i => {
+    draw = untried.filter(j => visits[j].draw == visits[i].draw)
+    share = min(
+      draw.sum(j => units[j] / visits[j].chance()),
+      draw.sum(j => units[j]) / visits[i].chance(),
     )
+
+    ((draw.map(j => distances[j]).max() else 0.0) * min(1.0, share), alone[i])
   })
 
-  moves = List.filled_by(visits.size, i => {
-    stake = stakes[i].0
-    together = stakes.sum(other => if other.0 >= stake { other.1 } else { 0.0 })
-    if visits[i].agrees() { stake } else { min(stake, together) }
+  missable = stakes.map(((stake, _)) => {
+    min(stake, stakes.sum(other => if other.0 >= stake { other.1 } else { 0.0 }))
   })
 
-  moves.max() else 0.0
+  (by_customer(visits, moves).values() + missable).max() else 0.0
 }
 
-// The same for the rows' own estimates. It's the root of the sum of the squares of how far each
-// could move their average.
+// The same for the rows' own estimates, with no names. It's the root of the sum of the squares of
+// how far each could move their average.
 fn rows_allowance(visits: [Visit], extreme: F64) -> F64 {
   var squares = 0.0
   for _, row in visits.group_by(visit => visit.tier) {
@@ -266,9 +354,10 @@ fn rows_allowance(visits: [Visit], extreme: F64) -> F64 {
   squares.sqrt() / F64(visits.size)
 }
 
-fn model_end(mean: F64, values: [F64], allowance: F64, direction: F64) -> F64 {
+fn model_end(visits: [Visit], mean: F64, values: [F64], allowance: F64, direction: F64) -> F64 {
   size = F64(values.size)
-  variance = values.sum(value => (value - mean).powi(2)) / (size * size)
+  deviations = by_customer(visits, values.map(value => value - mean)).values()
+  variance = deviations.sum(deviation => deviation.powi(2)) / (size * size)
   z = 1.959963984540054
   shift = (20.0.ln() - z) * allowance  // With no variance, the end is ln 20 allowances away.
   mean + direction * (shift + z * (variance + allowance * allowance).sqrt())
@@ -276,13 +365,13 @@ fn model_end(mean: F64, values: [F64], allowance: F64, direction: F64) -> F64 {
 
 const any_i8 = Options { reward_range: Interval { low: -128.0, high: 127.0 } }
 
-// How far the old rules' reward would move if a visit got another action, and earned `extreme`.
+// How far the old rules' reward would move if a customer got another action, and earned `extreme`.
 fn old_rules_allowance(visits: [Visit], guesses: [F64], extreme: F64) -> F64 {
   moves = List.filled_by(visits.size, i => {
     if visits[i].chance() == 1.0 { 0.0 } else { (extreme - guesses[i]).abs() / F64(visits.size) }
   })
 
-  moves.max() else 0.0
+  by_customer(visits, moves).values().max() else 0.0
 }
 
 // Returns the reward's interval and the gain's.
@@ -300,12 +389,12 @@ fn intervals_from(
   gain_up = max(up, old_rules_allowance(visits, guesses, -128.0))
   [
     Interval {
-      low: max(-128.0, model_end(reward, rewards, down, -1.0)),
-      high: min(127.0, model_end(reward, rewards, up, 1.0)),
+      low: max(-128.0, model_end(visits, reward, rewards, down, -1.0)),
+      high: min(127.0, model_end(visits, reward, rewards, up, 1.0)),
     },
     Interval {
-      low: max(-255.0, model_end(gain, gains, gain_down, -1.0)),
-      high: min(255.0, model_end(gain, gains, gain_up, 1.0)),
+      low: max(-255.0, model_end(visits, gain, gains, gain_down, -1.0)),
+      high: min(255.0, model_end(visits, gain, gains, gain_up, 1.0)),
     },
   ]
 }
@@ -339,33 +428,45 @@ fn expect_intervals(finding: Finding, expected: [Interval; 2], has_shrunk: Bool 
   }
 }
 
-test "every interval is the model's" (some_visits: List<Visit>, repeats: u8) {
+test "every interval is the model's" (sketches: List<Sketch>, repeats: u8) {
   // A short log's intervals mostly reach the ends of the range, which would hide a mistake.
-  var all = List<Visit>()
-  for _ in 0..=repeats % 8 { all.extend(some_visits.first_items(12)) }
+  var repeated = List<Sketch>()
+  for _ in 0..=repeats % 8 { repeated.extend(sketches.first_items(12)) }
+
+  // So would customers who had all of the repeats.
+  for at, edit sketch in repeated {
+    if at >= 12 { sketch.name = :nobody }
+  }
+
+  style = each(Style.all)
+  all = style.visits(repeated)
   visits = covered(all)
   if visits.is_empty() { return }
 
-  report = evaluate(offers(), all.map(visit => visit.case()), any_i8)
+  options = Options { ..any_i8, drawn: style.drawn }
+  report = evaluate(offers(), all.map(visit => visit.case()), options)
   expect_intervals(report.finding, model_intervals(visits), model_shrinkage(all) is not none)
   for tier, row in visits.group_by(visit => visit.tier) {
-    expect_intervals(report.rows[Int(tier)].finding, rows_intervals(row))
+    expected = if style.has_names { model_intervals(row) } else { rows_intervals(row) }
+    expect_intervals(report.rows[Int(tier)].finding, expected)
   }
 }
 
 test "with plenty of evidence, the intervals are at most a tenth wider than the rows' average has" (
-  kinds: [Visit; 5],
+  kinds: [Sketch; 5],
 ) {
   // Each kind agrees at least 30 times, and just as often as its odds say.
-  var all = List<Visit>()
+  var sketches = List<Sketch>()
   for kind in kinds {
-    if kind.chance() == 0.0 { continue }
-    cases = (30.0 / kind.chance() / 16.0).ceil() * 16.0
+    chance = Style.unnamed.visits([kind])[0].chance()
+    if chance == 0.0 { continue }
+    cases = (30.0 / chance / 16.0).ceil() * 16.0
     for i in 0..(cases.to_int() else panic("too many cases")) {
-      all.push(Visit { ..kind, is_lucky: F64(i) < cases * kind.odds.coupon })
+      sketches.push(Sketch { ..kind, is_lucky: F64(i) < cases * kind.odds.coupon })
     }
   }
 
+  all = Style.unnamed.visits(sketches)
   if all.is_empty() { return }
   estimate = estimate_in(evaluate(offers(), all.map(visit => visit.case()), any_i8).finding)
   averaged = rows_intervals(all)
@@ -375,9 +476,11 @@ test "with plenty of evidence, the intervals are at most a tenth wider than the 
 }
 
 test "neither order nor an unsupported case's reward moves an estimate" (
-  visits: List<Visit>,
+  sketches: List<Sketch>,
   seed: Int,
 ) {
+  style = each(Style.all)
+  (visits, options) = (style.visits(sketches), Options { drawn: style.drawn })
   if covered(visits).is_empty() { return }
   var changed = visits.map(visit => {
     if visit.chance() == 0.0 { Case { ..visit.case(), reward: 1e9 } } else { visit.case() }
@@ -386,8 +489,8 @@ test "neither order nor an unsupported case's reward moves an estimate" (
   var rng = random.new(seed)
   rng.shuffle(edit changed)
 
-  before = estimate_in(evaluate(offers(), visits.map(visit => visit.case())).finding)
-  after = estimate_in(evaluate(offers(), changed).finding)
+  before = estimate_in(evaluate(offers(), visits.map(visit => visit.case()), options).finding)
+  after = estimate_in(evaluate(offers(), changed, options).finding)
   expect is_close(after.reward.value, before.reward.value)
   expect is_close(after.gain.value, before.gain.value)
 }
