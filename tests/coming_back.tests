@@ -3,7 +3,7 @@ import random
 import rule_replay { Case, Drawn, Estimate, Finding, Options, Report, Warning, evaluate }
 import ./helpers {
   coupons_for_all, drawn_once, estimate_in, holds, interval_of, is_close, logged, named,
-  shrinkage_in, width_of, zero_to_one,
+  shrinkage_in, width_of, without_names, zero_to_one,
 }
 
 const rows = 6
@@ -89,7 +89,7 @@ test "drawn once, repeating the whole log changes only counts and lists of cases
 }
 
 test "if no two cases share a customer, names change no figure or warning" (seed: Int) {
-  unnamed = draw_log(seed, 100).map(case => named("", case))
+  unnamed = without_names(draw_log(seed, 100))
   log = List.filled_by(
     unnamed.size,
     at => named(if at % 3 == 0 { "" } else { "{at}" }, unnamed[at]),
@@ -108,7 +108,7 @@ test "names move no row's own reward or gain, nor the whole's if each case had i
   seed: Int,
 ) {
   (log, options) = (draw_log(seed, 100), any_options(each(Drawn.all)))
-  unnamed = estimates_in(report_for(log.map(case => named("", case)), options))
+  unnamed = estimates_in(report_for(without_names(log), options))
   for at, estimate in estimates_in(report_for(log, options)) {
     if options.drawn == :per_case or at < unnamed.size - 1 {
       expect estimate.reward.value == unnamed[at].reward.value

@@ -1,8 +1,8 @@
 // Logs in which a customer can have several cases.
-import rule_replay { Case, Drawn, Estimate, Interval, Options, Replay, Report, evaluate }
+import rule_replay { Case, Drawn, Interval, Options, Replay, Report, evaluate }
 import ./helpers {
   coupons_for_all, drawn_once, estimate_in, expect_figure, interval_of, is_close, logged, named,
-  offers, shrinkage_in, width_of, zero_to_one,
+  offers, overall_for, shrinkage_in, width_of, without_names, zero_to_one,
 }
 
 // The first two are for the row, and the second of those earned too much to be accepted.
@@ -54,12 +54,6 @@ test "a customer's share is the sum of their cases', and a cap still cuts single
   expect estimate.effective_cases.is_near(1.53, 0.005)
   expect estimate.warnings is [:few_cases_dominate(6, share)] and is_close(share, 7.0 / 9.0)
 }
-
-fn overall_for(rows: Size, log: [Case], options: Options = zero_to_one) -> Estimate {
-  estimate_in(evaluate(coupons_for_all(rows), log, options).finding)
-}
-
-fn without_names(log: [Case]) -> List<Case> { log.map(case => named("", case)) }
 
 fn four_customers(visits: Size) -> List<Case> {
   four = [

@@ -1,6 +1,8 @@
 // A table and cases that the other tests share.
 import random
-import rule_replay { Case, Estimate, Figure, Finding, Interval, Options, Row, RuleTable, Value }
+import rule_replay {
+  Case, Estimate, Figure, Finding, Interval, Options, Row, RuleTable, Value, evaluate,
+}
 
 pub const zero_to_one = Options { reward_range: Interval { low: 0.0, high: 1.0 } }
 
@@ -41,6 +43,8 @@ pub fn logged(tier: Str, coupon_chance: F64, action: Str, reward: F64) -> Case {
 
 pub fn named(customer: Str, case: Case) -> Case { Case { ..case, customer } }
 
+pub fn without_names(log: [Case]) -> List<Case> { log.map(case => named("", case)) }
+
 // Cases that all had the same chance of a coupon and got the same action. The first few earn 1.
 pub fn shoppers(tier: Str, cases: Size, chance: F64, action: Str, sales: Size) -> List<Case> {
   List.filled_by(cases, i => logged(tier, chance, action, if i < sales { 1.0 } else { 0.0 }))
@@ -69,6 +73,10 @@ pub fn estimate_in(finding: Finding) -> Estimate {
     :complete(estimate) | :partial(estimate) => estimate
     :no_evidence(gap) => panic("there's no estimate: {gap}")
   }
+}
+
+pub fn overall_for(rows: Size, log: [Case], options: Options = zero_to_one) -> Estimate {
+  estimate_in(evaluate(coupons_for_all(rows), log, options).finding)
 }
 
 // The shrinkage that an estimate warns of.
