@@ -50,6 +50,7 @@ pub fn evaluate(proposal: RuleTable, log: [Case], chosen: Options = Options {}) 
 
   claim if succeeds { promises.names_every_row(result, proposal) }
   claim if succeeds { promises.counts_every_case(result, proposal, chosen, log) }
+  claim if succeeds { promises.counts_customers(result, proposal, chosen, log) }
   claim if succeeds { promises.hides_no_gap(result) }
   claim if succeeds { promises.states_range(result, proposal, chosen, log) }
   claim if succeeds {
@@ -66,5 +67,6 @@ pub fn evaluate(proposal: RuleTable, log: [Case], chosen: Options = Options {}) 
     run.add(case)
   }
 
+  prove identical(run.log, log)
   run.report()
 }

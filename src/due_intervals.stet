@@ -9,7 +9,7 @@ import ./report { Finding, Interval, Report }
 // Whether an estimate can go by the report's range: always if it was given, and else just if the
 // estimate has enough customers, counting 1 over the heaviest one's share.
 pub spec fn bears_out_range(uncapped: Pool, options: Options) -> Bool {
-  customers = (1.0 / uncapped.heaviest().1).round()
+  customers = (1.0 / uncapped.heaviest().part).round()
   options.reward_range is not none or 0.5.pow(customers - 1.0) <= 1.0 - options.confidence
 }
 

@@ -26,6 +26,9 @@ pub data Pool {
   logged_reward: F64,
 }
 
+// The customer who has the largest part of something. One with no name has only the one case.
+pub data Lead { customer: CustomerNumber?, some_case: Size, part: F64 }
+
 pub fn Pool.of(groups: [Group], cap: F64?, drawn: Drawn, reward_range: Interval?) -> Pool {
   rows = samples_of(groups, cap, drawn)
   counted_cases = rows.sum(row => row.counted_cases)
@@ -62,17 +65,17 @@ spec fn Pool.customers_share(self, row: Sample, seen: Observation) -> F64 {
   @shares().get(row, seen) else @share_of(row, seen)
 }
 
-// Returns the position that stands for the customer who has the largest part of the estimate, and
-// that part.
-pub fn Pool.heaviest(self) -> (Size, F64) {
+// Finds the customer who has the largest part of the estimate.
+pub fn Pool.heaviest(self) -> Lead {
   claim every row in @rows {
-    every seen in row.observations { not (@customers_share(row, seen) > result.1) }
+    every seen in row.observations { not (@customers_share(row, seen) > result.part) }
   }
 
-  claim result.1 == 0.0 or any row in @rows {
+  claim result.part == 0.0 or any row in @rows {
     any seen in row.observations {
-      @position_for(row.customer_of(seen), seen.position) == result.0
-        and @customers_share(row, seen) == result.1
+      seen.position == result.some_case
+        and row.customer_of(seen) == result.customer
+        and @customers_share(row, seen) == result.part
     }
   }
 
@@ -80,43 +83,42 @@ pub fn Pool.heaviest(self) -> (Size, F64) {
   @largest((row, seen) => shares.get(row, seen) else @share_of(row, seen))
 }
 
-// Returns the position that stands for the customer whose weighted rewards are furthest from 0, and
-// their part of all those distances.
-pub fn Pool.largest_reward(self) -> (Size, F64) {
+// Finds the customer whose weighted rewards are furthest from 0, with their part of all those
+// distances.
+pub fn Pool.largest_reward(self) -> Lead {
   sizes = Totals.of(@rows, 0.0, (total, row, seen) => total + @reward_size(row, seen))
-  (position, size) = @largest((row, seen) => sizes.get(row, seen) else @reward_size(row, seen))
+  lead = @largest((row, seen) => sizes.get(row, seen) else @reward_size(row, seen))
   total = math.sum_of(@rows, row => math.sum_of(row.observations, seen => @reward_size(row, seen)))
-  (position, if total > 0.0 { size / total } else { 0.0 })
+  Lead { ..lead, part: if total > 0.0 { lead.part / total } else { 0.0 } }
 }
 
 fn Pool.reward_size(self, row: Sample, seen: Observation) -> F64 {
   @share_of(row, seen) * seen.reward.abs()
 }
 
-// Finds the first case that has the largest amount. Returns the position that stands for its
-// customer, and that amount.
-fn Pool.largest(self, amount_of: fn(Sample, Observation) -> F64) -> (Size, F64) {
-  var customer: CustomerNumber? = none, position: Size = 0, largest = 0.0
+// Finds the first case whose customer has the largest part.
+fn Pool.largest(self, part_of: fn(Sample, Observation) -> F64) -> Lead {
+  var customer: CustomerNumber? = none, some_case: Size = 0, largest = 0.0
   for row in @rows {
     for seen in row.observations {
-      amount = amount_of(row, seen)
-      if amount > largest {
+      part = part_of(row, seen)
+      if part > largest {
         customer = row.customer_of(seen)
-        position = seen.position
-        largest = amount
+        some_case = seen.position
+        largest = part
       }
     }
   }
 
-  (@position_for(customer, position), largest)
+  Lead { customer, some_case, part: largest }
 }
 
-// A customer is known by their earliest case that agreed. One with no name has only the one case.
-fn Pool.position_for(self, customer: CustomerNumber?, own_position: Size) -> Size {
-  if customer is none { return own_position }
+// Returns the position of a leading customer's earliest case that agreed.
+pub fn Pool.position_of(self, lead: Lead) -> Size {
+  if lead.customer is none { return lead.some_case }
   in_each_row = @rows.filter_map(row => {
     row.observations.first_where(
-      seen => seen.agrees and row.customer_of(seen) == customer
+      seen => seen.agrees and row.customer_of(seen) == lead.customer
     )?.position
   })
 

@@ -130,6 +130,35 @@ pub spec fn counts_every_case(
     and are_totals(report.counts, report.rows)
 }
 
+// Whether a case that passes a test has this name. An empty name is no name.
+pub spec fn has_customer(log: [Case], name: Text, is_wanted: fn(Case) -> Bool) -> Bool {
+  name != "" and log.any(case => is_wanted(case) and case.customer == name)
+}
+
+// Counts the customers of the cases that pass a test, each at their first such case.
+pub spec fn customers_in(log: [Case], is_wanted: fn(Case) -> Bool) -> Int {
+  last = log.last() else return 0
+  earlier = log[..log.size - 1]
+  is_new = is_wanted(last) and not has_customer(earlier, last.customer, is_wanted)
+  customers_in(earlier, is_wanted) + if is_new { 1 } else { 0 }
+}
+
+// Each row counts the customers of all its cases, and the whole those of every accepted case. The
+// report gives the way of drawing that was asked for, just if one of those cases has a name.
+pub spec fn counts_customers(
+  report: Report,
+  rules: RuleTable,
+  options: Options,
+  log: [Case],
+) -> Bool {
+  has_names = log.any(case => is_usable(case, rules, options) and case.customer != "")
+  (every row, line in report.rows {
+    line.customers == customers_in(log, case => belongs(case, rules, options, row))
+  })
+    and report.customers == customers_in(log, case => is_usable(case, rules, options))
+    and report.drawn == if has_names { some(options.drawn) } else { none }
+}
+
 // How many of a row's cases an estimate may speak for.
 pub spec fn coverable(line: RowReport) -> Int {
   if line.counts.agreed > 0 { line.counts.cases - line.counts.unsupported } else { 0 }

@@ -8,13 +8,14 @@ import ./estimate { finding_for }
 import ./groups { Group, Observation, counts_of }
 import ./options { InvalidSetup, Options, check_setup }
 import ./promises {
-  accepted_rewards, adds_up, are_totals, belongs, capping_in, counts_every_case, counts_row,
-  coverable, disclosed, discloses_cap, hides_no_gap, is_agreed, is_over_cap, is_supported,
-  lists_unsupported, names_cap, names_every_row, names_row, owns_up, positions_of, proposed_action,
-  spans, states_range, warns_if_thin, warns_where_thin,
+  accepted_rewards, adds_up, are_totals, belongs, capping_in, counts_customers, counts_every_case,
+  counts_row, coverable, customers_in, disclosed, discloses_cap, has_customer, hides_no_gap,
+  is_agreed, is_over_cap, is_supported, is_unsupported, lists_unsupported, names_cap,
+  names_every_row, names_row, owns_up, positions_of, proposed_action, spans, states_range,
+  warns_if_thin, warns_where_thin,
 }
 import ./report { Interval, Report, RowReport }
-import ./roster { Roster }
+import ./roster { CustomerNumber, Roster, is_noted, leads_to, note_customer, number_in_whole }
 import ./rules { RuleTable }
 import ./uncertainty { Yardstick }
 
@@ -38,6 +39,11 @@ pub type Replay {
     group.capped(@options.weight_cap)
       == positions_of(@log, case => is_over_cap(case, @rules, @options, row))
   }
+  claim holds_names(@customers, @rules, @options, @log)
+  claim every row, group in @groups {
+    holds_customers(group.customers, @customers.named, @rules, @options, row, @log)
+  }
+  claim every group in @groups { tells_customers_apart(group, @customers.named, @log) }
   claim if @rewards_seen is some(range) {
     spans(range, accepted_rewards(@log, @rules, @options))
   } else {
@@ -73,16 +79,70 @@ spec fn copies(seen: Observation, case: Case, proposed: Text) -> Bool {
     and seen.agrees == (case.action == proposed)
 }
 
-// Each figure has an interval just if it's due one, going by the log's supported cases, row by row.
+// Whether a roster has just the customers of the accepted cases.
+spec fn holds_names(roster: Roster<Text>, rules: RuleTable, options: Options, log: [Case]) -> Bool {
+  opaque
+  roster.named.size + roster.unnamed == customers_in(log, case => is_usable(case, rules, options))
+    and every name: Text {
+      roster.named.has(name) == has_customer(log, name, case => is_usable(case, rules, options))
+    }
+}
+
+// Whether a roster has just the customers of a row's cases, by their places in `names`.
+spec fn holds_customers(
+  roster: Roster<CustomerNumber>,
+  names: Set<Text>,
+  rules: RuleTable,
+  options: Options,
+  row: Int,
+  log: [Case],
+) -> Bool {
+  opaque
+  roster.named.size + roster.unnamed
+      == customers_in(log, case => belongs(case, rules, options, row))
+    and every number: CustomerNumber {
+      roster.named.has(number)
+        == (number < names.size
+          and has_customer(log, names.key_at(number), case => belongs(case, rules, options, row)))
+    }
+}
+
+// Whether each case that a row keeps leads to its own customer's name, or to none if it has none.
+spec fn tells_customers_apart(group: Group, names: Set<Text>, log: [Case]) -> Bool {
+  opaque
+  every seen in group.observations {
+    seen.position < log.size
+      and leads_to(seen.customer, group.customers.named, names, log[seen.position].customer)
+  }
+}
+
+// Each figure has an interval just if it's due one, going by the log's supported cases and their
+// customers, row by row.
 pub spec fn has_every_due_interval(
   report: Report,
   rules: RuleTable,
   options: Options,
   log: [Case],
 ) -> Bool {
+  opaque
   any groups: List<Group> {
-    (every row, group in groups { copies_row(group.observations, rules, options, row, log) })
-      and gives_due_intervals(report, groups, options)
+    any names: Set<Text> {
+      copies_log(groups, names, rules, options, log)
+        and gives_due_intervals(report, groups, options)
+    }
+  }
+}
+
+spec fn copies_log(
+  groups: [Group],
+  names: Set<Text>,
+  rules: RuleTable,
+  options: Options,
+  log: [Case],
+) -> Bool {
+  every row, group in groups {
+    copies_row(group.observations, rules, options, row, log)
+      and tells_customers_apart(group, names, log)
   }
 }
 
@@ -126,26 +186,46 @@ pub fn Replay.add(edit self, case: Case) fails InvalidCase {
   @log = proof_only(@log + [case])
   if case.fault(@rules, @options) is some(fault) {
     @refused.push(position)
+    proof refusal_adds_no_customer(@customers, @groups, @rules, @options, old @log, case)
     fail InvalidCase { position, fault }
   }
 
   row = @rules.row_for(case.facts)
   proposed = @rules.action_at(row)
   chance = case.chance_of(proposed)
-  customer = if case.customer.is_empty() {
-    @customers.add_unnamed()
-    @groups[row].customers.add_unnamed()
-    none
-  } else {
-    some(@groups[row].customers.add(@customers.add(case.customer)))
-  }
-
+  customer = note_customer(case.customer, edit @customers, edit @groups[row].customers)
   if chance > 0.0 {
     agrees = case.action == proposed
     seen = Observation { position, chance, agrees, reward: case.reward, customer }
     @groups[row].observations.push(seen)
   } else {
     @groups[row].unsupported.push(position)
+  }
+
+  prove every at, group in @groups { holds_row(group, @rules, @options, at, @log) } by {
+    counts_follow((old @groups)[at], group, @rules, @options, at, old @log, case)
+  }
+
+  proof names_follow(old @customers, @customers, @rules, @options, old @log, case)
+  prove every at, group in @groups {
+    holds_customers(group.customers, @customers.named, @rules, @options, at, @log)
+  } by {
+    row_follows(
+      old @customers,
+      @customers,
+      (old @groups)[at].customers,
+      group.customers,
+      customer,
+      @rules,
+      @options,
+      at,
+      old @log,
+      case,
+    )
+  }
+
+  prove every at, group in @groups { tells_customers_apart(group, @customers.named, @log) } by {
+    still_apart((old @groups)[at], group, (old @customers).named, @customers.named, old @log, case)
   }
 
   so_far = @rewards_seen else Interval { low: case.reward, high: case.reward }
@@ -157,6 +237,7 @@ pub fn Replay.add(edit self, case: Case) fails InvalidCase {
 pub fn Replay.report(self) -> Report {
   claim names_every_row(result, @rules)
   claim counts_every_case(result, @rules, @options, @log)
+  claim counts_customers(result, @rules, @options, @log)
   claim hides_no_gap(result)
   claim warns_where_thin(result, @options.min_effective_cases)
   claim states_range(result, @rules, @options, @log)
@@ -170,8 +251,9 @@ pub fn Replay.report(self) -> Report {
   proof rows_add_up(rows, @groups)
   proof disclosures_add_up(rows, @groups, @options.weight_cap)
   prove are_totals(counts, rows)
+  proof has_names_if_log_does(@customers, @rules, @options, @log)
 
-  Report {
+  report = Report {
     counts,
     customers: @customers.size(),
     finding: finding_for(@groups, @customers.named, @refused.size, @options, yardstick),
@@ -182,6 +264,9 @@ pub fn Replay.report(self) -> Report {
     reward_range,
     drawn: if @customers.named.is_empty() { none } else { @options.drawn },
   }
+
+  proof intervals_are_due(report, @groups, @customers.named, @rules, @options, @log)
+  report
 }
 
 fn Replay.reward_range(self) -> Interval? {
@@ -194,6 +279,7 @@ fn Replay.row_report(self, row: Size, yardstick: Yardstick?) -> RowReport {
   require row < @groups.size
   claim names_row(result, @rules, row)
   claim counts_row(result, @rules, @options, row, @log) and counts_group(result, @groups[row])
+  claim result.customers == customers_in(@log, case => belongs(case, @rules, @options, row))
   claim owns_up(result.finding, result.counts, coverable(result), 0)
   claim warns_if_thin(result.finding, @options.min_effective_cases)
   claim has_due_intervals(result.finding, @groups[row..row + 1], yardstick?.reward_range, @options)

@@ -7,14 +7,61 @@ pub type CustomerNumber = u32
 // in the whole log's roster, so that each name is only kept once.
 pub data Roster<K: Key> { named: Set<K> = Set(), unnamed: Size = 0 }
 
-// Notes a case from a named customer, who may have come before.
-pub fn Roster.add<K: Key + Copy + Owned>(edit self, customer: read K) -> CustomerNumber {
+pub fn Roster.size(self) -> Size { @named.size + @unnamed }
+
+// Notes an accepted case in the rosters of the whole log and of its row. Returns its customer's
+// number in the row's, if it has a name. A case with none is a customer of its own.
+pub fn note_customer(
+  name: Text,
+  edit whole: Roster<Text>,
+  edit row: Roster<CustomerNumber>,
+) -> CustomerNumber? {
+  claim leads_to(result, row.named, whole.named, name)
+  claim is_noted(old whole, whole, if name == "" { none } else { some(name) })
+  claim is_noted(old row, row, number_in_whole(result, row))
+
+  if name.is_empty() {
+    whole.unnamed += 1
+    row.unnamed += 1
+    return none
+  }
+
+  row.add(whole.add(name))
+}
+
+fn Roster.add<K: Key + Copy + Owned>(edit self, customer: read K) -> CustomerNumber {
   if @named.position(customer) is some(number) { return u32(number) }
   @named.add(customer)
   u32(@named.size - 1)
 }
 
-// A case with no name is a customer of its own.
-pub fn Roster.add_unnamed(edit self) { @unnamed += 1 }
+// Whether a customer's number in a row leads to this name, or is none and the name is empty.
+pub spec fn leads_to(
+  customer: CustomerNumber?,
+  numbers: Set<CustomerNumber>,
+  names: Set<Text>,
+  name: Text,
+) -> Bool {
+  in_row = customer else return name == ""
+  name != ""
+    and in_row < numbers.size
+    and numbers.key_at(in_row) < names.size
+    and names.key_at(numbers.key_at(in_row)) == name
+}
 
-pub fn Roster.size(self) -> Size { @named.size + @unnamed }
+// Whether a roster has had one more case, from this customer or from one with no name.
+pub spec fn is_noted<K: Key + Copy>(before: Roster<K>, after: Roster<K>, customer: K?) -> Bool {
+  if customer is some(key) {
+    after.unnamed == before.unnamed
+      and after.named.keys() == before.named.keys() + if before.named.has(key) { [] } else { [key] }
+  } else {
+    after.unnamed == before.unnamed + 1 and after.named.keys() == before.named.keys()
+  }
+}
+
+pub spec fn number_in_whole(
+  customer: CustomerNumber?,
+  row: Roster<CustomerNumber>,
+) -> CustomerNumber? {
+  row.named.keys().get(try customer)
+}

@@ -65,8 +65,7 @@ pub fn can_trust_range(pool: Pool, options: Options) -> Bool {
   claim result == bears_out_range(pool, options)
 
   if options.reward_range is not none { return true }
-  (_, share) = pool.heaviest()
-  customers = (1.0 / share).round()
+  customers = (1.0 / pool.heaviest().part).round()
   0.5.pow(customers - 1.0) <= 1.0 - options.confidence
 }
 

@@ -61,11 +61,13 @@ pub fn warnings_for(
 
   // It's rounded so that 30 equal weights count as 30 cases, and not as 29.999999.
   if effective.round() < F64(min_effective_cases) {
-    (heaviest_case, share) = pool.heaviest()
-    warnings.push(:few_cases_dominate(heaviest_case, share))
+    lead = pool.heaviest()
+    warnings.push(:few_cases_dominate(pool.position_of(lead), lead.part))
   } else {
-    (position, part) = pool.largest_reward()
-    if part > 0.5 + rounding_slack { warnings.push(:one_reward_dominates(position, part)) }
+    lead = pool.largest_reward()
+    if lead.part > 0.5 + rounding_slack {
+      warnings.push(:one_reward_dominates(pool.position_of(lead), lead.part))
+    }
   }
 
   mismatch = weight_mismatch(uncapped.rows)
