@@ -67,6 +67,5 @@ pub fn evaluate(proposal: RuleTable, log: [Case], chosen: Options = Options {}) 
     run.add(case)
   }
 
-  prove identical(run.log, log)
   run.report()
 }

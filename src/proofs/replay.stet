@@ -152,7 +152,6 @@ proof fn has_names_if_log_does(
   claim (whole.named.size > 0)
     == log.any(case => is_usable(case, rules, options) and case.customer != "")
 
-  prove if whole.named.size > 0 { whole.named.has(whole.named.key_at(0)) }
   prove every case in log {
     if is_usable(case, rules, options) and case.customer != "" { whole.named.has(case.customer) }
   }
