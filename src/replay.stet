@@ -1,5 +1,5 @@
 // Sorts a log's cases into a table's rows, and reports on each.
-part proofs/replay
+part proofs/customers, proofs/replay
 
 import ./acceptance { is_sound_setup, is_usable, setup_has }
 import ./cases { Case, InvalidCase }

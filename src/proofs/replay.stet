@@ -1,4 +1,4 @@
-// Lemmas that show that the rows of a report add up to the whole.
+// Lemmas that show that the rows of a report follow the log, and add up to the whole.
 part of replay
 
 spec fn counts_group(line: RowReport, group: Group) -> Bool {
@@ -36,93 +36,7 @@ proof fn disclosures_add_up(rows: [RowReport], groups: [Group], cap: F64?) {
   }
 }
 
-proof fn refusal_adds_no_customer(
-  whole: Roster<Text>,
-  groups: [Group],
-  rules: RuleTable,
-  options: Options,
-  log: [Case],
-  case: Case,
-) {
-  require not is_usable(case, rules, options), holds_names(whole, rules, options, log)
-  require every row, group in groups {
-    holds_customers(group.customers, whole.named, rules, options, row, log)
-  }
-
-  require every group in groups { tells_customers_apart(group, whole.named, log) }
-  claim holds_names(whole, rules, options, log + [case])
-  claim every row, group in groups {
-    holds_customers(group.customers, whole.named, rules, options, row, log + [case])
-  }
-
-  claim every group in groups { tells_customers_apart(group, whole.named, log + [case]) }
-}
-
-spec fn name_of(case: Case) -> Text? {
-  if case.customer == "" { none } else { case.customer }
-}
-
-proof fn names_follow(
-  whole: Roster<Text>,
-  new_whole: Roster<Text>,
-  rules: RuleTable,
-  options: Options,
-  log: [Case],
-  case: Case,
-) {
-  require is_usable(case, rules, options), holds_names(whole, rules, options, log)
-  require is_noted(whole, new_whole, name_of(case))
-  claim holds_names(new_whole, rules, options, log + [case])
-}
-
-proof fn row_follows(
-  whole: Roster<Text>,
-  new_whole: Roster<Text>,
-  roster: Roster<CustomerNumber>,
-  new_roster: Roster<CustomerNumber>,
-  customer: CustomerNumber?,
-  rules: RuleTable,
-  options: Options,
-  row: Int,
-  log: [Case],
-  case: Case,
-) {
-  require is_usable(case, rules, options), holds_names(whole, rules, options, log)
-  require is_noted(whole, new_whole, name_of(case))
-  require holds_customers(roster, whole.named, rules, options, row, log)
-  require if belongs(case, rules, options, row) {
-    leads_to(customer, new_roster.named, new_whole.named, case.customer)
-      and is_noted(roster, new_roster, number_in_whole(customer, new_roster))
-  } else {
-    identical(roster, new_roster)
-  }
-
-  claim holds_customers(new_roster, new_whole.named, rules, options, row, log + [case])
-}
-
-proof fn still_apart(
-  group: Group,
-  new_group: Group,
-  names: Set<Text>,
-  new_names: Set<Text>,
-  log: [Case],
-  case: Case,
-) {
-  require tells_customers_apart(group, names, log)
-  require names.keys().is_prefix_of(new_names.keys()),
-    group.customers.named.keys().is_prefix_of(new_group.customers.named.keys())
-  require every at, seen in new_group.observations {
-    if at < group.observations.size {
-      identical(seen, group.observations[at])
-    } else {
-      seen.position == log.size
-        and leads_to(seen.customer, new_group.customers.named, new_names, case.customer)
-    }
-  }
-
-  claim tells_customers_apart(new_group, new_names, log + [case])
-}
-
+// A row's counts keep up with the log, if a case is added to just the ones that it belongs in.
 proof fn counts_follow(
   group: Group,
   new_group: Group,
@@ -142,21 +56,7 @@ proof fn counts_follow(
   claim holds_row(new_group, rules, options, row, log + [case])
 }
 
-proof fn has_names_if_log_does(
-  whole: Roster<Text>,
-  rules: RuleTable,
-  options: Options,
-  log: [Case],
-) {
-  require holds_names(whole, rules, options, log)
-  claim (whole.named.size > 0)
-    == log.any(case => is_usable(case, rules, options) and case.customer != "")
-
-  prove every case in log {
-    if is_usable(case, rules, options) and case.customer != "" { whole.named.has(case.customer) }
-  }
-}
-
+// Gives the groups and names that `has_every_due_interval` asks for.
 proof fn intervals_are_due(
   report: Report,
   groups: List<Group>,
