@@ -509,3 +509,19 @@ test "the most extreme cases that are accepted still give finite figures" {
     expect interval.low < interval.high
   }
 }
+
+// Each one's cases are guessed to earn far apart, which the generated logs seldom show.
+test "customers who were missed in two unlike rows are allowed for as the model says" {
+  sketch = Sketch { tier: :gold, odds: :half, is_lucky: true, reward: 100, name: :nobody }
+  missed = Sketch { ..sketch, is_lucky: false }
+  sketches = List.filled(40, sketch)
+    + List.filled(40, Sketch { ..sketch, tier: :blue, reward: -100 })
+    + List.filled_by(30, i => Sketch { ..missed, tier: Tier.all[i % 2], name: Name.all[1 + i % 3] })
+    + List.filled_by(50, i => Sketch { ..missed, tier: Tier.all[i % 2] })
+  visits = Style.drawn_once.visits(sketches)
+  options = Options { ..any_i8, drawn: :per_customer }
+  expect_intervals(
+    evaluate(offers(), visits.map(visit => visit.case()), options).finding,
+    model_intervals(visits),
+  )
+}

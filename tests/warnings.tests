@@ -144,3 +144,19 @@ test "coming back doesn't break a tie at three standard deviations" {
   expect not doubts_weights(log, 0, :per_customer)
   expect doubts_weights(log.filter(case => case.customer != "209"), 0, :per_customer)
 }
+
+// Each row has five customers who were sure of a coupon, and five who had one chance in ten. One of
+// those got it in every other row.
+test "drawn once, a small row's luck isn't blamed on it, however often its customers come" {
+  visits = each(1, 50)
+  log = List.filled_by(200 * visits, at => {
+    customer = at % 200
+    (chance, is_given) = if customer % 10 < 5 { (1.0, true) } else { (0.1, customer % 20 == 5) }
+    named(
+      "{customer}",
+      logged("{customer / 10}", chance, if is_given { "coupon" } else { "nothing" }, 1.0),
+    )
+  })
+
+  expect not doubts_weights(log, 20, :per_customer)
+}
