@@ -43,6 +43,9 @@ None.
   An interval is stretched to reach a capped estimate that falls outside it.
 - The gain's interval is for what each side earns on average on such cases, so it counts the old
   rules' luck in this log as noise too. That's given that their rows had evidence.
+- The whole customer that an interval allows for has the weight of their cases that agreed, and
+  their other cases count only for themselves. Cases that "could easily have been missed together"
+  go by each case's own chance if it had its own draw, so many visits make a customer harder to miss.
 - A cap doesn't change the shrinkage, and it's warned of even if the estimate has no intervals anyway.
 - A shrinkage, or one reward's part, has to be over its limit by more than 1e-12, so that rounding
   can't break a tie.
@@ -52,6 +55,7 @@ None.
 - A customer's part of the weighted rewards ignores each case's sign, so a refund doesn't cancel a
   sale.
 - If customers tie for the largest share, a warning gives the one who comes first, going row by row.
+  Rounding can break such a tie.
 - Drawn for each case, naming customers changes no estimated reward, gain or shrinkage, nor the
   warning that the weights don't add up. Drawn once, it changes no row's own reward or gain.
 - The weights "don't add up" if they miss the number of cases by over 5%, counting only the rows that
