@@ -23,12 +23,17 @@ spec fn has_sound_range(options: Options) -> Bool {
   if options.reward_range is some(range) { -1e100 <= range.low < range.high <= 1e100 } else { true }
 }
 
+spec fn has_sound_expected_cases(options: Options) -> Bool {
+  if options.expected_cases is some(cases) { cases >= 1 } else { true }
+}
+
 pub spec fn is_sound_setup(rules: RuleTable, options: Options) -> Bool {
   (every row in rules.rows { has_sound_bounds(row) })
     and has_sound_cap(options)
     and 0.0 < options.confidence < 1.0
     and has_sound_range(options)
     and 0.0 <= options.probability_tolerance < 1.0
+    and has_sound_expected_cases(options)
 }
 
 // Whether the reason that a setup was refused for is true of it.
@@ -39,6 +44,7 @@ pub spec fn setup_has(problem: InvalidSetup, rules: RuleTable, options: Options)
     :bad_confidence => not (0.0 < options.confidence < 1.0)
     :bad_reward_range => not has_sound_range(options)
     :bad_tolerance => not (0.0 <= options.probability_tolerance < 1.0)
+    :bad_expected_cases => not has_sound_expected_cases(options)
   }
 }
 

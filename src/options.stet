@@ -27,6 +27,9 @@ pub data Options {
 
   // It only matters if cases share a customer. Either way, each case has its own probabilities.
   drawn: Drawn = :per_case,
+
+  // How many cases (not customers) are expected in some period, to project each gain over.
+  expected_cases: Int? = none,
 }
 
 pub type InvalidSetup =
@@ -35,6 +38,7 @@ pub type InvalidSetup =
   | bad_confidence
   | bad_reward_range
   | bad_tolerance
+  | bad_expected_cases
 
 pub InvalidSetup is Shown {
   fn text(self) -> Text {
@@ -44,6 +48,7 @@ pub InvalidSetup is Shown {
       :bad_confidence => "confidence has to be more than 0 and less than 1"
       :bad_reward_range => "reward_range has to go from low to high, within {largest_number} of 0"
       :bad_tolerance => "probability_tolerance has to be at least 0 and less than 1"
+      :bad_expected_cases => "expected_cases has to be at least 1"
     }
   }
 }
@@ -64,4 +69,5 @@ pub fn check_setup(rules: RuleTable, options: Options) fails InvalidSetup {
   }
 
   if not (0.0 <= options.probability_tolerance < 1.0) { fail :bad_tolerance }
+  if options.expected_cases is some(cases) and cases < 1 { fail :bad_expected_cases }
 }

@@ -61,6 +61,13 @@ test "the tolerance for rounded probabilities can be changed" {
   expect Replay.new(offers(), Options { probability_tolerance }) fails :bad_tolerance
 }
 
+test "at least one case has to be expected, if any number is given" {
+  options = Options { expected_cases: each(0, -5, Int.min_value()) }
+  expect Replay.new(offers(), options) fails :bad_expected_cases
+  expect evaluate(offers(), [], options) fails InvalidSetup.bad_expected_cases
+  expect Replay.new(offers(), Options { expected_cases: each(1, Int.max_value()) }).size == 0
+}
+
 test "a refused setup's message names what to change" {
   (problem, name) = each(
     (InvalidSetup.bad_bound("blue"), `"blue"`),
@@ -68,6 +75,7 @@ test "a refused setup's message names what to change" {
     (InvalidSetup.bad_confidence, "confidence"),
     (InvalidSetup.bad_reward_range, "reward_range"),
     (InvalidSetup.bad_tolerance, "probability_tolerance"),
+    (InvalidSetup.bad_expected_cases, "expected_cases"),
   )
 
   expect "{problem}".contains(name)
