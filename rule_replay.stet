@@ -36,6 +36,7 @@ pub type Figure = report.Figure
 pub type Interval = report.Interval
 pub type Warning = report.Warning
 pub type Capping = report.Capping
+pub type Projection = report.Projection
 
 // Judges a table by a whole log. It fails at the first case that can't be used.
 pub fn evaluate(proposal: RuleTable, log: [Case], chosen: Options = Options {}) -> Report

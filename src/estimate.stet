@@ -4,16 +4,18 @@ import ./groups { Group, capped_cases, counts_of }
 import ./options { Options }
 import ./pool { Pool }
 import ./promises { capping_in, disclosed, names_cap, owns_up, warns_if_thin }
-import ./report { Capping, Estimate, Figure, Finding, Interval }
+import ./report { Capping, Estimate, Figure, Finding, Interval, Projection }
 import ./sample { estimated_cases }
 import ./uncertainty { Yardstick, can_trust_range }
 import ./warnings { dominant_customer, effective_cases, harmful_shrinkage, warnings_for }
 
 // `refused` counts the cases that are in none of these rows, but that a complete estimate would
-// have to speak for. `names` has those of the whole log's customers.
+// have to speak for. `names` has those of the whole log's customers, and `accepted` counts the
+// cases of all its rows.
 pub fn finding_for(
   groups: [Group],
   names: Set<Text>,
+  accepted: Size,
   refused: Size,
   options: Options,
   yardstick: Yardstick?,
@@ -29,7 +31,7 @@ pub fn finding_for(
   if counts.unsupported == counts.cases { return :no_evidence(:unsupported) }
   if counts.agreed == 0 { return :no_evidence(:never_tried) }
 
-  estimate = estimate_for(groups, names, options, yardstick)
+  estimate = estimate_for(groups, names, accepted, options, yardstick)
   if estimate.cases == counts.cases and refused == 0 {
     :complete(estimate)
   } else {
@@ -40,6 +42,7 @@ pub fn finding_for(
 fn estimate_for(
   groups: [Group],
   names: Set<Text>,
+  accepted: Size,
   options: Options,
   yardstick: Yardstick?,
 ) -> Estimate {
@@ -67,22 +70,33 @@ fn estimate_for(
   gain_interval = if shrinkage is none { intervals?.gain } else { none }
   effective = effective_cases(pool)
   warnings = warnings_for(pool, uncapped, effective, shrinkage, options.min_effective_cases)
+  cases = estimated_cases(groups)
+  gain = figure(pool.reward - pool.logged_reward, gain_interval)
 
   Estimate {
-    cases: estimated_cases(groups),
+    cases,
     reward: figure(pool.reward, intervals?.reward),
     logged_reward: pool.logged_reward,
-    gain: figure(pool.reward - pool.logged_reward, gain_interval),
+    gain,
     effective_cases: effective,
     warnings,
     capping: capping_of(groups, options.weight_cap, uncapped),
     dominant_customer: dominant_customer(pool, warnings).map(number => copy names.key_at(number)),
+    projection: options.expected_cases.map(expected => project(gain, cases, accepted, expected)),
   }
 }
 
 // Stretches the interval to reach the value, which a cap may have moved out of it.
 fn figure(value: F64, interval: Interval?) -> Figure {
   Figure { value, interval: interval.map(known => known.including(value)) }
+}
+
+// It goes by the cases that an estimate covers, and not by all of its rows' cases, since it mustn't
+// speak for those that the log has no evidence for.
+fn project(gain: Figure, covered: Size, accepted: Size, expected: Int) -> Projection {
+  cases = F64(expected) * (F64(covered) / F64(accepted))
+  interval = gain.interval.map(ends => Interval { low: ends.low * cases, high: ends.high * cases })
+  Projection { cases, gain: Figure { value: gain.value * cases, interval } }
 }
 
 fn capping_of(groups: [Group], cap: F64?, uncapped: Pool) -> Capping? {

@@ -256,7 +256,7 @@ pub fn Replay.report(self) -> Report {
   report = Report {
     counts,
     customers: @customers.size(),
-    finding: finding_for(@groups, @customers.named, @refused.size, @options, yardstick),
+    finding: finding_for(@groups, @customers.named, @size, @refused.size, @options, yardstick),
     rows,
     refused_cases: @refused,
     weight_cap: @options.weight_cap,
@@ -292,7 +292,7 @@ fn Replay.row_report(self, row: Size, yardstick: Yardstick?) -> RowReport {
     action: @rules.action_at(row),
     counts: counts_of(alone),
     customers: @groups[row].customers.size(),
-    finding: finding_for(alone, @customers.named, 0, @options, yardstick),
+    finding: finding_for(alone, @customers.named, @size, 0, @options, yardstick),
     unsupported_cases: @groups[row].unsupported,
   }
 }

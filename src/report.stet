@@ -39,6 +39,13 @@ pub data Capping {
   uncapped_reward: F64,
 }
 
+// What an estimate comes to over a period with `Options.expected_cases`. Each case that it covers
+// stands for an equal part of those, as one of all that were accepted.
+pub data Projection {
+  cases: F64,    // How many of the expected cases the estimate speaks for. It isn't rounded.
+  gain: Figure,  // The total on those. Its interval is for the average such period, and not one.
+}
+
 // Rewards are means for one case.
 pub data Estimate {
   cases: Size,           // How many cases this speaks for.
@@ -51,6 +58,8 @@ pub data Estimate {
 
   // The name of the customer whose position a warning gives, if they have one.
   dominant_customer: Text? = none,
+
+  projection: Projection? = none,  // This is none unless `Options.expected_cases` is set.
 }
 
 pub type Gap =

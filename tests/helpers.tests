@@ -1,7 +1,7 @@
 // A table and cases that the other tests share.
 import random
 import rule_replay {
-  Case, Estimate, Figure, Finding, Interval, Options, Row, RuleTable, Value, evaluate,
+  Case, Estimate, Figure, Finding, Interval, Options, Projection, Row, RuleTable, Value, evaluate,
 }
 
 pub const zero_to_one = Options { reward_range: Interval { low: 0.0, high: 1.0 } }
@@ -73,6 +73,10 @@ pub fn estimate_in(finding: Finding) -> Estimate {
     :complete(estimate) | :partial(estimate) => estimate
     :no_evidence(gap) => panic("there's no estimate: {gap}")
   }
+}
+
+pub fn projection_in(finding: Finding) -> Projection {
+  estimate_in(finding).projection else panic("there's no projection")
 }
 
 pub fn overall_for(rows: Size, log: [Case], options: Options = zero_to_one) -> Estimate {

@@ -1,0 +1,122 @@
+// What the table would gain over a period with a given number of cases.
+import rule_replay { Case, Finding, Interval, Options, Replay, evaluate }
+import ./helpers {
+  coupons_for_all, estimate_in, interval_of, is_close, logged, named, projection_in, shoppers,
+  shrinkage_in,
+}
+
+const zero_to_ten = Options { reward_range: Interval { low: 0.0, high: 10.0 } }
+
+fn expecting(cases: Int) -> Options { Options { ..zero_to_ten, expected_cases: cases } }
+
+// As `shoppers`, but a sale earns 10.
+fn buyers(tier: Str, cases: Size, chance: F64, action: Str, sales: Size) -> List<Case> {
+  shoppers(tier, cases, chance, action, sales)
+    .map(case => Case { ..case, reward: case.reward * 10.0 })
+}
+
+fn guests() -> List<Case> {
+  buyers("guest", 100, 0.25, "coupon", 60) + buyers("guest", 300, 0.25, "nothing", 90)
+}
+
+fn members() -> List<Case> {
+  buyers("0", 600, 0.5, "coupon", 240) + buyers("0", 600, 0.5, "nothing", 300)
+}
+
+fn six_cases() -> List<Case> {
+  buyers("any", 3, 0.5, "coupon", 2) + buyers("any", 3, 0.5, "nothing", 0)
+}
+
+// The three are given to the nearest whole number.
+fn expect_projected(finding: Finding, value: F64, low: F64, high: F64) {
+  gain = projection_in(finding).gain
+  expect gain.value.is_near(value, 0.5)
+  expect interval_of(gain).low.is_near(low, 0.5) and interval_of(gain).high.is_near(high, 0.5)
+}
+
+test "a default alone has all of the expected cases" {
+  report = evaluate(coupons_for_all(0), guests(), expecting(1_000_000))
+  finding = each(report.finding, report.rows[0].finding)
+  expect is_close(estimate_in(finding).gain.value, 2.25)
+  expect projection_in(finding).cases == 1e6
+  expect_projected(finding, 2_250_000.0, 1_351_260.0, 3_123_420.0)
+}
+
+test "each row has its part of the expected cases, and the whole goes by its own gain" {
+  report = evaluate(coupons_for_all(1), guests() + members(), expecting(100_000))
+  expect_projected(report.rows[0].finding, -37_500.0, -59_151.0, -15_561.0)
+  expect_projected(report.rows[1].finding, 56_250.0, 33_781.0, 78_086.0)
+  expect_projected(report.finding, 18_752.0, -13_175.0, 50_084.0)
+}
+
+test "a row's expected cases aren't rounded" {
+  report = evaluate(coupons_for_all(1), guests() + members(), expecting(10))
+  expect report.rows.map(row => projection_in(row.finding).cases) == [7.5, 2.5]
+  expect is_close(projection_in(report.rows[0].finding).gain.value, -3.75)
+  expect is_close(projection_in(report.rows[1].finding).gain.value, 5.625)
+  expect projection_in(report.finding).gain.value.is_near(1.875, 0.0005)
+}
+
+test "what's expected is cases, and not customers" {
+  one_each = buyers("any", 100, 0.5, "coupon", 70) + buyers("any", 100, 0.5, "nothing", 20)
+  log = List.filled_by(2000, at => named("{at / 10}", one_each[at / 10]))
+  report = evaluate(coupons_for_all(0), log, Options { ..expecting(50_000), drawn: :per_customer })
+  expect_projected(each(report.finding, report.rows[0].finding), 125_000.0, 86_225.0, 161_457.0)
+}
+
+test "a gain with no interval is projected with none, and is still warned about" {
+  report = evaluate(coupons_for_all(0), six_cases(), Options { expected_cases: 600 })
+  finding = each(report.finding, report.rows[0].finding)
+  gain = projection_in(finding).gain
+  expect is_close(gain.value, 2000.0) and gain.interval is none
+  expect estimate_in(finding).warnings is [:few_cases_dominate(_, _), ..]
+}
+
+test "it's the capped gain that's projected" {
+  log = buyers("any", 50, 0.5, "coupon", 0)
+    + buyers("any", 50, 0.5, "nothing", 0)
+    + buyers("any", 10, 0.1, "coupon", 10)
+    + buyers("any", 90, 0.1, "nothing", 0)
+  report = evaluate(coupons_for_all(0), log, Options { ..expecting(1000), weight_cap: 5.0 })
+  finding = each(report.finding, report.rows[0].finding)
+  expect_projected(finding, 2833.0, 2740.0, 6260.0)
+  expect (estimate_in(finding).capping?.cases else []) == List.filled_by(10, i => 100 + i)
+}
+
+test "expecting one case gives the gain itself, and without the option there's no projection" {
+  one = evaluate(coupons_for_all(0), guests(), expecting(1)).finding
+  expect is_close(projection_in(one).gain.value, 2.25)
+  expect projection_in(one).gain == estimate_in(one).gain
+
+  plain = evaluate(coupons_for_all(0), guests(), zero_to_ten)
+  expect estimate_in(each(plain.finding, plain.rows[0].finding)).projection is none
+}
+
+test "nothing is projected over unsupported cases, or over a row with no evidence" {
+  log = guests() + buyers("guest", 400, 0.0, "nothing", 0) + buyers("0", 200, 1e-6, "nothing", 0)
+  report = evaluate(coupons_for_all(1), log, expecting(10_000))
+  expect report.rows[0].finding == :no_evidence(:never_tried)
+
+  finding = each(report.finding, report.rows[1].finding)
+  expect finding is :partial(_) and projection_in(finding).cases == 4000.0
+  expect_projected(finding, 9000.0, 5405.0, 12_494.0)
+}
+
+test "a gain that's understated is projected with no interval" {
+  log = [logged("0", 0.5, "coupon", 10.0), logged("1", 0.5, "nothing", 0.0)]
+  finding = evaluate(coupons_for_all(2), log, expecting(1000)).finding
+  expect shrinkage_in(estimate_in(finding)) is not none
+  expect projection_in(finding).gain.interval is none
+}
+
+test "a refused case has no part of the expected cases" {
+  var replay = Replay.new(coupons_for_all(0), expecting(1_000_000))
+  for case in List.filled(100, logged("guest", 0.25, "coupon", 500.0)) + guests() {
+    replay.add(case) catch _ {}
+  }
+
+  report = replay.report()
+  expect report.refused_cases.size == 100 and report.finding is :partial(_)
+  finding = each(report.finding, report.rows[0].finding)
+  expect_projected(finding, 2_250_000.0, 1_351_260.0, 3_123_420.0)
+}
