@@ -1,48 +1,8 @@
 // What has to be true of customers who come back, whatever the formulas.
-import random
-import rule_replay { Case, Drawn, Estimate, Finding, Options, Report, Warning, evaluate }
+import rule_replay { Drawn, Estimate, Figure, Options, Warning }
+import ./drawn_logs { any_options, draw_log, estimates_in, report_for }
 import ./helpers {
-  coupons_for_all, drawn_once, estimate_in, holds, interval_of, is_close, logged, named,
-  shrinkage_in, width_of, without_names, zero_to_one,
-}
-
-const rows = 6
-const chances = [0.0, 1e-9, 0.013, 0.1, 0.3, 0.7, 0.99, 1.0]
-
-// Every case names one of up to this many customers. Their chances and actions vary from case to
-// case, and in some logs the probabilities are wrong.
-fn draw_log(seed: Int, most_customers: Size) -> List<Case> {
-  var rng = random.new(seed), log = List<Case>()
-  (customers, is_honest) = (1 + rng.below(most_customers), rng.chance(0.5))
-  for _ in 0..rng.below(200) {
-    chance = chances[rng.below(chances.size)]
-    is_given = rng.chance(if is_honest or chance == 0.0 { chance } else { max(chance, 0.5) })
-    tier = min(rng.below(rows + 1), rng.below(rows + 1))
-    case =
-      logged("{tier}", chance, if is_given { "coupon" } else { "nothing" }, rng.float().powi(6))
-    log.push(named("{rng.below(customers)}", case))
-  }
-
-  log
-}
-
-fn any_options(drawn: Drawn) -> Options {
-  Options {
-    reward_range: each(none, zero_to_one.reward_range),
-    weight_cap: each(none, some(3.0)),
-    min_effective_cases: each(0, 30),
-    drawn,
-  }
-}
-
-fn report_for(log: [Case], options: Options) -> Report {
-  evaluate(coupons_for_all(rows), log, options)
-}
-
-// Returns those of the rows that have one, and then the whole's.
-fn estimates_in(report: Report) -> List<Estimate> {
-  findings: List<Finding> = report.rows.map(row => row.finding) + [report.finding]
-  findings.filter(finding => finding is not :no_evidence(_)).map(estimate_in)
+  holds, interval_of, is_close, logged, named, shrinkage_in, width_of, without_names,
 }
 
 // Returns every number in an estimate but its counts and lists of cases, each with a label.
@@ -52,7 +12,9 @@ fn figures_in(estimate: Estimate) -> List<(Text, F64)> {
     ("effective", estimate.effective_cases),
   ]
 
-  for figure in [estimate.reward, estimate.gain] {
+  var with_intervals: List<Figure> = [estimate.reward, estimate.gain]
+  if estimate.projection is some(projection) { with_intervals.push(projection.gain) }
+  for figure in with_intervals {
     figures.push(("value", figure.value))
     if figure.interval is some(known) { figures += [("low", known.low), ("high", known.high)] }
   }
@@ -151,6 +113,7 @@ test "a customer's most extreme cases still give finite figures" {
     weight_cap: each(1.0, 1e300),
     reward_range: report_for(log, Options {}).reward_range,
     drawn: each(Drawn.all),
+    expected_cases: each(none, some(Int.max_value())),
   }
 
   by_few = List.filled_by(log.size, at => named("{at % customers}", log[at]))

@@ -3,7 +3,7 @@
 import random
 import rule_replay { Case, Counts, Drawn, Finding, Interval, Options, evaluate }
 import ./helpers {
-  estimate_in, interval_of, is_close, logged, named, offers, shrinkage_in, width_of,
+  estimate_in, interval_of, is_close, logged, named, offers, projection_in, shrinkage_in, width_of,
 }
 
 type Tier = gold | blue | red
@@ -208,6 +208,33 @@ test "every count and estimate is the model's" (sketches: List<Sketch>) {
     expect_as_model(row.finding, own, cap)
     for position, visit in visits {
       expect row.unsupported_cases.has(position) == (visit.tier == tier and visit.chance() == 0.0)
+    }
+  }
+}
+
+// Each visit in the log stands for as many in the period, and adds its estimate's gain for each.
+test "every projected gain is the model's" (sketches: List<Sketch>, more: u32) {
+  (cap, style) = (each(2.0, no_cap), each(Style.all))
+  (all, expected_cases) = (style.visits(sketches.first_items(40)), Int(more) + 1)
+  options = Options { weight_cap: cap, drawn: style.drawn, expected_cases }
+  report = evaluate(offers(), all.map(visit => visit.case()), options)
+  var findings: List<(Finding, List<Visit>)> = [(report.finding, covered(all))]
+  for tier in Tier.all {
+    findings.push(
+      (report.rows[Int(tier)].finding, covered(all).filter(visit => visit.tier == tier))
+    )
+  }
+
+  for (finding, visits) in findings {
+    if visits.is_empty() { continue }
+    (gain, projected) = (estimate_in(finding).gain, projection_in(finding).gain)
+    stands_for = F64(expected_cases) / F64(all.size)
+    expect is_close(projection_in(finding).cases, visits.sum(_ => stands_for))
+    expect is_close(projected.value, visits.sum(_ => stands_for * gain.value))
+    expect (projected.interval is none) == (gain.interval is none)
+    if gain.interval is some(ends) {
+      expect is_close(interval_of(projected).low, visits.sum(_ => stands_for * ends.low))
+      expect is_close(interval_of(projected).high, visits.sum(_ => stands_for * ends.high))
     }
   }
 }

@@ -132,7 +132,12 @@ fn expected_finding(without_refusals: Finding, places: [Size], is_whole: Bool) -
 test "refusals move the positions and make the whole partial, and change nothing else" (seed: Int) {
   (log, good) = draw_log(seed)
   rules = coupons_for_all(2)
-  options = Options { weight_cap: each(none, some(3.0)), min_effective_cases: each(0, 30) }
+  options = Options {
+    weight_cap: each(none, some(3.0)),
+    min_effective_cases: each(0, 30),
+    expected_cases: each(none, some(1000)),
+  }
+
   (report, refusals) = skipping(rules, log, options)
   expect (refusals + good).sorted() == List.filled_by(log.size, at => at)
 
