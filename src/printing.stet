@@ -22,7 +22,7 @@ pub fn report_text(report: Report) -> Text {
 
   lines = report.rows + [overall]
   estimates = lines.filter_map(line => estimate_in(line.finding))
-  places = decimal_places(estimates)
+  places = decimal_places(estimates, finest_detail, has_intervals)
   interval = "{printf.format_double(report.confidence * 100.0, 'g', 15)}% interval"
   var cells: List<List<Text>> = [
     [
@@ -64,6 +64,17 @@ pub fn report_text(report: Report) -> Text {
     notes.add("Weights are capped at {cap}, except in the intervals.\n")
   }
 
+  if report.expected_cases is some(expected) {
+    projected_places = decimal_places(estimates, projected_detail, has_projected_interval)
+    cells[0] += ["Projected gain", interval]
+    for at, line in lines {
+      projection = estimate_in(line.finding)?.projection else continue
+      cells[at + 1] += figure_cells(projection.gain, projected_places)
+    }
+
+    notes.add("{projection_note(report, expected)}\n")
+  }
+
   notes.add(range_note(report.reward_range, estimates))
   alignments: List<unicode.Align> =
     [:left, :left] + List.filled(cells[0].size - 2, unicode.Align.right)
@@ -86,13 +97,14 @@ fn cells_for(line: RowReport, places: Places, has_notes: Bool) -> List<Text> {
 
   if estimate_in(line.finding) is some(estimate) {
     cells.push(estimate.logged_reward.to_fixed(places))
-    for figure in [estimate.reward, estimate.gain] {
-      cells.push(figure.value.to_fixed(places))
-      cells.push(interval_text(figure, places))
-    }
+    for figure in [estimate.reward, estimate.gain] { cells += figure_cells(figure, places) }
   }
 
   cells
+}
+
+fn figure_cells(figure: Figure, places: Places) -> List<Text> {
+  [figure.value.to_fixed(places), interval_text(figure, places)]
 }
 
 fn interval_text(figure: Figure, places: Places) -> Text {
@@ -161,6 +173,15 @@ fn who_is_at(position: Size, estimate: Estimate) -> Text {
   "Customer \"{printf.replace_control_chars(name)}\" (case {position})"
 }
 
+fn projection_note(report: Report, expected: Int) -> Text {
+  note = "{expected.with_noun("case is", "cases are")} expected, in the same mix as those counted."
+  if report.finding is :partial(overall) and overall.cases < report.counts.cases {
+    return "{note} A projected gain is only for the part that its estimate covers."
+  }
+
+  note
+}
+
 fn range_note(reward_range: Interval?, estimates: [Estimate]) -> Text {
   range = reward_range
     else return "There are no intervals, since the log doesn't show how far rewards vary (see reward_range)."
@@ -174,9 +195,13 @@ fn percent(fraction: F64) -> Text { "{(fraction * 100.0).to_fixed(1)}%" }
 
 // Returns enough places to show two digits of every estimate's finest detail, or six if there are
 // no intervals to say how many matter.
-fn decimal_places(estimates: [Estimate]) -> Places {
-  digits = if estimates.any(has_intervals) { 2.0 } else { 6.0 }
-  finest = estimates.map(finest_detail).filter(detail => detail > 0.0).min() else return 0
+fn decimal_places(
+  estimates: [Estimate],
+  detail_of: fn(Estimate) -> F64,
+  has_interval: fn(Estimate) -> Bool,
+) -> Places {
+  digits = if estimates.any(has_interval) { 2.0 } else { 6.0 }
+  finest = estimates.map(detail_of).filter(detail => detail > 0.0).min() else return 0
   (digits - 1.0 - finest.log10().floor()).to_int_clamped(0, 100)
 }
 
@@ -189,7 +214,19 @@ fn finest_detail(estimate: Estimate) -> F64 {
   min(reward.high - reward.low, gain.high - gain.low)
 }
 
+// It's the interval's width. With none, the gain's own size won't do, since it may be only what's
+// left by rounding.
+fn projected_detail(estimate: Estimate) -> F64 {
+  projection = estimate.projection else return 0.0
+  interval = projection.gain.interval else return finest_detail(estimate) * projection.cases
+  interval.high - interval.low
+}
+
 fn has_intervals(estimate: Estimate) -> Bool { estimate.reward.interval is not none }
+
+fn has_projected_interval(estimate: Estimate) -> Bool {
+  estimate.projection?.gain.interval is not none
+}
 
 fn estimate_in(finding: Finding) -> Estimate? {
   match finding {

@@ -263,6 +263,7 @@ pub fn Replay.report(self) -> Report {
     confidence: @options.confidence,
     reward_range,
     drawn: if @customers.named.is_empty() { none } else { @options.drawn },
+    expected_cases: @options.expected_cases,
   }
 
   proof intervals_are_due(report, @groups, @customers.named, @rules, @options, @log)

@@ -93,6 +93,8 @@ pub data Report {
 
   // How actions are taken to have been drawn. It's none if no accepted case names a customer.
   drawn: Drawn? = none,
+
+  expected_cases: Int? = none,  // How many the gains are projected over, if that was asked for.
 }
 
 pub Report is Shown {

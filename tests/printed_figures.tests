@@ -1,6 +1,6 @@
 // Reads the figures back from a printed report, and compares them with the report's own.
-import rule_replay { Case, Estimate, Figure, evaluate }
-import ./helpers { coupons_for_all, estimate_in, shoppers, width_of }
+import rule_replay { Case, Estimate, Figure, Options, evaluate }
+import ./helpers { coupons_for_all, estimate_in, projection_in, shoppers, width_of }
 
 type Digit = Int where 0 <= it <= 3
 
@@ -60,5 +60,45 @@ test "rounding hides nothing that a reader could go by" (crowds: [Crowd; 3]) {
     if finding is not :no_evidence(_) {
       expect_readable(lines[i + 1], estimate_in(finding), has_any_intervals)
     }
+  }
+}
+
+// Rounding may move a projected gain by a twentieth of its interval. With none, it may move it by a
+// twentieth of the larger reward on that many cases, or of the reward's interval.
+test "projected figures are as readable, and leave the rest of the report as it was" (
+  crowds: [Crowd; 3],
+) {
+  var log = crowds.flat_map(crowd => crowd.cases())
+  (scale, expected_cases) = each((1e-6, 30), (1.0, 1), (1.0, 5000), (-5e4, Int.max_value()))
+  for edit case in log { case.reward *= scale }
+
+  report = evaluate(coupons_for_all(3), log, Options { expected_cases })
+  (text, plain_text) = ("{report}", "{evaluate(coupons_for_all(3), log)}")
+  (lines, plain) = (text.lines(), plain_text.lines())
+  findings = report.rows.map(row => row.finding) + [report.finding]
+  below = findings.size + 1
+  expect lines.size == plain.size + 1
+  expect lines[below..].filter(line => not line.contains(" expected, ")) == plain[below..]
+
+  for i, finding in findings {
+    added = lines[i + 1].strip_prefix(plain[i + 1]) else panic("the other columns have changed")
+    if finding is :no_evidence(_) {
+      expect added == ""
+      continue
+    }
+
+    (estimate, projection) = (estimate_in(finding), projection_in(finding))
+    detail = if projection.gain.interval is not none {
+      width_of(projection.gain)
+    } else if estimate.reward.interval is not none {
+      width_of(estimate.reward) * projection.cases
+    } else {
+      max(estimate.reward.value.abs(), estimate.logged_reward.abs()) * projection.cases
+    }
+
+    wanted = [projection.gain.value] + ends_of(projection.gain)
+    printed = added.words().filter_map(word => word.to_float())
+    expect printed.size == wanted.size and added.ends_with("unknown") == (wanted.size == 1)
+    for at, figure in printed { expect (figure - wanted[at]).abs() <= detail / 20.0 * 1.001 }
   }
 }

@@ -14,6 +14,8 @@ fn unprojected(finding: Finding) -> Finding {
 test "asking for a projection changes no other figure, count or warning" (seed: Int) {
   (log, options) = (draw_log(seed, 100), any_options(each(Drawn.all)))
   var report = report_for(log, options)
+  expect report.expected_cases == options.expected_cases
+  report.expected_cases = none
   report.finding = unprojected(report.finding)
   for edit row in report.rows { row.finding = unprojected(row.finding) }
   expect report == report_for(log, Options { ..options, expected_cases: none })

@@ -117,6 +117,62 @@ test "a refused case has no part of the expected cases" {
 
   report = replay.report()
   expect report.refused_cases.size == 100 and report.finding is :partial(_)
+  expect "{report}".contains("\n1,000,000 cases are expected, in the same mix as those counted.\n")
   finding = each(report.finding, report.rows[0].finding)
   expect_projected(finding, 2_250_000.0, 1_351_260.0, 3_123_420.0)
+}
+
+test "the printed report has two more columns, and says how many cases are expected" {
+  expect "{evaluate(coupons_for_all(0), guests(), expecting(1_000_000))}" == """
+    Row        Action  Cases  Agreed  Unsupported  Logged  Estimate  95% interval  Gain  95% interval  Projected gain        95% interval
+    (default)  coupon    400     100            0     3.8       6.0    5.0 to 7.0   2.3    1.4 to 3.1         2250000  1351260 to 3123420
+    (overall)            400     100            0     3.8       6.0    5.0 to 7.0   2.3    1.4 to 3.1         2250000  1351260 to 3123420
+
+    1,000,000 cases are expected, in the same mix as those counted.
+    The intervals assume that rewards are from 0 to 10.
+    """
+}
+
+test "without the option, the report prints as it always did" {
+  expect "{evaluate(coupons_for_all(0), guests(), zero_to_ten)}" == """
+    Row        Action  Cases  Agreed  Unsupported  Logged  Estimate  95% interval  Gain  95% interval
+    (default)  coupon    400     100            0     3.8       6.0    5.0 to 7.0   2.3    1.4 to 3.1
+    (overall)            400     100            0     3.8       6.0    5.0 to 7.0   2.3    1.4 to 3.1
+
+    The intervals assume that rewards are from 0 to 10.
+    """
+}
+
+test "the projected columns have their own decimal places, by their narrowest interval" {
+  log = guests() + members()
+  expect "{evaluate(coupons_for_all(1), log, expecting(10))}".contains("  -3.8  -5.9 to -1.6\n")
+
+  text = "{evaluate(coupons_for_all(1), log, expecting(1))}"
+  expect text.contains("  0.56    0.34 to 0.78\n") and text.contains("\n1 case is expected, ")
+}
+
+test "a projected gain with no interval is printed to six digits, and its interval as unknown" {
+  text = "{evaluate(coupons_for_all(0), six_cases(), Options { expected_cases: 600 })}"
+  expect text.count("  2000.00       unknown\n") == 2 and text.contains("A few cases dominate")
+}
+
+test "a gain that's only left by rounding doesn't set the decimal places" {
+  log = [0.1, 0.7, 0.3].map(reward => logged("any", 0.3, "coupon", reward))
+  report = evaluate(coupons_for_all(0), log, Options { expected_cases: 1000 })
+  expect 0.0 < projection_in(report.finding).gain.value.abs() < 1e-9
+  expect "{report}".count("0.000       unknown\n") == 2
+}
+
+test "the projected columns come last with customers too, and a partial projection says so" {
+  log = [named("ann", logged("0", 0.0, "nothing", 0.0))] + guests()
+  options = Options { ..expecting(401), confidence: 0.9 }
+  text = "{evaluate(coupons_for_all(1), log, options)}"
+  lines = text.lines()
+  expect lines[0].contains("Customers") and lines[0].ends_with("Projected gain  90% interval")
+  expect lines[1].words().list() == ["0", "*", "coupon", "1", "1", "0", "1"]
+  expect lines[3].words().list().last_items(4)[0] == "900"
+  expect lines.has(
+    "401 cases are expected, in the same mix as those counted. "
+      + "A projected gain is only for the part that its estimate covers."
+  )
 }
