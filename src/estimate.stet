@@ -3,7 +3,7 @@ import ./due_intervals { has_due_intervals }
 import ./groups { Group, capped_cases, counts_of }
 import ./options { Options }
 import ./pool { Pool }
-import ./promises { capping_in, disclosed, names_cap, owns_up, warns_if_thin }
+import ./promises { capping_in, disclosed, names_cap, owns_up, projects, warns_if_thin }
 import ./report { Capping, Estimate, Figure, Finding, Interval, Projection }
 import ./sample { estimated_cases }
 import ./uncertainty { Yardstick, can_trust_range }
@@ -25,6 +25,7 @@ pub fn finding_for(
   claim has_due_intervals(result, groups, yardstick?.reward_range, options)
   claim disclosed(result) == groups.flat_map(group => group.capped(options.weight_cap))
   claim names_cap(capping_in(result), options.weight_cap)
+  claim projects(result, accepted, options.expected_cases)
 
   counts = counts_of(groups)
   if counts.cases == 0 { return :no_evidence(:no_cases) }
@@ -52,6 +53,7 @@ fn estimate_for(
   claim (result.capping?.cases else [])
     == groups.flat_map(group => group.capped(options.weight_cap))
   claim names_cap(result.capping, options.weight_cap)
+  claim projects(:complete(result), accepted, options.expected_cases)
 
   range = yardstick?.reward_range
   uncapped = Pool.of(groups, none, options.drawn, range)
@@ -94,6 +96,11 @@ fn figure(value: F64, interval: Interval?) -> Figure {
 // It goes by the cases that an estimate covers, and not by all of its rows' cases, since it mustn't
 // speak for those that the log has no evidence for.
 fn project(gain: Figure, covered: Size, accepted: Size, expected: Int) -> Projection {
+  // It never speaks for more cases than are expected, rounding aside, or turns a loss into a gain.
+  spec is_sound = 0 < covered <= accepted and expected >= 1
+  claim if is_sound { 0.0 < result.cases <= F64(expected) * 1.000001 }
+  claim if is_sound and result.gain.value > 0.0 { gain.value > 0.0 }
+
   cases = F64(expected) * (F64(covered) / F64(accepted))
   interval = gain.interval.map(ends => Interval { low: ends.low * cases, high: ends.high * cases })
   Projection { cases, gain: Figure { value: gain.value * cases, interval } }

@@ -3,7 +3,7 @@
 import ./acceptance { is_usable }
 import ./cases { Case }
 import ./options { Options }
-import ./report { Capping, Counts, Estimate, Finding, Interval, Report, RowReport }
+import ./report { Capping, Counts, Estimate, Figure, Finding, Interval, Report, RowReport }
 import ./rules { Condition, Facts, RuleTable }
 
 // What each condition means.
@@ -268,4 +268,33 @@ pub spec fn discloses_cap(report: Report, rules: RuleTable, options: Options, lo
     })
     and disclosed(report.finding) == report.rows.flat_map(line => disclosed(line.finding))
     and names_cap(capping_in(report.finding), cap)
+}
+
+// Whether a total is a figure times some number of cases, with an interval just if the figure has.
+spec fn is_total_of(total: Figure, figure: Figure, cases: F64) -> Bool {
+  identical(total.value, figure.value * cases)
+    and if figure.interval is some(ends) {
+      total.interval is some(told)
+        and identical(told.low, ends.low * cases)
+        and identical(told.high, ends.high * cases)
+    } else {
+      total.interval is none
+    }
+}
+
+// An estimate has a projection just if cases are expected. It has the same part of those as it
+// covers of the accepted ones, and its gain on each.
+pub spec fn projects(finding: Finding, accepted: Size, expected_cases: Int?) -> Bool {
+  estimate = estimate_of(finding) else return true
+  expected = expected_cases else return estimate.projection is none
+  estimate.projection is some(projection)
+    and identical(projection.cases, F64(expected) * (F64(estimate.cases) / F64(accepted)))
+    and is_total_of(projection.gain, estimate.gain, projection.cases)
+}
+
+// Each row, and the whole, is projected over the cases that were asked for, which the report gives.
+pub spec fn projects_every_gain(report: Report, expected_cases: Int?) -> Bool {
+  report.expected_cases == expected_cases
+    and (every line in report.rows { projects(line.finding, report.counts.cases, expected_cases) })
+    and projects(report.finding, report.counts.cases, expected_cases)
 }

@@ -11,8 +11,8 @@ import ./promises {
   accepted_rewards, adds_up, are_totals, belongs, capping_in, counts_customers, counts_every_case,
   counts_row, coverable, customers_in, disclosed, discloses_cap, has_customer, hides_no_gap,
   is_agreed, is_over_cap, is_supported, is_unsupported, lists_unsupported, names_cap,
-  names_every_row, names_row, owns_up, positions_of, proposed_action, spans, states_range,
-  warns_if_thin, warns_where_thin,
+  names_every_row, names_row, owns_up, positions_of, projects, projects_every_gain, proposed_action,
+  spans, states_range, warns_if_thin, warns_where_thin,
 }
 import ./report { Interval, Report, RowReport }
 import ./roster { CustomerNumber, Roster, is_noted, leads_to, note_customer, number_in_whole }
@@ -243,6 +243,7 @@ pub fn Replay.report(self) -> Report {
   claim states_range(result, @rules, @options, @log)
   claim has_every_due_interval(result, @rules, @options, @log)
   claim discloses_cap(result, @rules, @options, @log)
+  claim projects_every_gain(result, @options.expected_cases)
 
   reward_range = @reward_range()
   yardstick = reward_range.map(range => Yardstick.new(range, @options.confidence))
@@ -286,6 +287,7 @@ fn Replay.row_report(self, row: Size, yardstick: Yardstick?) -> RowReport {
   claim has_due_intervals(result.finding, @groups[row..row + 1], yardstick?.reward_range, @options)
   claim disclosed(result.finding) == @groups[row].capped(@options.weight_cap)
   claim names_cap(capping_in(result.finding), @options.weight_cap)
+  claim projects(result.finding, @size, @options.expected_cases)
 
   alone = @groups[row..row + 1]
   RowReport {
