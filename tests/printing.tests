@@ -1,4 +1,4 @@
-import rule_replay { Case, Options, Replay, Row, RuleTable, evaluate }
+import rule_replay { Case, Options, Replay, Report, Row, RuleTable, evaluate }
 import ./helpers { drawn_once, logged, named, offers, shoppers, zero_to_one }
 
 fn printed(log: [Case], options: Options = Options {}) -> Text {
@@ -98,7 +98,7 @@ test "a row's action can't add a line to the report" {
   expect "{evaluate(rules, [])}".lines().size == printed([]).lines().size
 }
 
-test "the example in README.md prints what it shows" {
+fn readme_example(options: Options) -> Report {
   proposal = RuleTable {
     rows: [Row { name: "staff", when: [:equals("tier", "staff")], action: "coupon" }],
     default_action: "coupon",
@@ -110,7 +110,11 @@ test "the example in README.md prints what it shows" {
     + List.filled(210, logged("guest", 0.25, "nothing", 0.0))
     + List.filled(20, logged("staff", 0.0, "nothing", 10.0))
 
-  expect "{evaluate(proposal, log)}" == """
+  evaluate(proposal, log, options)
+}
+
+test "the example in README.md prints what it shows" {
+  expect "{readme_example(Options {})}" == """
     Row          Action  Cases  Agreed  Unsupported  Logged  Estimate  95% interval  Gain  95% interval
     staff *      coupon     20       0           20
     (default)    coupon    400     100            0     3.8       6.0    5.0 to 7.0   2.3    1.4 to 3.1
@@ -118,6 +122,20 @@ test "the example in README.md prints what it shows" {
 
     * staff: No evidence. The proposed action never had a chance.
     * (overall): Covers only 400 of 420 cases, leaving out 20 unsupported.
+    The intervals assume that rewards are from 0 to 10.
+    """
+}
+
+test "the example of a projection in README.md prints what it shows" {
+  expect "{readme_example(Options { expected_cases: 21_000 })}" == """
+    Row          Action  Cases  Agreed  Unsupported  Logged  Estimate  95% interval  Gain  95% interval  Projected gain    95% interval
+    staff *      coupon     20       0           20
+    (default)    coupon    400     100            0     3.8       6.0    5.0 to 7.0   2.3    1.4 to 3.1           45000  27025 to 62468
+    (overall) *            420     100           20     3.8       6.0    5.0 to 7.0   2.3    1.4 to 3.1           45000  27025 to 62468
+
+    * staff: No evidence. The proposed action never had a chance.
+    * (overall): Covers only 400 of 420 cases, leaving out 20 unsupported.
+    21,000 cases are expected, in the same mix as those counted. A projected gain is only for the part that its estimate covers.
     The intervals assume that rewards are from 0 to 10.
     """
 }
