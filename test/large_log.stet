@@ -29,7 +29,8 @@ fn visit(customer: Int, is_given: Bool, edit rng: random.Rng) -> Case {
 
 fn main() {
   for drawn in Drawn.all {
-    var replay = Replay.new(proposal(), Options { drawn }), rng = random.new(1)
+    options = Options { drawn, expected_cases: Int.max_value() }
+    var replay = Replay.new(proposal(), options), rng = random.new(1)
     start = Clock.monotonic()
     for at in 0..customers * visits_each {
       customer = at % customers
@@ -44,6 +45,11 @@ fn main() {
     if report.customers != customers { panic("the customers are miscounted") }
     if not overall.reward.value.is_near(0.3, 0.002) { panic("the reward is wrong") }
     if not overall.warnings.is_empty() { panic("there's a warning") }
+    projection = overall.projection else panic("there's no projection")
+    if projection.gain.value != overall.gain.value * F64(Int.max_value()) {
+      panic("the projected gain is wrong")
+    }
+
     if took > 1m { panic("it should take seconds") }
   }
 }
