@@ -58,3 +58,66 @@ All of it was through callers that aren't committed.
   both ways of drawing and a given range. In none did an overall 95% interval miss 18 times or more.
 - Two million cases with many ties took 1.3 s. A thousand rows of `:equals` and a million cases took
   16 s, where README.md has about seven.
+
+## 2027-01-09, at 20a8fe7
+A second look at the same code, so all of the above still stands. One small bug, in printing.
+
+### Bug: rewards that are equal but for rounding are printed as whole numbers
+- **Input.** A default alone proposes "offer", with no options. There are 1,000 cases at chance 0.5,
+  and the first 500 got the offer. Each earned 0.35, but the last one's reward was worked out as
+  `10.35 - 10.0`, which is 0.34999999999999964.
+- **Right answer.** The logged reward and the estimate print as 0.35, as they do if the last case
+  earned a plain 0.35. The report's fields have that figure.
+- **What it did.** Both lines print a logged reward of 0 and an estimate of 0, with the interval
+  "0 to 0", above a note that rewards are from 0.34999999999999964 to 0.35. Likewise 2.5 printed as
+  "3 to 3". I saw it only with no `reward_range`, and every reward the same but for rounding.
+
+### For the owner to decide
+Every row proposes "offer", and a chance is that of the offer. Intervals are at 95%.
+1. **An offer that drives customers away can be projected as a sure gain.** A default alone has 400
+   customers, drawn once at chance 0.5, and a range of 0 to 10. The 200 who got the offer came eight
+   times, and earned 9 in four of them. The others came ten times, and earned 10 in four. So the offer
+   earns 36 a customer, and nothing earns 40. Over 1,000,000 cases, the projected gain is 277,778
+   (188,446 to 384,969), with no warning. That's what the ticket defines, but README.md doesn't say
+   that it assumes the action has no effect on how many cases there are.
+2. **With three actions, one random number for each customer isn't enough.** There are 400 rows of ten
+   customers with two cases each, drawn once, and a range of 0 to 1. A customer's number picks among
+   "nothing", "offer" and "mail", in that order. The offer's chance is always 0.2. That of nothing is
+   0.2, but 0.6 in the second case of an even row. Whatever the action, a case earns 1 with odds of
+   0.2 in an even row and 0.8 in an odd one, so the true gain is 0. The gain averaged 0.017, and its
+   interval shut out 0 in 70 of 300 logs, with no warning. With "offer" first in the order, it did in
+   4. With five customers a row, the reward's interval missed in 197, though those logs had a warning.
+   A ticket asked for a customer's highest chance, but README.md says that one number justifies that.
+3. **A shrinkage under a twentieth can still be more than the interval allows for.** There are 500
+   cases, dealt in turn to 40 rows, at chance 0.1, with a range of 0 to 1. The offer earns 0 and
+   nothing earns 1, so the plan gains -0.9. The gain averaged -0.863, and its interval missed in 842
+   of 2,000 logs, with no warning. The twentieth is settled, and NOTES.md has "given that their rows
+   had evidence". But README.md's limits name only the case where a large row dilutes the shrinkage.
+4. **With no `reward_range`, long-tailed rewards miss with far more than "ten or so cases".** A default
+   alone has 2,000 cases at chance 0.5, whose rewards follow the 80/20 rule (Pareto, with shape 1.16).
+   The reward's interval missed in 652 of 2,000 logs, with no warning. With 200 cases, where one in
+   1,000 earns 2,000 and a tenth earn 20, it missed in 1,296. The gain's interval held in both.
+5. **One order can decide the gain with no warning, if it didn't agree.** A default alone has 2,000
+   cases at chance 0.5, and no range. Of the 1,000 that got the offer, 100 earned 20. One of the others
+   earned 50,000, and the rest 0. The gain is -24 (-119 to 137), and would be 1 without that order.
+   The ticket's warning looks only at the cases that agreed.
+6. **A chance that's 0 but for rounding counts as support.** Forty of 1,040 cases have the chance
+   `1.0 - 0.7 - 0.3`, which is 6e-17. The estimate is complete, with no warning, though its interval
+   allows for them. With a chance of 0 it's partial, and lists them.
+7. **Rounding can make a sure gain of rewards that share nine digits.** Five million cases at chance
+   0.3 earn 1e9 plus 0.1 or 0.7, whatever the action. The gain is 0.0021 (0.0017 to 0.0025). With 1e7
+   or less in place of 1e9, it's 0.00001, give or take 0.0004. I doubt that a real log is like that.
+
+### What I tried
+All of it was from another package, which isn't committed.
+- A search that changed a world step by step to make its intervals miss, from about 70 starts. It
+  scored a row's own intervals as well as the whole's, with both ways of drawing, and rows that propose
+  different actions to one customer. The worst was 6% for a reward, and 5% for a row's gain. The whole's
+  gain missed far more often, but only with thin rows, as in 3 above and in the last review's 2.
+- One kind of case never tried and another seldom. The worst was 10%, as README.md says.
+- Speed at other shapes: five million customers, one customer with every case, long names, 20,000
+  rows, caps that cut millions, sorted and tied chances, and half of the cases refused. Each took
+  under ten seconds, but for 17 s with chances of 1e-310. Five million customers took 1.3 GB.
+- Reporting halfway and carrying on, copying a replay, and 200,000 cases in a caller's own test.
+- The least and most `min_effective_cases`, and confidences next to 0 and 1.
+- `stet prove deps` in a caller, which gets no saved proofs. It proved all 86 claims.
