@@ -6,6 +6,8 @@ import rule_replay {
 
 pub const zero_to_one = Options { reward_range: Interval { low: 0.0, high: 1.0 } }
 
+pub const zero_to_ten = Options { reward_range: Interval { low: 0.0, high: 10.0 } }
+
 pub const drawn_once = Options { ..zero_to_one, drawn: :per_customer }
 
 // Proposes a coupon for the tiers "gold" and "blue", and nothing for the rest.
@@ -48,6 +50,12 @@ pub fn without_names(log: [Case]) -> List<Case> { log.map(case => named("", case
 // Cases that all had the same chance of a coupon and got the same action. The first few earn 1.
 pub fn shoppers(tier: Str, cases: Size, chance: F64, action: Str, sales: Size) -> List<Case> {
   List.filled_by(cases, i => logged(tier, chance, action, if i < sales { 1.0 } else { 0.0 }))
+}
+
+// As `shoppers`, but a sale earns 10.
+pub fn buyers(tier: Str, cases: Size, chance: F64, action: Str, sales: Size) -> List<Case> {
+  shoppers(tier, cases, chance, action, sales)
+    .map(case => Case { ..case, reward: case.reward * 10.0 })
 }
 
 // A shopper buys with one probability if given a coupon, and with another if not.

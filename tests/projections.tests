@@ -1,19 +1,11 @@
 // What the table would gain over a period with a given number of cases.
-import rule_replay { Case, Finding, Interval, Options, Replay, evaluate }
+import rule_replay { Case, Finding, Options, Replay, Report, evaluate }
 import ./helpers {
-  coupons_for_all, estimate_in, interval_of, is_close, logged, named, projection_in, shoppers,
-  shrinkage_in,
+  buyers, coupons_for_all, estimate_in, interval_of, is_close, logged, named, projection_in,
+  shrinkage_in, zero_to_ten,
 }
-
-const zero_to_ten = Options { reward_range: Interval { low: 0.0, high: 10.0 } }
 
 fn expecting(cases: Int) -> Options { Options { ..zero_to_ten, expected_cases: cases } }
-
-// As `shoppers`, but a sale earns 10.
-fn buyers(tier: Str, cases: Size, chance: F64, action: Str, sales: Size) -> List<Case> {
-  shoppers(tier, cases, chance, action, sales)
-    .map(case => Case { ..case, reward: case.reward * 10.0 })
-}
 
 fn guests() -> List<Case> {
   buyers("guest", 100, 0.25, "coupon", 60) + buyers("guest", 300, 0.25, "nothing", 90)
@@ -109,17 +101,41 @@ test "a gain that's understated is projected with no interval" {
   expect projection_in(finding).gain.interval is none
 }
 
-test "a refused case has no part of the expected cases" {
-  var replay = Replay.new(coupons_for_all(0), expecting(1_000_000))
-  for case in List.filled(100, logged("guest", 0.25, "coupon", 500.0)) + guests() {
-    replay.add(case) catch _ {}
+// The refused cases come last, and earn more than the range allows.
+fn with_refusals(rows: Size, log: [Case], refused: Size, expected: Int) -> Report {
+  var replay = Replay.new(coupons_for_all(rows), expecting(expected))
+  for case in log { replay.add(case) }
+  for _ in 0..refused {
+    expect replay.add(logged("guest", 0.25, "coupon", 11.0)) fails _
   }
 
-  report = replay.report()
-  expect report.refused_cases.size == 100 and report.finding is :partial(_)
-  expect "{report}".contains("\n1,000,000 cases are expected, in the same mix as those counted.\n")
+  replay.report()
+}
+
+test "nothing is projected over the part of the expected cases that would be refused" {
+  report = with_refusals(0, guests(), 400, 8000)
+  expect report.rows[0].finding is :complete(_) and report.finding is :partial(_)
+
   finding = each(report.finding, report.rows[0].finding)
-  expect_projected(finding, 2_250_000.0, 1_351_260.0, 3_123_420.0)
+  expect is_close(estimate_in(finding).gain.value, 2.25) and projection_in(finding).cases == 4000.0
+  expect_projected(finding, 9000.0, 5405.0, 12_494.0)
+}
+
+test "each row's part of the expected cases is its part of all that were offered" {
+  report = with_refusals(1, guests() + members(), 400, 100_000)
+  expect_projected(report.rows[0].finding, -30_000.0, -47_321.0, -12_449.0)
+  expect_projected(report.rows[1].finding, 45_000.0, 27_025.0, 62_468.0)
+  expect_projected(report.finding, 15_002.0, -10_540.0, 40_067.0)
+  expect report.rows.map(row => projection_in(row.finding).cases) == [60_000.0, 20_000.0]
+  expect projection_in(report.finding).cases == 80_000.0
+}
+
+test "if any case was refused, the printed report says that the mix includes such cases" {
+  text = "{with_refusals(0, guests()[..each(0, 400)], each(1, 400), 8000)}"
+  expect text.lines().has(
+    "8,000 cases are expected, in the same mix as those offered, including the refused ones. "
+      + "A projected gain is only for the part that its estimate covers."
+  )
 }
 
 test "the printed report has two more columns, and says how many cases are expected" {
