@@ -283,18 +283,19 @@ spec fn is_total_of(total: Figure, figure: Figure, cases: F64) -> Bool {
 }
 
 // An estimate has a projection just if cases are expected. It has the same part of those as it
-// covers of the accepted ones, and its gain on each.
-pub spec fn projects(finding: Finding, accepted: Size, expected_cases: Int?) -> Bool {
+// covers of all that were offered, and its gain on each.
+pub spec fn projects(finding: Finding, offered: Int, expected_cases: Int?) -> Bool {
   estimate = estimate_of(finding) else return true
   expected = expected_cases else return estimate.projection is none
   estimate.projection is some(projection)
-    and identical(projection.cases, F64(expected) * (F64(estimate.cases) / F64(accepted)))
+    and identical(projection.cases, F64(expected) * (F64(estimate.cases) / F64(offered)))
     and is_total_of(projection.gain, estimate.gain, projection.cases)
 }
 
 // Each row, and the whole, is projected over the cases that were asked for, which the report gives.
-pub spec fn projects_every_gain(report: Report, expected_cases: Int?) -> Bool {
+// They're a mix like the whole log, so a case that's left out for any reason keeps its part of them.
+pub spec fn projects_every_gain(report: Report, expected_cases: Int?, log: [Case]) -> Bool {
   report.expected_cases == expected_cases
-    and (every line in report.rows { projects(line.finding, report.counts.cases, expected_cases) })
-    and projects(report.finding, report.counts.cases, expected_cases)
+    and (every line in report.rows { projects(line.finding, log.size, expected_cases) })
+    and projects(report.finding, log.size, expected_cases)
 }

@@ -243,7 +243,7 @@ pub fn Replay.report(self) -> Report {
   claim states_range(result, @rules, @options, @log)
   claim has_every_due_interval(result, @rules, @options, @log)
   claim discloses_cap(result, @rules, @options, @log)
-  claim projects_every_gain(result, @options.expected_cases)
+  claim projects_every_gain(result, @options.expected_cases, @log)
 
   reward_range = @reward_range()
   yardstick = reward_range.map(range => Yardstick.new(range, @options.confidence))
@@ -287,7 +287,7 @@ fn Replay.row_report(self, row: Size, yardstick: Yardstick?) -> RowReport {
   claim has_due_intervals(result.finding, @groups[row..row + 1], yardstick?.reward_range, @options)
   claim disclosed(result.finding) == @groups[row].capped(@options.weight_cap)
   claim names_cap(capping_in(result.finding), @options.weight_cap)
-  claim projects(result.finding, @size, @options.expected_cases)
+  claim projects(result.finding, @log.size, @options.expected_cases)
 
   alone = @groups[row..row + 1]
   RowReport {

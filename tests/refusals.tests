@@ -3,7 +3,9 @@ import random
 import rule_replay {
   Capping, Case, Counts, Estimate, Finding, Interval, Options, Replay, Report, RuleTable, evaluate,
 }
-import ./helpers { coupons_for_all, estimate_in, interval_of, logged, shoppers, zero_to_one }
+import ./helpers {
+  coupons_for_all, estimate_in, interval_of, is_close, logged, projection_in, shoppers, zero_to_one,
+}
 
 // Returns the report, and the position that each refusal gave.
 fn skipping(rules: RuleTable, log: [Case], options: Options) -> (Report, List<Size>) {
@@ -150,4 +152,19 @@ test "refusals move the positions and make the whole partial, and change nothing
   }
 
   expect report == expected
+}
+
+// The drawn logs have refused cases, unsupported ones and rows that were never tried.
+test "if the same log is expected again, a projection is over just the cases that were covered" (
+  seed: Int,
+) {
+  (log, _) = draw_log(seed)
+  if log.is_empty() { return }
+  (report, _) = skipping(coupons_for_all(2), log, Options { expected_cases: log.size })
+  for finding in report.rows.map(row => row.finding) + [report.finding] {
+    if finding is :no_evidence(_) { continue }
+    (estimate, projection) = (estimate_in(finding), projection_in(finding))
+    expect is_close(projection.cases, F64(estimate.cases))
+    expect is_close(projection.gain.value, F64(estimate.cases) * estimate.gain.value)
+  }
 }
