@@ -1,10 +1,7 @@
 # Notes
 
 ## Open questions about the spec
-- Do the expected cases include ones like those that `Replay.add` refused? I took it that they don't,
-  since a refused case changes no figure and no row's finding. So a row's part of them is its part of
-  the accepted cases. If a tenth of the log was refused and the number that you give includes such
-  cases, each projected gain is a ninth too large. Give only the number that would be accepted.
+None.
 
 ## Rules that must always hold
 1. Every case that I offer is either counted in exactly one row or the default, or listed as refused.
@@ -27,6 +24,7 @@
 11. Asking for a projection changes no other figure, count or warning.
 12. Expecting twice as many cases doubles each projected gain and the ends of its interval, rounding
     aside.
+13. No projection speaks for cases that its estimate leaves out, whatever the reason.
 
 ## Other rules that a user would notice
 - `Replay.size` counts only the cases that were accepted, as a report's counts do. The printed note
@@ -69,8 +67,7 @@
   row, apart from any that's further off than its own chances could explain. The deviation goes by the
   cases that agreed, so if those were all certain to, any others can cause the warning. Drawn once, the
   deviations of a customer's cases add up, across the rows that count as one too.
-- A partial estimate is projected only over the cases that it covers, by rule 2. If a row has a
-  quarter of the log and half of that is unsupported, its gain is multiplied by an eighth of the
-  expected cases. The whole leaves out the rows with no evidence too.
+- If a row has a quarter of the cases that were offered and half of those are unsupported, its gain is
+  multiplied by an eighth of the expected cases. The whole leaves out the rows with no evidence too.
 - The projected columns' decimal places show two digits of their narrowest interval. A projected gain
   with no interval goes by what its line's other figures do, times its expected cases.

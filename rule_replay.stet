@@ -60,7 +60,9 @@ pub fn evaluate(proposal: RuleTable, log: [Case], chosen: Options = Options {}) 
 
   claim if succeeds { replay.has_every_due_interval(result, proposal, chosen, log) }
   claim if succeeds { promises.discloses_cap(result, proposal, chosen, log) }
-  claim if succeeds { promises.projects_every_gain(result, chosen.expected_cases, log) }
+  claim if succeeds {
+    promises.projects_every_gain(result, chosen.expected_cases, log)
+  }
 
   var run = Replay.new(proposal, chosen)
   for position, case in log {

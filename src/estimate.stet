@@ -10,12 +10,12 @@ import ./uncertainty { Yardstick, can_trust_range }
 import ./warnings { dominant_customer, effective_cases, harmful_shrinkage, warnings_for }
 
 // `refused` counts the cases that are in none of these rows, but that a complete estimate would
-// have to speak for. `names` has those of the whole log's customers, and `accepted` counts the
-// cases of all its rows.
+// have to speak for. `names` has those of the whole log's customers, and `offered` counts all of
+// its cases, refused ones too.
 pub fn finding_for(
   groups: [Group],
   names: Set<Text>,
-  accepted: Size,
+  offered: Size,
   refused: Size,
   options: Options,
   yardstick: Yardstick?,
@@ -25,14 +25,14 @@ pub fn finding_for(
   claim has_due_intervals(result, groups, yardstick?.reward_range, options)
   claim disclosed(result) == groups.flat_map(group => group.capped(options.weight_cap))
   claim names_cap(capping_in(result), options.weight_cap)
-  claim projects(result, accepted, options.expected_cases)
+  claim projects(result, offered, options.expected_cases)
 
   counts = counts_of(groups)
   if counts.cases == 0 { return :no_evidence(:no_cases) }
   if counts.unsupported == counts.cases { return :no_evidence(:unsupported) }
   if counts.agreed == 0 { return :no_evidence(:never_tried) }
 
-  estimate = estimate_for(groups, names, accepted, options, yardstick)
+  estimate = estimate_for(groups, names, offered, options, yardstick)
   if estimate.cases == counts.cases and refused == 0 {
     :complete(estimate)
   } else {
@@ -43,7 +43,7 @@ pub fn finding_for(
 fn estimate_for(
   groups: [Group],
   names: Set<Text>,
-  accepted: Size,
+  offered: Size,
   options: Options,
   yardstick: Yardstick?,
 ) -> Estimate {
@@ -53,7 +53,7 @@ fn estimate_for(
   claim (result.capping?.cases else [])
     == groups.flat_map(group => group.capped(options.weight_cap))
   claim names_cap(result.capping, options.weight_cap)
-  claim projects(:complete(result), accepted, options.expected_cases)
+  claim projects(:complete(result), offered, options.expected_cases)
 
   range = yardstick?.reward_range
   uncapped = Pool.of(groups, none, options.drawn, range)
@@ -84,7 +84,7 @@ fn estimate_for(
     warnings,
     capping: capping_of(groups, options.weight_cap, uncapped),
     dominant_customer: dominant_customer(pool, warnings).map(number => copy names.key_at(number)),
-    projection: options.expected_cases.map(expected => project(gain, cases, accepted, expected)),
+    projection: options.expected_cases.map(expected => project(gain, cases, offered, expected)),
   }
 }
 
@@ -94,14 +94,14 @@ fn figure(value: F64, interval: Interval?) -> Figure {
 }
 
 // It goes by the cases that an estimate covers, and not by all of its rows' cases, since it mustn't
-// speak for those that the log has no evidence for.
-fn project(gain: Figure, covered: Size, accepted: Size, expected: Int) -> Projection {
+// speak for those that were refused, or that the log has no evidence for.
+fn project(gain: Figure, covered: Size, offered: Size, expected: Int) -> Projection {
   // It never speaks for more cases than are expected, rounding aside, or turns a loss into a gain.
-  spec is_sound = 0 < covered <= accepted and expected >= 1
+  spec is_sound = 0 < covered <= offered and expected >= 1
   claim if is_sound { 0.0 < result.cases <= F64(expected) * 1.000001 }
   claim if is_sound and result.gain.value > 0.0 { gain.value > 0.0 }
 
-  cases = F64(expected) * (F64(covered) / F64(accepted))
+  cases = F64(expected) * (F64(covered) / F64(offered))
   interval = gain.interval.map(ends => Interval { low: ends.low * cases, high: ends.high * cases })
   Projection { cases, gain: Figure { value: gain.value * cases, interval } }
 }

@@ -174,8 +174,10 @@ fn who_is_at(position: Size, estimate: Estimate) -> Text {
 }
 
 fn projection_note(report: Report, expected: Int) -> Text {
-  note = "{expected.with_noun("case is", "cases are")} expected, in the same mix as those counted."
-  if report.finding is :partial(overall) and overall.cases < report.counts.cases {
+  has_refusals = not report.refused_cases.is_empty()
+  mix = if has_refusals { "those offered, including the refused ones" } else { "those counted" }
+  note = "{expected.with_noun("case is", "cases are")} expected, in the same mix as {mix}."
+  if has_refusals or report.finding is :partial(_) {
     return "{note} A projected gain is only for the part that its estimate covers."
   }
 

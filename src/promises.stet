@@ -293,7 +293,7 @@ pub spec fn projects(finding: Finding, offered: Int, expected_cases: Int?) -> Bo
 }
 
 // Each row, and the whole, is projected over the cases that were asked for, which the report gives.
-// They're a mix like the whole log, so a case that's left out for any reason keeps its part of them.
+// They're a mix like the whole log, so a case that's left out for any reason keeps its part.
 pub spec fn projects_every_gain(report: Report, expected_cases: Int?, log: [Case]) -> Bool {
   report.expected_cases == expected_cases
     and (every line in report.rows { projects(line.finding, log.size, expected_cases) })

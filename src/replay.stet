@@ -182,7 +182,7 @@ pub fn Replay.add(edit self, case: Case) fails InvalidCase {
 
   claim identical(@rules, old @rules) and identical(@options, old @options)
 
-  position = @size + @refused.size
+  position = @offered()
   @log = proof_only(@log + [case])
   if case.fault(@rules, @options) is some(fault) {
     @refused.push(position)
@@ -257,7 +257,7 @@ pub fn Replay.report(self) -> Report {
   report = Report {
     counts,
     customers: @customers.size(),
-    finding: finding_for(@groups, @customers.named, @size, @refused.size, @options, yardstick),
+    finding: finding_for(@groups, @customers.named, @offered(), @refused.size, @options, yardstick),
     rows,
     refused_cases: @refused,
     weight_cap: @options.weight_cap,
@@ -270,6 +270,8 @@ pub fn Replay.report(self) -> Report {
   proof intervals_are_due(report, @groups, @customers.named, @rules, @options, @log)
   report
 }
+
+fn Replay.offered(self) -> Size { @size + @refused.size }
 
 fn Replay.reward_range(self) -> Interval? {
   if @options.reward_range is some(given) { return given }
@@ -295,7 +297,7 @@ fn Replay.row_report(self, row: Size, yardstick: Yardstick?) -> RowReport {
     action: @rules.action_at(row),
     counts: counts_of(alone),
     customers: @groups[row].customers.size(),
-    finding: finding_for(alone, @customers.named, @size, 0, @options, yardstick),
+    finding: finding_for(alone, @customers.named, @offered(), 0, @options, yardstick),
     unsupported_cases: @groups[row].unsupported,
   }
 }

@@ -40,7 +40,7 @@ pub data Capping {
 }
 
 // What an estimate comes to over a period with `Options.expected_cases`. Each case that it covers
-// stands for an equal part of those, as one of all that were accepted.
+// stands for an equal part of those, as one of all that were offered, refused ones too.
 pub data Projection {
   cases: F64,    // How many of the expected cases the estimate speaks for. It isn't rounded.
   gain: Figure,  // The total on those. Its interval is for the average such period, and not one.

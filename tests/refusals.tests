@@ -131,7 +131,25 @@ fn expected_finding(without_refusals: Finding, places: [Size], is_whole: Bool) -
   }
 }
 
-test "refusals move the positions and make the whole partial, and change nothing else" (seed: Int) {
+// Gives a finding the projection of another, having checked that it's this part of its own.
+fn projected_as(finding: Finding, other: Finding, part: F64) -> Finding {
+  if finding is :no_evidence(_) or estimate_in(finding).projection is none { return finding }
+  (before, after) = (projection_in(finding), projection_in(other))
+  expect is_close(after.cases, part * before.cases)
+  expect is_close(after.gain.value, part * before.gain.value)
+  expect (after.gain.interval is none) == (before.gain.interval is none)
+  if before.gain.interval is some(ends) {
+    expect is_close(interval_of(after.gain).low, part * ends.low)
+    expect is_close(interval_of(after.gain).high, part * ends.high)
+  }
+
+  estimate = Estimate { ..estimate_in(finding), projection: after }
+  if finding is :complete(_) { :complete(estimate) } else { :partial(estimate) }
+}
+
+test "refusals move positions, make the whole partial and scale projections, and nothing else" (
+  seed: Int,
+) {
   (log, good) = draw_log(seed)
   rules = coupons_for_all(2)
   options = Options {
@@ -143,11 +161,14 @@ test "refusals move the positions and make the whole partial, and change nothing
   (report, refusals) = skipping(rules, log, options)
   expect (refusals + good).sorted() == List.filled_by(log.size, at => at)
 
+  accepted = F64(good.size) / F64(log.size)
   var expected = evaluate(rules, good.map(at => log[at]), options)
   expected.refused_cases = refusals
   expected.finding = expected_finding(expected.finding, good, refusals.is_empty())
-  for edit row in expected.rows {
+  expected.finding = projected_as(expected.finding, report.finding, accepted)
+  for number, edit row in expected.rows {
     row.finding = expected_finding(row.finding, good, true)
+    row.finding = projected_as(row.finding, report.rows[number].finding, accepted)
     row.unsupported_cases = row.unsupported_cases.map(at => good[at])
   }
 
