@@ -1,0 +1,46 @@
+// A probability that's less than 1e-12 from 0 counts as 0.
+import rule_replay { Case, Replay, Report }
+import ./helpers { buyers, coupons_for_all, estimate_in, interval_of, logged, zero_to_ten }
+
+// A thousand ordinary cases come first.
+fn report_with(last: [Case]) -> Report {
+  var replay = Replay.new(coupons_for_all(0), zero_to_ten)
+  log = buyers("any", 500, 0.5, "coupon", 300) + buyers("any", 500, 0.5, "nothing", 200) + last
+  for case in log {
+    replay.add(case) catch _ {}
+  }
+
+  replay.report()
+}
+
+fn forty_at(chance: F64) -> List<Case> { buyers("any", 40, chance, "nothing", 0) }
+
+// The three are given to three places.
+fn expect_gain(report: Report, value: F64, low: F64, high: F64) {
+  gain = estimate_in(report.finding).gain
+  expect gain.value.is_near(value, 0.0005)
+  expect interval_of(gain).low.is_near(low, 0.0005) and interval_of(gain).high.is_near(high, 0.0005)
+}
+
+test "a chance that's only left over by rounding gives no support" {
+  report = report_with(forty_at(1.0 - 0.7 - 0.3))
+  expect report.rows[0].unsupported_cases == List.filled_by(40, i => 1000 + i)
+  expect report.finding is :partial(_) and report == report_with(forty_at(0.0))
+  expect_gain(report, 1.0, 0.677, 1.319)
+}
+
+test "a chance that rounding took below 0 isn't refused" {
+  report = report_with(forty_at(1.0 - 0.9 - 0.1))
+  expect report.refused_cases == [] and report == report_with(forty_at(0.0))
+}
+
+test "an action can't have been taken at a chance that counts as 0" {
+  report = report_with([logged("any", 1e-13, "coupon", 0.0)] + forty_at(1e-13)[1..])
+  expect report.refused_cases == [1000] and report.counts.unsupported == 39
+}
+
+test "a chance of just 1e-12 is a chance" {
+  report = report_with(forty_at(1e-12))
+  expect report.finding is :complete(_)
+  expect_gain(report, 1.192, 0.378, 1.803)
+}
