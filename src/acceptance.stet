@@ -52,19 +52,24 @@ spec fn is_in_range(reward: F64, options: Options) -> Bool {
   if options.reward_range is some(range) { range.low <= reward <= range.high } else { true }
 }
 
+// A probability that's less than 1e-12 from 0, on either side, counts as 0.
+spec fn as_counted(probability: F64) -> F64 {
+  if -1e-12 < probability < 1e-12 { 0.0 } else { probability }
+}
+
 spec fn adds_up_to_one(case: Case, tolerance: F64) -> Bool {
-  total = case.probabilities.entry_list().sum(entry => entry.value)
+  total = case.probabilities.entry_list().sum(entry => as_counted(entry.value))
   not ((total - 1.0).abs() > tolerance + 1e-9)
 }
 
-spec fn took_possible_action(case: Case) -> Bool {
-  case.probabilities.get(case.action) is some(chance) and chance >= 1e-100
+pub spec fn had_a_chance(case: Case, action: Text) -> Bool {
+  case.probabilities.get(action) is some(chance) and chance >= 1e-12
 }
 
 pub spec fn has_sound_probabilities(case: Case, tolerance: F64) -> Bool {
-  (every _, probability in case.probabilities { 0.0 <= probability <= 1.0 })
+  (every _, probability in case.probabilities { -1e-12 < probability <= 1.0 })
     and adds_up_to_one(case, tolerance)
-    and took_possible_action(case)
+    and had_a_chance(case, case.action)
 }
 
 // Whether the fact that a condition tests is there, and is blank or of the kind that it tests.

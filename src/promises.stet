@@ -1,6 +1,6 @@
 // The terms that the claims are stated in. They speak only of the table, the log and the report,
 // and are never compiled. The log is every case that was offered, whether or not it was refused.
-import ./acceptance { is_usable }
+import ./acceptance { had_a_chance, is_usable }
 import ./cases { Case }
 import ./options { Options }
 import ./report { Capping, Counts, Estimate, Figure, Finding, Interval, Report, RowReport }
@@ -30,9 +30,7 @@ pub spec fn belongs(case: Case, rules: RuleTable, options: Options, row: Int) ->
 }
 
 pub spec fn is_supported(case: Case, rules: RuleTable, options: Options, row: Int) -> Bool {
-  belongs(case, rules, options, row)
-    and case.probabilities.get(proposed_action(rules, row)) is some(chance)
-    and chance > 0.0
+  belongs(case, rules, options, row) and had_a_chance(case, proposed_action(rules, row))
 }
 
 pub spec fn is_unsupported(case: Case, rules: RuleTable, options: Options, row: Int) -> Bool {

@@ -1,6 +1,10 @@
 // A probability that's less than 1e-12 from 0 counts as 0.
-import rule_replay { Case, Replay, Report }
-import ./helpers { buyers, coupons_for_all, estimate_in, interval_of, logged, zero_to_ten }
+import random
+import rule_replay { Case, Drawn, InvalidCase, Options, Replay, Report }
+import ./drawn_logs { any_options }
+import ./helpers {
+  buyers, coupons_for_all, estimate_in, interval_of, logged, named, offers, zero_to_ten,
+}
 
 // A thousand ordinary cases come first.
 fn report_with(last: [Case]) -> Report {
@@ -43,4 +47,46 @@ test "a chance of just 1e-12 is a chance" {
   report = report_with(forty_at(1e-12))
   expect report.finding is :complete(_)
   expect_gain(report, 1.192, 0.378, 1.803)
+}
+
+const actions: List<Text> = ["coupon", "nothing", "mail"]
+const crumbs = [-0.0, 5e-324, 1e-100, 1.0 - 0.7 - 0.3, 1.0 - 0.9 - 0.1, 9.99e-13, -9.99e-13]
+
+// The last set doesn't add up to 1.
+const odds = [[1.0, 0.0, 0.0], [0.3, 0.7, 0.0], [0.0, 0.5, 0.5], [0.2, 0.2, 0.6], [0.0, 0.0, 0.9]]
+
+// Any action may have any of the probabilities, and may have been taken whatever that was.
+fn draw_case(edit rng: random.Rng) -> Case {
+  (chances, shift) = (odds[rng.below(odds.size)], rng.below(3))
+  tier = ["gold", "blue", "red"][rng.below(3)]
+  var case = named("{rng.below(20)}", logged(tier, 0.5, actions[rng.below(3)], rng.float()))
+  for at, action in actions { case.probabilities[action] = chances[(at + shift) % 3] }
+  case
+}
+
+fn outcome_of(log: [Case], options: Options) -> (Report, List<InvalidCase>) {
+  var replay = Replay.new(offers(), options), refusals = List<InvalidCase>()
+  for case in log {
+    replay.add(case) catch refusal { refusals.push(refusal) }
+  }
+
+  (replay.report(), refusals)
+}
+
+test "a probability that counts as 0 gives the same report and the same refusals as 0" (seed: Int) {
+  var rng = random.new(seed)
+  exact = List.filled_by(rng.below(60), _ => draw_case(edit rng))
+  var rounded = copy exact
+  for at, edit case in rounded {
+    for action in actions {
+      if case.probabilities[action] == 0.0 {
+        case.probabilities[action] = crumbs[rng.below(crumbs.size)]
+      }
+
+      expect case.chance_of(action) == exact[at].chance_of(action)
+    }
+  }
+
+  options = any_options(each(Drawn.all))
+  expect outcome_of(rounded, options) == outcome_of(exact, options)
 }
