@@ -1,7 +1,9 @@
 # Notes
 
 ## Open questions about the spec
-None.
+- Should a probability that's 1 but for rounding count as 1? I took it that it doesn't, since only 0
+  was asked for. So a case with a probability of 1 + 1e-13 is refused, even if the other action's
+  -1e-13 counts as 0. And at 1 - 1e-13, the gain's interval allows for the old rules' other actions.
 
 ## Rules that must always hold
 1. Every case that I offer is either counted in exactly one row or the default, or listed as refused.
@@ -25,6 +27,7 @@ None.
 12. Expecting twice as many cases doubles each projected gain and the ends of its interval, rounding
     aside.
 13. No projection speaks for cases that its estimate leaves out, whatever the reason.
+14. A probability that counts as 0 gives the same report as 0.
 
 ## Other rules that a user would notice
 - `Replay.size` counts only the cases that were accepted, as a report's counts do. The printed note
@@ -35,9 +38,8 @@ None.
   in a row that the case doesn't reach.
 - A case is refused if its own action had no chance, or its reward is outside a `reward_range` that
   was given.
-- So that nothing overflows, a reward has to be within 1e100 of 0, and the action that was taken
-  needs a probability of at least 1e-100.
-- Probabilities are used as they're logged, and aren't rescaled to add up to 1.
+- So that nothing overflows, a reward has to be within 1e100 of 0.
+- Probabilities that don't count as 0 are used as they're logged, and aren't rescaled to add up to 1.
 - With no `reward_range`, the range is the whole log's, with unsupported cases but not refused ones.
   There are then no intervals if all those rewards are equal. Nor has an estimate any if 1 over its
   heaviest customer's uncapped share rounds to too few (fewer than 6 at 95%, and 8 at 99%).

@@ -53,7 +53,7 @@ spec fn is_in_range(reward: F64, options: Options) -> Bool {
 }
 
 // A probability that's less than 1e-12 from 0, on either side, counts as 0.
-spec fn as_counted(probability: F64) -> F64 {
+pub spec fn as_counted(probability: F64) -> F64 {
   if -1e-12 < probability < 1e-12 { 0.0 } else { probability }
 }
 

@@ -1,10 +1,14 @@
 // A logged decision, and what makes one unusable.
-import ./acceptance { has_sound_probabilities, has_tested_facts, is_usable }
+import ./acceptance { as_counted, has_sound_probabilities, has_tested_facts, is_usable }
 import ./options { Options, largest_number }
 import ./rules { Facts, RuleTable }
 
 // Lets 0.33 + 0.33 + 0.33 count as 0.01 from 1, though in an F64 it's a little further.
 const rounding_slack = 1e-9
+
+// A probability that's nearer to 0 than this is taken to be left by rounding, as in 1.0 - 0.7 -
+// 0.3.
+const least_chance = 1e-12
 
 pub data Case {
   facts: Facts,
@@ -42,7 +46,12 @@ pub InvalidCase is Shown {
   }
 }
 
-pub fn Case.chance_of(self, action: Str) -> F64 { @probabilities.get(action) else 0.0 }
+// Returns 0 for an action that's absent, or whose probability is less than 1e-12 from 0.
+pub fn Case.chance_of(self, action: Str) -> F64 { as_chance(@probabilities.get(action) else 0.0) }
+
+fn as_chance(probability: F64) -> F64 {
+  if probability.abs() < least_chance { 0.0 } else { probability }
+}
 
 // Returns the reason that a case can't be used to judge a table, if there is one.
 pub fn Case.fault(self, rules: RuleTable, options: Options) -> CaseFault? {
@@ -62,15 +71,19 @@ fn Case.probability_fault(self, tolerance: F64) -> CaseFault? {
   spec entries = @probabilities.entry_list()
   var total = 0.0
   for action, probability in @probabilities {
-    invariant identical(total, entries[..entries.size - _rest.size()].sum(entry => entry.value))
+    invariant identical(
+      total,
+      entries[..entries.size - _rest.size()].sum(entry => as_counted(entry.value)),
+    )
 
-    if not (0.0 <= probability <= 1.0) { return :bad_probability(action) }
-    total += probability
+    chance = as_chance(probability)
+    if not (0.0 <= chance <= 1.0) { return :bad_probability(action) }
+    total += chance
   }
 
   // If some of the probability is missing, an absent action may have had a chance after all.
   if (total - 1.0).abs() > tolerance + rounding_slack { return :bad_total(total) }
-  if @chance_of(@action) < 1.0 / largest_number { return :impossible_action(@action) }
+  if @chance_of(@action) == 0.0 { return :impossible_action(@action) }
   none
 }
 

@@ -37,6 +37,11 @@ test fault_with_chances {
   0.0, 1.0       => some(:impossible_action("a"))
   1e-300, 1.0    => some(:impossible_action("a"))
   1.0, 1e-300    => none
+  9.9e-13, 1.0   => some(:impossible_action("a"))
+  -9.9e-13, 1.0  => some(:impossible_action("a"))
+  1e-12, 1.0     => none
+  1.0, -9.9e-13  => none
+  1.0, -1e-12    => some(:bad_probability("b"))
 }
 
 test "the probabilities have to add up to 1" {

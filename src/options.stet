@@ -3,7 +3,7 @@ import ./acceptance { is_sound_setup, setup_has }
 import ./report { Interval }
 import ./rules { RuleTable }
 
-// Rewards and weights are multiplied and squared. Up to this size, that can't overflow an F64.
+// Rewards are multiplied by weights and squared. Up to this size, that can't overflow an F64.
 pub const largest_number = 1e100
 
 // How the old rules drew their actions: afresh for each case, or once for each customer.

@@ -140,10 +140,10 @@ fn variance_within(row: Sample, own: fn(Observation) -> F64) -> F64 {
 // customer's luck. Then its standard deviation adds to that of their other cases.
 fn Luck.add(edit self, customer: CustomerNumber?, own: F64) -> F64 {
   at = customer else return own
-  if not (0.0 < own < F64.infinity()) { return own }
+  if own <= 0.0 { return own }
   @variances.grow_to(at + 1, 0.0)
 
-  // The ratio's root is exact for equal cases, and their product could overflow.
+  // The ratio's root is exact for equal cases.
   added = own * (1.0 + 2.0 * (@variances[at] / own).sqrt())
   @variances[at] += added
   added

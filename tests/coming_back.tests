@@ -105,9 +105,9 @@ test "a few customers never look certain" (seed: Int) {
 }
 
 test "a customer's most extreme cases still give finite figures" {
-  log = List.filled(3, logged("0", each(1e-100, 1.0), "coupon", each(1e100, -1e100, 5e-324)))
+  log = List.filled(3, logged("0", each(1e-12, 1.0), "coupon", each(1e100, -1e100, 5e-324)))
     + List.filled(3, logged(each("0", "1"), 0.5, "coupon", each(1e100, 0.0)))
-    + List.filled(2, logged("0", 5e-324, "nothing", 1e-300))
+    + List.filled(2, logged("0", each(5e-324, 1e-12), "nothing", 1e-300))
   customers = each(1, 2, 3)
   options = Options {
     weight_cap: each(1.0, 1e300),

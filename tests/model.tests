@@ -523,9 +523,9 @@ test "neither order nor an unsupported case's reward moves an estimate" (
 }
 
 test "the most extreme cases that are accepted still give finite figures" {
-  log = List.filled(3, logged("gold", each(1e-100, 1.0), "coupon", each(1e100, -1e100, 5e-324)))
+  log = List.filled(3, logged("gold", each(1e-12, 1.0), "coupon", each(1e100, -1e100, 5e-324)))
     + List.filled(3, logged(each("gold", "blue"), 0.5, "coupon", each(1e100, -1e100, 0.0)))
-    + [logged("gold", 5e-324, "nothing", 1e-300)]
+    + [logged("gold", each(5e-324, 1e-12), "nothing", 1e-300)]
   range = evaluate(offers(), log).reward_range
   options = Options { weight_cap: each(1.0, 1e300), reward_range: range }
   estimate = estimate_in(evaluate(offers(), log, options).finding)
