@@ -1,5 +1,5 @@
 // Checks that the length of a `:one_of` list makes little difference to the time for each case.
-import rule_replay { Case, Interval, Options, Replay, Report, Row, RuleTable, Value }
+import rule_replay { Case, Interval, Options, Replay, Report, Row, RuleTable, Value, evaluate }
 
 const zero_to_ten = Options { reward_range: Interval { low: 0.0, high: 10.0 } }
 
@@ -13,9 +13,22 @@ fn listing(accounts: Size) -> RuleTable {
   }
 }
 
+// Every case passes the first condition of each row, and so meets a list behind it.
+fn listing_twice(accounts: Size) -> RuleTable {
+  (ids, others) = (List.filled_by(accounts, id_of), List.filled_by(accounts, at => id_of(-1 - at)))
+  RuleTable {
+    rows: [others, ids.reversed()].map(values => Row {
+      name: values[0],
+      when: [:equals("shop", "main"), :one_of("id", values)],
+      action: "offer",
+    }),
+    default_action: "offer",
+  }
+}
+
 fn visit(account: Int) -> Case {
   Case {
-    facts: Map.of_pairs([("id", Value.text(id_of(account)))]),
+    facts: Map.of_pairs([("id", Value.text(id_of(account))), ("shop", Value.text("main"))]),
     action: if account % 2 == 0 { "offer" } else { "nothing" },
     reward: if account % 4 == 0 { 10.0 } else { 0.0 },
     probabilities: Map.of_pairs([("offer", 0.5), ("nothing", 0.5)]),
@@ -25,6 +38,12 @@ fn visit(account: Int) -> Case {
 fn a_million_cases(rules: RuleTable) -> Report {
   var replay = Replay.new(rules, zero_to_ten)
   for account in 0..1_000_000 { replay.add(visit(account)) }
+  replay.report()
+}
+
+fn a_case_at_a_time(rules: RuleTable, log: [Case]) -> Report {
+  var replay = Replay.new(rules, zero_to_ten)
+  for case in log { replay.add(case) }
   replay.report()
 }
 
@@ -61,4 +80,17 @@ fn main() {
   }
 
   expect_as_fast("A million cases", listing(1), listing(20_000), a_million_cases)
+
+  // Nor should it matter where a list is, whether it has the cases, or how the log is given.
+  for (kind, first_account) in [("Listed", 0), ("Unlisted", 20_000)] {
+    log = List.filled_by(300_000, at => visit(first_account + at % 20_000))
+    for (short, long) in [
+      (listing(1), listing(20_000)),
+      (listing_twice(1), listing_twice(20_000)),
+    ] {
+      what = "{kind} cases and {long.rows.size.with_noun("list")}"
+      expect_as_fast(what, short, long, rules => a_case_at_a_time(rules, log))
+      expect_as_fast("{what}, given whole", short, long, rules => evaluate(rules, log, zero_to_ten))
+    }
+  }
 }
