@@ -16,6 +16,7 @@ import ./promises {
 }
 import ./report { Interval, Report, RowReport }
 import ./roster { CustomerNumber, Roster, is_noted, leads_to, note_customer, number_in_whole }
+import ./row_finder { RowFinder }
 import ./rules { RuleTable }
 import ./uncertainty { Yardstick }
 
@@ -24,12 +25,14 @@ pub type Replay {
   pub readonly rules: RuleTable,
   pub readonly options: Options,
   pub readonly log: ProofOnly<List<Case>>,  // The cases that were offered. Only claims have it.
+  finder: RowFinder,
   groups: List<Group>,
   pub readonly size: Size,  // How many were accepted.
   refused: List<Size>,      // The positions of the others.
   rewards_seen: Interval?,
   customers: Roster<Text>,
 } where groups.size == rules.rows.size + 1
+  claim @finder.is_for(@rules)
   claim @size + @refused.size == @log.size
     and @size == @groups.sum(group => group.observations.size + group.unsupported.size)
   claim @refused == positions_of(@log, case => not is_usable(case, @rules, @options))
@@ -157,11 +160,13 @@ pub fn Replay.new(take rules: RuleTable, options: Options = Options {}) -> Repla
   }
 
   check_setup(rules, options)
+  finder = RowFinder.of(rules)
   groups = List.filled(rules.rows.size + 1, Group {})
   Replay {
     rules,
     options,
     log: proof_only([]),
+    finder,
     groups,
     size: 0,
     refused: [],
@@ -190,7 +195,7 @@ pub fn Replay.add(edit self, case: Case) fails InvalidCase {
     fail InvalidCase { position, fault }
   }
 
-  row = @rules.row_for(case.facts)
+  row = @finder.row_for(case.facts)
   proposed = @rules.action_at(row)
   chance = case.chance_of(proposed)
   customer = note_customer(case.customer, edit @customers, edit @groups[row].customers)
@@ -227,6 +232,11 @@ pub fn Replay.add(edit self, case: Case) fails InvalidCase {
   prove every at, group in @groups { tells_customers_apart(group, @customers.named, @log) } by {
     still_apart((old @groups)[at], group, (old @customers).named, @customers.named, old @log, case)
   }
+
+  prove identical(
+    accepted_rewards(@log, @rules, @options),
+    accepted_rewards(old @log, @rules, @options) + [case.reward],
+  )
 
   so_far = @rewards_seen else Interval { low: case.reward, high: case.reward }
   @rewards_seen = so_far.including(case.reward)

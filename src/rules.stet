@@ -22,7 +22,8 @@ pub data Row { name: Text, when: List<Condition>, action: Text }
 // A case belongs to the first row that matches it, or else to the default.
 pub data RuleTable { rows: List<Row>, default_action: Text }
 
-// Returns the position of the row that a case belongs to. The default's is `rows.size`.
+// Returns the position of the row that a case belongs to. The default's is `rows.size`. This reads
+// through each list of values, so a replay uses a `RowFinder`.
 pub fn RuleTable.row_for(self, facts: Facts) -> Size {
   claim result <= @rows.size
   claim if result < @rows.size {
@@ -43,7 +44,7 @@ pub fn RuleTable.action_at(self, row: Size) -> Str {
   if row < @rows.size { @rows[row].action } else { @default_action }
 }
 
-fn Condition.holds(self, facts: Facts) -> Bool {
+internal fn Condition.holds(self, facts: Facts) -> Bool {
   claim result == meets(facts, self)
 
   value = facts.get(@fact()) else return false
