@@ -1,5 +1,7 @@
-import rule_replay { Case, Options, Replay, Report, Row, RuleTable, evaluate }
-import ./helpers { drawn_once, logged, named, offers, shoppers, zero_to_one }
+import rule_replay { Case, Interval, Options, Replay, Report, Row, RuleTable, evaluate }
+import ./helpers {
+  buyers, coupons_for_all, drawn_once, logged, named, offers, shoppers, zero_to_one, zero_to_ten,
+}
 
 fn printed(log: [Case], options: Options = Options {}) -> Text {
   "{evaluate(offers(), log, options)}"
@@ -66,6 +68,31 @@ test "a small gain that's sure isn't printed as none" {
 test "an estimate of 0 doesn't round the other figures away" {
   log = shoppers("gold", 2, 0.5, "coupon", 0) + shoppers("gold", 3, 0.5, "nothing", 2)
   expect printed(log).contains("0.400000  0.000000       unknown  -0.400000")
+}
+
+// Returns what follows the counts on a lone default's line, or on the overall one.
+fn figures_for(log: [Case], options: Options) -> Text {
+  text = "{evaluate(coupons_for_all(0), log, options)}"
+  text.lines()[each(1, 2)].words().list().last_items(9).join(" ")
+}
+
+test "rewards that are equal but for rounding aren't printed as whole numbers" {
+  var log = shoppers("any", 500, 0.5, "coupon", 0) + shoppers("any", 500, 0.5, "nothing", 0)
+  for edit case in log { case.reward = 0.35 }
+  log[999].reward = 10.35 - 10.0
+  expect figures_for(log, Options {}) == "0.35 0.35 0.35 to 0.35 0.00 0.00 to 0.00"
+}
+
+test "a wide range of rewards doesn't round the logged and estimated ones away" {
+  log = shoppers("any", 500, 0.5, "coupon", 200) + shoppers("any", 500, 0.5, "nothing", 100)
+  options = Options { reward_range: Interval { low: 0.0, high: 5000.0 } }
+  figures = figures_for(log, options)
+  expect figures.starts_with("0.30 0.40 ") and figures.words().get(5) == "0.10"
+}
+
+test "a loss that rounds to 0 has no minus sign" {
+  log = buyers("any", 5000, 0.5, "coupon", 2000) + buyers("any", 5000, 0.5, "nothing", 2001)
+  expect figures_for(log, zero_to_ten).ends_with(" 0.00 -0.10 to 0.10")
 }
 
 test "a row's name can't add a line to the report" {
