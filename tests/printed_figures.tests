@@ -1,5 +1,6 @@
 // Reads the figures back from a printed report, and compares them with the report's own.
-import rule_replay { Case, Estimate, Figure, Options, evaluate }
+import rule_replay { Case, Estimate, Figure, Interval, Options, Report, evaluate }
+import ./drawn_logs { estimates_in }
 import ./helpers { coupons_for_all, estimate_in, projection_in, shoppers, width_of }
 
 type Digit = Int where 0 <= it <= 3
@@ -100,5 +101,40 @@ test "projected figures are as readable, and leave the rest of the report as it 
     printed = added.words().filter_map(word => word.to_float())
     expect printed.size == wanted.size and added.ends_with("unknown") == (wanted.size == 1)
     for at, figure in printed { expect (figure - wanted[at]).abs() <= detail / 20.0 * 1.001 }
+  }
+}
+
+// The rewards may be tiny, negative or nearly equal, and the range may be far wider than they are.
+fn scaled_report(crowds: [Crowd]) -> Report {
+  var log = crowds.flat_map(crowd => crowd.cases())
+  (base, scale) = each((0.0, -1e-7), (0.0, -0.003), (0.0, 1.0), (0.35, 1e-16), (-2.5, 1e-3))
+  for edit case in log { case.reward = base + scale * case.reward }
+  evaluate(coupons_for_all(3), log, Options {
+    reward_range: each(none, some(Interval { low: -5000.0, high: 5000.0 })),
+    weight_cap: 3.0,
+    expected_cases: 10,
+  })
+}
+
+test "the largest reward is printed to two digits, or else to at least six places" (
+  crowds: [Crowd; 2],
+) {
+  report = scaled_report(crowds)
+  rewards =
+    estimates_in(report).flat_map(estimate => [estimate.logged_reward, estimate.reward.value])
+  largest = rewards.map(reward => reward.abs()).max() else return
+  text = "{report}"
+  printed = text.lines()[1..=report.rows.size + 1].flat_map(line => figures_in(line).first_items(2))
+  second_digit = 10.0.pow(largest.log10().floor() - 1.0)
+  error = ((printed.map(reward => reward.abs()).max() else 0.0) - largest).abs()
+  expect error <= max(second_digit, 1e-6) / 2.0 * 1.001
+}
+
+test "no figure that's printed as 0 has a minus sign, in a column or in a note" (
+  crowds: [Crowd; 2],
+) {
+  text = "{scaled_report(crowds)}"
+  for word in text.words() {
+    if word.trim_suffix(".").to_float() == 0.0 { expect not word.starts_with("-") }
   }
 }
