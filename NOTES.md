@@ -71,5 +71,8 @@
   deviations of a customer's cases add up, across the rows that count as one too.
 - If a row has a quarter of the cases that were offered and half of those are unsupported, its gain is
   multiplied by an eighth of the expected cases. The whole leaves out the rows with no evidence too.
+- The printed rewards and gains have enough decimal places to show two digits of the narrowest
+  interval. They have more, up to six, if the largest logged or estimated reward needs them to show
+  two digits, ignoring signs. So 9.96 can print as 10. A figure that rounds to 0 has no minus sign.
 - The projected columns' decimal places show two digits of their narrowest interval. A projected gain
   with no interval goes by what its line's other figures do, times its expected cases.

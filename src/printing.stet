@@ -22,7 +22,7 @@ pub fn report_text(report: Report) -> Text {
 
   lines = report.rows + [overall]
   estimates = lines.filter_map(line => estimate_in(line.finding))
-  places = decimal_places(estimates, finest_detail, has_intervals)
+  places = max(decimal_places(estimates, finest_detail, has_intervals), reward_places(estimates))
   interval = "{printf.format_double(report.confidence * 100.0, 'g', 15)}% interval"
   var cells: List<List<Text>> = [
     [
@@ -96,7 +96,7 @@ fn cells_for(line: RowReport, places: Places, has_notes: Bool) -> List<Text> {
   ]
 
   if estimate_in(line.finding) is some(estimate) {
-    cells.push(estimate.logged_reward.to_fixed(places))
+    cells.push(number_text(estimate.logged_reward, places))
     for figure in [estimate.reward, estimate.gain] { cells += figure_cells(figure, places) }
   }
 
@@ -104,12 +104,18 @@ fn cells_for(line: RowReport, places: Places, has_notes: Bool) -> List<Text> {
 }
 
 fn figure_cells(figure: Figure, places: Places) -> List<Text> {
-  [figure.value.to_fixed(places), interval_text(figure, places)]
+  [number_text(figure.value, places), interval_text(figure, places)]
 }
 
 fn interval_text(figure: Figure, places: Places) -> Text {
   interval = figure.interval else return "unknown"
-  "{interval.low.to_fixed(places)} to {interval.high.to_fixed(places)}"
+  "{number_text(interval.low, places)} to {number_text(interval.high, places)}"
+}
+
+// A number that rounds to 0 has no minus sign.
+fn number_text(number: F64, places: Places) -> Text {
+  unsigned = number.abs().to_fixed(places)
+  if number < 0.0 and unsigned.to_float() != 0.0 { "-{unsigned}" } else { unsigned }
 }
 
 fn notes_for(line: RowReport, refused: Size, places: Places) -> List<Text> {
@@ -161,7 +167,7 @@ fn caveats(estimate: Estimate, places: Places) -> List<Text> {
   if estimate.capping is some(capping) {
     notes.push(
       "The cap cut {capping.cases.size.with_noun("case", "cases")}, and {percent(capping.removed_weight)} "
-        + "of the weight. Uncapped, the estimate is {capping.uncapped_reward.to_fixed(places)}."
+        + "of the weight. Uncapped, the estimate is {number_text(capping.uncapped_reward, places)}."
     )
   }
 
@@ -207,11 +213,22 @@ fn decimal_places(
   (digits - 1.0 - finest.log10().floor()).to_int_clamped(0, 100)
 }
 
+// Returns enough places to show two digits of the largest logged or estimated reward, up to six.
+fn reward_places(estimates: [Estimate]) -> Places {
+  largest = estimates.map(larger_reward).filter(reward => reward > 0.0).max() else return 0
+
+  // From 0.995, a number's two digits are those of 1.0.
+  (1.0 - (largest / 0.995).log10().floor()).to_int_clamped(0, 6)
+}
+
+fn larger_reward(estimate: Estimate) -> F64 {
+  max(estimate.reward.value.abs(), estimate.logged_reward.abs())
+}
+
 // It's the narrower interval's width, and the gain's is far narrower if the table changes little.
 // With no intervals, it's the larger reward.
 fn finest_detail(estimate: Estimate) -> F64 {
-  reward = estimate.reward.interval
-    else return max(estimate.reward.value.abs(), estimate.logged_reward.abs())
+  reward = estimate.reward.interval else return larger_reward(estimate)
   gain = estimate.gain.interval else reward
   min(reward.high - reward.low, gain.high - gain.low)
 }

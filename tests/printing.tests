@@ -90,6 +90,26 @@ test "a wide range of rewards doesn't round the logged and estimated ones away" 
   expect figures.starts_with("0.30 0.40 ") and figures.words().get(5) == "0.10"
 }
 
+// The range is so wide that the intervals need no decimal places.
+fn printed_reward(reward: F64) -> Text {
+  options = Options { reward_range: Interval { low: -5000.0, high: 5000.0 } }
+  figures_for([logged("any", 1.0, "coupon", reward)], options).cut(' ').0
+}
+
+test printed_reward {
+  0.0       => "0"
+  12.3      => "12"
+  9.96      => "10"
+  9.94      => "9.9"
+  1.0       => "1.0"
+  0.96      => "0.96"
+  0.3 - 0.2 => "0.10"
+  -0.0123   => "-0.012"
+  0.0000123 => "0.000012"
+  1.23e-6   => "0.000001"
+  -1e-9     => "0.000000"
+}
+
 test "a loss that rounds to 0 has no minus sign" {
   log = buyers("any", 5000, 0.5, "coupon", 2000) + buyers("any", 5000, 0.5, "nothing", 2001)
   expect figures_for(log, zero_to_ten).ends_with(" 0.00 -0.10 to 0.10")
