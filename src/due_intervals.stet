@@ -3,21 +3,21 @@
 import ./groups { Group }
 import ./options { Options }
 import ./pool { Pool }
-import ./promises { estimate_of }
+import ./promises { estimate_of, rounded_half_up, tie_width }
 import ./report { Finding, Interval, Report }
 
 // Whether an estimate can go by the report's range: always if it was given, and else just if the
 // estimate has enough customers, counting 1 over the heaviest one's share.
 pub spec fn bears_out_range(uncapped: Pool, options: Options) -> Bool {
-  customers = (1.0 / uncapped.heaviest().part).round()
+  customers = rounded_half_up(1.0 / uncapped.heaviest().part)
   options.reward_range is not none or 0.5.pow(customers - 1.0) <= 1.0 - options.confidence
 }
 
 // Whether a row's action had a chance but was never taken, and the shrinkage is over a twentieth.
-spec fn has_shrunk(groups: [Group], uncapped: Pool) -> Bool {
+pub spec fn has_shrunk(groups: [Group], uncapped: Pool) -> Bool {
   (any group in groups {
     group.observations.size > 0 and every seen in group.observations { not seen.agrees }
-  }) and uncapped.shrinkage() > 0.05 + 1e-12
+  }) and uncapped.shrinkage() > 0.05 + tie_width()
 }
 
 // An estimate for these rows has intervals just if it can go by a range. But a gain that has shrunk

@@ -200,10 +200,15 @@ pub spec fn estimate_of(finding: Finding) -> Estimate? {
   }
 }
 
+// How far a figure may be from a limit and still be taken to be on it. It's about 1e-9.
+pub spec fn tie_width() -> F64 { 1.0 / 1_073_741_824.0 }
+
+pub spec fn rounded_half_up(count: F64) -> F64 { (count * (1.0 + tie_width())).round() }
+
 pub spec fn warns_if_thin(finding: Finding, min_effective_cases: Int) -> Bool {
   estimate = estimate_of(finding) else return true
   estimate.warnings.any(warning => warning is :few_cases_dominate(_, _))
-    == (estimate.effective_cases.round() < F64(min_effective_cases))
+    == (rounded_half_up(estimate.effective_cases) < F64(min_effective_cases))
 }
 
 // Each row, and the whole, warns that a few cases dominate just if it has too few effective cases.

@@ -12,6 +12,7 @@ import ./groups { Observation }
 import ./options { Options }
 import ./pool { Pool }
 import ./report { Interval }
+import ./rounding { whole_customers }
 import ./sample { Sample }
 import ./totals { Totals }
 
@@ -65,7 +66,7 @@ pub fn can_trust_range(pool: Pool, options: Options) -> Bool {
   claim result == bears_out_range(pool, options)
 
   if options.reward_range is not none { return true }
-  customers = (1.0 / pool.heaviest().part).round()
+  customers = whole_customers(1.0 / pool.heaviest().part)
   0.5.pow(customers - 1.0) <= 1.0 - options.confidence
 }
 

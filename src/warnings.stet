@@ -1,9 +1,11 @@
 // Reasons to distrust an estimate.
 import math
+import ./due_intervals { has_shrunk }
 import ./groups { Group, Observation }
 import ./pool { Pool }
 import ./report { Warning }
 import ./roster { CustomerNumber }
+import ./rounding { is_over, whole_customers }
 import ./sample { Sample }
 
 // Weights are taken to be off if they're this many standard deviations from the number of cases.
@@ -17,9 +19,6 @@ const large_share = 0.25
 
 // A gain that has shrunk by no more than this keeps its interval.
 const harmless_shrinkage = 0.05
-
-// Keeps rounding from taking a fraction that's just at its limit over it.
-const rounding_slack = 1e-12
 
 // The cases that agree stand for all the others, so their weights should add up to about that many.
 data Tally {
@@ -44,9 +43,11 @@ pub fn effective_cases(pool: Pool) -> F64 {
 
 // Returns how far leaving out the rows that were never tried has shrunk the gain, if it matters.
 pub fn harmful_shrinkage(groups: [Group], uncapped: Pool) -> F64? {
+  claim (result is not none) == has_shrunk(groups, uncapped)
+
   if not groups.any(group => group.was_never_tried()) { return none }
   shrinkage = uncapped.shrinkage()
-  if shrinkage > harmless_shrinkage + rounding_slack { shrinkage } else { none }
+  if is_over(shrinkage, harmless_shrinkage) { shrinkage } else { none }
 }
 
 // `pool` has the weights that the estimate used. Only uncapped weights are meant to add up.
@@ -60,18 +61,18 @@ pub fn warnings_for(
   var warnings = List<Warning>()
 
   // It's rounded so that 30 equal weights count as 30 cases, and not as 29.999999.
-  if effective.round() < F64(min_effective_cases) {
+  if whole_customers(effective) < F64(min_effective_cases) {
     lead = pool.heaviest()
     warnings.push(:few_cases_dominate(pool.position_of(lead), lead.part))
   } else {
     lead = pool.largest_reward()
-    if lead.part > 0.5 + rounding_slack {
+    if is_over(lead.part, 0.5) {
       warnings.push(:one_reward_dominates(pool.position_of(lead), lead.part))
     }
   }
 
   mismatch = weight_mismatch(uncapped.rows)
-  if mismatch > harmless_mismatch { warnings.push(:weights_dont_add_up(mismatch)) }
+  if is_over(mismatch, harmless_mismatch) { warnings.push(:weights_dont_add_up(mismatch)) }
   if shrinkage is some(lost) { warnings.push(:gain_understated(lost)) }
   warnings
 }
@@ -167,6 +168,9 @@ fn Tally.add(edit self, other: Tally) {
 
 // Returns how many cases the weights are off by, or 0 if luck would explain it.
 fn Tally.gap(self) -> F64 {
-  difference = max(0.0, max(@least_weight - @cases, @cases - @most_weight))
-  if difference.powi(2) > surprising_deviations.powi(2) * @variance { difference } else { 0.0 }
+  // Rounding can leave a variance of 0 just below it.
+  luck = surprising_deviations * max(0.0, @variance).sqrt()
+  if is_over(@least_weight, @cases + luck) { return @least_weight - @cases }
+  if is_over(@cases, @most_weight + luck) { return @cases - @most_weight }
+  0.0
 }

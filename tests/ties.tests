@@ -158,3 +158,12 @@ test "drawn once, repeating a log adds or removes no interval or warning" (seed:
   expect estimates_in(report_for(times_over(log, each(2..=12)), options)).map(findings_in)
     == estimates_in(report_for(log, options)).map(findings_in)
 }
+
+test "a figure that's a hundred-millionth past a limit isn't taken to be on it" {
+  uneven = buyers("any", 4, 0.6, "coupon", 0) + buyers("any", 1, 0.3 * (1.0 - 1e-8), "coupon", 0)
+  expect overall_for(0, uneven, Options { min_effective_cases: 5 }).warnings
+    is [:few_cases_dominate(4, _), ..]
+
+  short = buyers("any", 342, 0.9 * (1.0 + 1e-8), "coupon", 0) + buyers("any", 58, 0.9, "nothing", 0)
+  expect overall_for(0, short).warnings is [:weights_dont_add_up(_)]
+}

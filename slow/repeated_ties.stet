@@ -1,5 +1,6 @@
 // Rounding grows with the number of cases. This repeats logs that are exactly on a limit, up to
-// five million cases, and checks that none ever gets a warning or loses an interval.
+// five million cases, and checks that none ever gets a warning or loses an interval. It takes
+// about a minute, so run it by hand, with `stet run slow/repeated_ties.stet`.
 import rule_replay { Case, Options, Replay, Row, RuleTable, Value }
 
 // Cases of one row, each from a customer of its own unless a name is given.
