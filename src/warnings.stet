@@ -3,6 +3,7 @@ import math
 import ./due_intervals { has_shrunk }
 import ./groups { Group, Observation }
 import ./pool { Pool }
+import ./promises { rounded_half_up }
 import ./report { Warning }
 import ./roster { CustomerNumber }
 import ./rounding { is_over, whole_customers }
@@ -58,6 +59,9 @@ pub fn warnings_for(
   shrinkage: F64?,
   min_effective_cases: Int,
 ) -> List<Warning> {
+  claim result.any(warning => warning is :few_cases_dominate(_, _))
+    == (rounded_half_up(effective) < F64(min_effective_cases))
+
   var warnings = List<Warning>()
 
   // It's rounded so that 30 equal weights count as 30 cases, and not as 29.999999.
