@@ -55,10 +55,10 @@
   their other cases count only for themselves. Cases that "could easily have been missed together"
   go by each case's own chance if it had its own draw, so many visits make a customer harder to miss.
 - A cap doesn't change the shrinkage, and it's warned of even if the estimate has no intervals anyway.
-- A figure that's within about 1e-9 of a limit is taken to be on it, so that rounding can't break a
-  tie. So a shrinkage of just a twentieth, a customer with just half of the weighted rewards, and
-  weights that are off by just 5% or just three standard deviations aren't warned of. A half rounds
-  up, both for the effective cases and for 1 over the heaviest customer's share.
+- A figure that's within about 1e-9 of the limit for a warning or an interval is taken to be on it, so
+  that rounding can't break a tie. A shrinkage of just a twentieth, a customer with just half of the
+  weighted rewards, and weights that are off by just 5% or just three standard deviations aren't warned
+  of. A half rounds up, both for the effective cases and for 1 over the heaviest customer's share.
 - A cap is compared with 1 over a case's chance, so it cuts the same cases overall as in the rows.
 - Effective cases are worked out from each customer's capped weights, and rounded before they're
   compared with `min_effective_cases`.

@@ -6,8 +6,7 @@ import ./rules { Facts, RuleTable }
 // Lets 0.33 + 0.33 + 0.33 count as 0.01 from 1, though in an F64 it's a little further.
 const rounding_slack = 1e-9
 
-// A probability that's nearer to 0 than this is taken to be left by rounding, as in 1.0 - 0.7 -
-// 0.3.
+// A probability that's nearer to 0 than this is only left over by rounding, and counts as 0.
 const least_chance = 1e-12
 
 pub data Case {
