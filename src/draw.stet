@@ -26,7 +26,7 @@ pub fn Draw.of(seen: Observation, cap: F64?) -> Draw {
 pub fn customers_draws(group: Group, cap: F64?) -> List<Draw> {
   var draws = List.filled(group.customers.named.size, Draw {})
   for seen in group.observations {
-    if seen.customer is some(customer) { draws[customer].add(Draw.of(seen, cap)) }
+    if seen.customer is some(customer) { draws[Int(customer)].add(Draw.of(seen, cap)) }
   }
 
   draws

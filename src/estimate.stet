@@ -7,7 +7,7 @@ import ./promises { capping_in, disclosed, names_cap, owns_up, projects, warns_i
 import ./report { Capping, Estimate, Figure, Finding, Interval, Projection }
 import ./sample { estimated_cases }
 import ./uncertainty { Yardstick, can_trust_range }
-import ./warnings { dominant_customer, effective_cases, harmful_shrinkage, warnings_for }
+import ./warnings { doubts_about, effective_cases, harmful_shrinkage }
 
 // `refused` counts the cases that are in none of these rows, but that a complete estimate would
 // have to speak for. `names` has those of the whole log's customers, and `offered` counts all of
@@ -71,7 +71,7 @@ fn estimate_for(
   shrinkage = harmful_shrinkage(groups, uncapped)
   gain_interval = if shrinkage is none { intervals?.gain } else { none }
   effective = effective_cases(pool)
-  warnings = warnings_for(pool, uncapped, effective, shrinkage, options.min_effective_cases)
+  doubts = doubts_about(pool, uncapped, effective, shrinkage, options.min_effective_cases)
   cases = estimated_cases(groups)
   gain = figure(pool.reward - pool.logged_reward, gain_interval)
 
@@ -81,9 +81,9 @@ fn estimate_for(
     logged_reward: pool.logged_reward,
     gain,
     effective_cases: effective,
-    warnings,
+    warnings: doubts.warnings,
     capping: capping_of(groups, options.weight_cap, uncapped),
-    dominant_customer: dominant_customer(pool, warnings).map(number => copy names.key_at(number)),
+    dominant_customer: doubts.dominant_customer.map(number => copy names.key_at(Int(number))),
     projection: options.expected_cases.map(expected => project(gain, cases, offered, expected)),
   }
 }

@@ -1,6 +1,6 @@
 // What's kept of the cases of one row.
 import ./report { Counts }
-import ./roster { CustomerNumber, Roster }
+import ./roster { CustomerNumber, NumberInRow, Roster }
 
 // A case in which the proposed action had a chance.
 pub data Observation {
@@ -8,7 +8,7 @@ pub data Observation {
   chance: F64,
   agrees: Bool,
   reward: F64,
-  customer: CustomerNumber?,  // Their number in the row's roster, if they have a name.
+  customer: NumberInRow?,  // It's none if they have no name.
 }
 
 // An unsupported case's reward isn't kept, so no estimate can use it.

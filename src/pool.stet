@@ -125,16 +125,6 @@ pub fn Pool.position_of(self, lead: Lead) -> Size {
   in_each_row.min() else panic("a customer has no part of an estimate unless they agreed")
 }
 
-// Returns the whole log's number for the customer whose case is at this position, if they're named.
-pub fn Pool.customer_at(self, position: Size) -> CustomerNumber? {
-  for row in @rows {
-    seen = row.observations.first_where(seen => seen.position == position) else continue
-    return row.customers.key_at(try seen.customer)
-  }
-
-  none
-}
-
 // A gain comes from the cases in which the old rules do something else, and there are fewer of
 // those in a row that's known to have had one agree. This returns by what fraction.
 pub fn Pool.shrinkage(self) -> F64 {

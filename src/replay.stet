@@ -15,7 +15,9 @@ import ./promises {
   spans, states_range, warns_if_thin, warns_where_thin,
 }
 import ./report { Interval, Report, RowReport }
-import ./roster { CustomerNumber, Roster, is_noted, leads_to, note_customer, number_in_whole }
+import ./roster {
+  CustomerNumber, NumberInRow, Roster, is_noted, leads_to, note_customer, number_in_whole,
+}
 import ./row_finder { RowFinder }
 import ./rules { RuleTable }
 import ./uncertainty { Yardstick }
@@ -105,8 +107,12 @@ spec fn holds_customers(
       == customers_in(log, case => belongs(case, rules, options, row))
     and every number: CustomerNumber {
       roster.named.has(number)
-        == (number < names.size
-          and has_customer(log, names.key_at(number), case => belongs(case, rules, options, row)))
+        == (Int(number) < names.size
+          and has_customer(
+            log,
+            names.key_at(Int(number)),
+            case => belongs(case, rules, options, row),
+          ))
     }
 }
 

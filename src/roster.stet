@@ -1,7 +1,10 @@
 // Keeps track of which cases are from the same customer.
 
-// A named customer's place in a roster. A Set has no room for more than this can count.
-pub type CustomerNumber = u32
+// A named customer's place in the whole log's roster. A Set has no room for more than a u32 counts.
+pub type CustomerNumber = distinct u32
+
+// Their place in the roster of one row, so that a list for a row needs no room for other customers.
+pub type NumberInRow = distinct u32
 
 // The customers of some cases. The whole log knows them by name. A row knows them by their numbers
 // in the whole log's roster, so that each name is only kept once.
@@ -15,7 +18,7 @@ pub fn note_customer(
   name: Text,
   edit whole: Roster<Text>,
   edit row: Roster<CustomerNumber>,
-) -> CustomerNumber? {
+) -> NumberInRow? {
   claim leads_to(result, row.named, whole.named, name)
   claim is_noted(old whole, whole, if name == "" { none } else { some(name) })
   claim is_noted(old row, row, number_in_whole(result, row))
@@ -26,10 +29,10 @@ pub fn note_customer(
     return none
   }
 
-  row.add(whole.add(name))
+  NumberInRow(row.add(CustomerNumber(whole.add(name))))
 }
 
-fn Roster.add<K: Key + Copy + Owned>(edit self, customer: read K) -> CustomerNumber {
+fn Roster.add<K: Key + Copy + Owned>(edit self, customer: read K) -> u32 {
   if @named.position(customer) is some(number) { return u32(number) }
   @named.add(customer)
   u32(@named.size - 1)
@@ -37,16 +40,17 @@ fn Roster.add<K: Key + Copy + Owned>(edit self, customer: read K) -> CustomerNum
 
 // Whether a customer's number in a row leads to this name, or is none and the name is empty.
 pub spec fn leads_to(
-  customer: CustomerNumber?,
+  customer: NumberInRow?,
   numbers: Set<CustomerNumber>,
   names: Set<Text>,
   name: Text,
 ) -> Bool {
-  in_row = customer else return name == ""
+  number = customer else return name == ""
+  in_row = Int(number)
   name != ""
     and in_row < numbers.size
-    and numbers.key_at(in_row) < names.size
-    and names.key_at(numbers.key_at(in_row)) == name
+    and Int(numbers.key_at(in_row)) < names.size
+    and names.key_at(Int(numbers.key_at(in_row))) == name
 }
 
 // Whether a roster has had one more case, from this customer or from one with no name.
@@ -60,8 +64,8 @@ pub spec fn is_noted<K: Key + Copy>(before: Roster<K>, after: Roster<K>, custome
 }
 
 pub spec fn number_in_whole(
-  customer: CustomerNumber?,
+  customer: NumberInRow?,
   row: Roster<CustomerNumber>,
 ) -> CustomerNumber? {
-  row.named.keys().get(try customer)
+  row.named.keys().get(Int(try customer))
 }

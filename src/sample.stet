@@ -72,11 +72,9 @@ fn Sample.of(group: Group, cap: F64?, drawn: Drawn, all_cases: Size) -> Sample {
 
 pub fn Sample.size(self) -> F64 { F64(@observations.size) }
 
-// Returns a number that a case's customer has throughout the estimate, if they're named. A row
-// that's alone keeps its own numbers, so its work doesn't grow with the other rows' customers.
+// Returns a case's customer, if they're named.
 pub fn Sample.customer_of(self, seen: Observation) -> CustomerNumber? {
-  in_row = try seen.customer
-  if @is_alone { in_row } else { @customers.key_at(in_row) }
+  @customers.key_at(Int(try seen.customer))
 }
 
 // Whether a case's action was drawn together with those of its customer's other cases.
@@ -86,7 +84,7 @@ pub fn Sample.shares_luck(self, seen: Observation) -> Bool {
 
 pub fn Sample.draw_of(self, seen: Observation) -> Draw {
   if seen.customer is some(customer) and @shares_luck(seen) {
-    @draws[customer]
+    @draws[Int(customer)]
   } else {
     Draw.of(seen, @cap)
   }

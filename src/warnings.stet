@@ -8,6 +8,7 @@ import ./report { Warning }
 import ./roster { CustomerNumber }
 import ./rounding { is_over, whole_customers }
 import ./sample { Sample }
+import ./totals { Totals }
 
 // Weights are taken to be off if they're this many standard deviations from the number of cases.
 const surprising_deviations = 3.0
@@ -29,8 +30,8 @@ data Tally {
   variance: F64 = 0.0,
 }
 
-// The variance so far of each customer's weights, if their actions were drawn once.
-data Luck { variances: List<F64> = [] }
+// An estimate's warnings, and the named customer that one of them is about.
+pub data Doubts { warnings: List<Warning>, dominant_customer: CustomerNumber? }
 
 // Returns how many equally weighted customers would give as steady an estimate (Kish's formula).
 pub fn effective_cases(pool: Pool) -> F64 {
@@ -52,54 +53,42 @@ pub fn harmful_shrinkage(groups: [Group], uncapped: Pool) -> F64? {
 }
 
 // `pool` has the weights that the estimate used. Only uncapped weights are meant to add up.
-pub fn warnings_for(
+pub fn doubts_about(
   pool: Pool,
   uncapped: Pool,
   effective: F64,
   shrinkage: F64?,
   min_effective_cases: Int,
-) -> List<Warning> {
-  claim result.any(warning => warning is :few_cases_dominate(_, _))
+) -> Doubts {
+  claim result.warnings.any(warning => warning is :few_cases_dominate(_, _))
     == (rounded_half_up(effective) < F64(min_effective_cases))
 
-  var warnings = List<Warning>()
+  var warnings = List<Warning>(), dominant_customer: CustomerNumber? = none
 
   // It's rounded so that 30 equal weights count as 30 cases, and not as 29.999999.
   if whole_customers(effective) < F64(min_effective_cases) {
     lead = pool.heaviest()
     warnings.push(:few_cases_dominate(pool.position_of(lead), lead.part))
+    dominant_customer = lead.customer
   } else {
     lead = pool.largest_reward()
     if is_over(lead.part, 0.5) {
       warnings.push(:one_reward_dominates(pool.position_of(lead), lead.part))
+      dominant_customer = lead.customer
     }
   }
 
   mismatch = weight_mismatch(uncapped.rows)
   if is_over(mismatch, harmless_mismatch) { warnings.push(:weights_dont_add_up(mismatch)) }
   if shrinkage is some(lost) { warnings.push(:gain_understated(lost)) }
-  warnings
-}
-
-// Returns the whole log's number for the customer that one of these warnings is about.
-pub fn dominant_customer(pool: Pool, warnings: [Warning]) -> CustomerNumber? {
-  for warning in warnings {
-    match warning {
-      :few_cases_dominate(position, _) | :one_reward_dominates(position, _) => {
-        return pool.customer_at(position)
-      }
-      :weights_dont_add_up(_) | :gain_understated(_) => {}
-    }
-  }
-
-  none
+  Doubts { warnings, dominant_customer }
 }
 
 // Returns how far the weights are from the number of cases, as a fraction of it. A small row often
 // has none of its unlikely cases, or one too many, so small rows are judged together. But one that
 // its own chances can't explain is kept apart, where another's opposite fault can't cancel it.
 fn weight_mismatch(rows: [Sample]) -> F64 {
-  var gaps = 0.0, together = Tally {}, luck_together = Luck {}
+  var gaps = 0.0, together = Tally {}, luck_together = Totals.across_rows(0.0)
   for row in rows {
     if row.share >= large_share {
       gaps += Tally.of(row, 1.0, 1.0).gap()
@@ -120,8 +109,7 @@ fn weight_mismatch(rows: [Sample]) -> F64 {
 
     // A customer brings the same luck to each of their rows.
     variance = math.sum_of(row.observations, seen => {
-      customer = if row.shares_luck(seen) { row.customer_of(seen) } else { none }
-      luck_together.add(customer, variance_of(scale * seen.weight()))
+      added_variance(edit luck_together, row, seen, variance_of(scale * seen.weight()))
     })
 
     together.add(Tally { ..tally, variance })
@@ -135,22 +123,19 @@ fn variance_of(weight: F64) -> F64 { weight * (weight - 1.0) }
 
 // Returns the variance of a row's total, given each case's own.
 fn variance_within(row: Sample, own: fn(Observation) -> F64) -> F64 {
-  var luck = Luck {}
-  math.sum_of(row.observations, seen => {
-    luck.add(if row.shares_luck(seen) { seen.customer } else { none }, own(seen))
-  })
+  var so_far = Totals.within_row(0.0)
+  math.sum_of(row.observations, seen => added_variance(edit so_far, row, seen, own(seen)))
 }
 
 // Returns what one more case adds to the variance of a total. That's its own, unless it shares a
 // customer's luck. Then its standard deviation adds to that of their other cases.
-fn Luck.add(edit self, customer: CustomerNumber?, own: F64) -> F64 {
-  at = customer else return own
-  if own <= 0.0 { return own }
-  @variances.grow_to(at + 1, 0.0)
+fn added_variance(edit so_far: Totals<F64>, row: Sample, seen: Observation, own: F64) -> F64 {
+  if not row.shares_luck(seen) or own <= 0.0 { return own }
+  edit variance = so_far.entry(row, seen) else panic("only a named customer's cases share luck")
 
   // The ratio's root is exact for equal cases.
-  added = own * (1.0 + 2.0 * (@variances[at] / own).sqrt())
-  @variances[at] += added
+  added = own * (1.0 + 2.0 * (variance / own).sqrt())
+  variance += added
   added
 }
 

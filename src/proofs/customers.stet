@@ -46,7 +46,7 @@ proof fn row_follows(
   new_whole: Roster<Text>,
   roster: Roster<CustomerNumber>,
   new_roster: Roster<CustomerNumber>,
-  customer: CustomerNumber?,
+  customer: NumberInRow?,
   rules: RuleTable,
   options: Options,
   row: Int,
