@@ -17,13 +17,30 @@ import ./options { Drawn }
 import ./report { Interval }
 import ./roster { CustomerNumber }
 import ./sample { Sample, samples_of }
-import ./totals { Totals }
+import ./totals { Measure, Totals }
 
 pub data Pool {
   rows: List<Sample>,
   counted_cases: F64,  // What the adjusted weights add up to. It's about the number of cases.
   reward: F64,
   logged_reward: F64,
+}
+
+// A case's part of the estimate's weight, or of its weighted rewards, ignoring their signs.
+pub type Part = of_weight | of_rewards
+
+pub Part is Measure {
+  Amount = F64
+  zero = 0.0
+
+  fn plus(total: F64, more: F64) -> F64 { total + more }
+
+  inline fn of(self, pool: Pool, row: Sample, seen: Observation) -> F64 {
+    match self {
+      :of_weight => pool.share_of(row, seen)
+      :of_rewards => pool.reward_size(row, seen)
+    }
+  }
 }
 
 // The customer who has the largest part of something. One with no name has only the one case.
@@ -57,12 +74,10 @@ pub fn Pool.share_of(self, row: Sample, seen: Observation) -> F64 {
 }
 
 // Adds up the parts of each customer's cases.
-pub fn Pool.shares(self) -> Totals<F64> {
-  Totals.of(@rows, 0.0, (total, row, seen) => total + @share_of(row, seen))
-}
+pub fn Pool.shares(self) -> Totals<Part> { Totals.of(self, Part.of_weight) }
 
 spec fn Pool.customers_share(self, row: Sample, seen: Observation) -> F64 {
-  @shares().get(row, seen) else @share_of(row, seen)
+  @shares().get(row, seen)
 }
 
 // Finds the customer who has the largest part of the estimate.
@@ -79,15 +94,13 @@ pub fn Pool.heaviest(self) -> Lead {
     }
   }
 
-  shares = @shares()
-  @largest((row, seen) => shares.get(row, seen) else @share_of(row, seen))
+  @largest(@shares())
 }
 
 // Finds the customer whose weighted rewards are furthest from 0, with their part of all those
 // distances.
 pub fn Pool.largest_reward(self) -> Lead {
-  sizes = Totals.of(@rows, 0.0, (total, row, seen) => total + @reward_size(row, seen))
-  lead = @largest((row, seen) => sizes.get(row, seen) else @reward_size(row, seen))
+  lead = @largest(Totals.of(self, Part.of_rewards))
   total = math.sum_of(@rows, row => math.sum_of(row.observations, seen => @reward_size(row, seen)))
   Lead { ..lead, part: if total > 0.0 { lead.part / total } else { 0.0 } }
 }
@@ -96,21 +109,19 @@ fn Pool.reward_size(self, row: Sample, seen: Observation) -> F64 {
   @share_of(row, seen) * seen.reward.abs()
 }
 
-// Finds the first case whose customer has the largest part.
-fn Pool.largest(self, part_of: fn(Sample, Observation) -> F64) -> Lead {
-  var customer: CustomerNumber? = none, some_case: Size = 0, largest = 0.0
+// Finds the customer with the largest total. At a tie, it's the first, row by row.
+inline fn Pool.largest(self, totals: Totals<Part>) -> Lead {
+  var lead = Lead { customer: none, some_case: 0, part: 0.0 }
   for row in @rows {
     for seen in row.observations {
-      part = part_of(row, seen)
-      if part > largest {
-        customer = row.customer_of(seen)
-        some_case = seen.position
-        largest = part
+      part = totals.get(row, seen)
+      if part > lead.part {
+        lead = Lead { customer: row.customer_of(seen), some_case: seen.position, part }
       }
     }
   }
 
-  Lead { customer, some_case, part: largest }
+  lead
 }
 
 // Returns the position of a leading customer's earliest case that agreed.

@@ -1,48 +1,53 @@
-// Adds up an amount over each customer's cases, whichever rows they're in.
+// Adds up an amount over each customer's cases, whichever rows they're in. A case with no name is a
+// customer of its own, so its total is just its own amount, and isn't kept.
+import ./by_customer { ByCustomer }
 import ./groups { Observation }
+import ./pool { Pool }
 import ./sample { Sample }
 
-// Only customers with a name are kept. For any other, the total is just their case's own amount.
-pub type Totals<T: Plain> { zero: T, is_within_row: Bool, by_customer: List<T> = [] }
-
-// Makes totals for the cases of one row, whose size doesn't grow with the other rows' customers.
-pub fn Totals.within_row(zero: T) -> Totals<T> { Totals { zero, is_within_row: true } }
-
-pub fn Totals.across_rows(zero: T) -> Totals<T> { Totals { zero, is_within_row: false } }
-
-// Returns the total of this case's customer to be changed, if they have a name.
-pub inline fn Totals.entry(edit self, row: Sample, seen: Observation) -> edit T? {
-  at = try @index_of(row, seen)
-  @by_customer.grow_to(at + 1, @zero)
-  @by_customer[at]
+// Something that each case has an amount of. It's a trait so that `Totals` can keep it, and ask it
+// about the cases with no name. A stored function would take a call for each one, which is slower.
+pub trait Measure: Plain {
+  type Amount: Plain
+  const zero: Self.Amount
+  plus(total: Self.Amount, more: Self.Amount) -> Self.Amount
+  of(self, pool: Pool, row: Sample, seen: Observation) -> Self.Amount
 }
 
-inline fn Totals.index_of(self, row: Sample, seen: Observation) -> Size? {
-  in_row = try seen.customer
-  if @is_within_row { Int(in_row) } else { Int(try row.customer_of(seen)) }
-}
+pub type Totals<M: Measure> { pool: read Pool, measure: M, named: ByCustomer<M.Amount> }
 
-pub fn Totals.of(rows: [Sample], zero: T, add: fn(T, Sample, Observation) -> T) -> Totals<T> {
-  var totals = if rows.size == 1 { Totals.within_row(zero) } else { Totals.across_rows(zero) }
-  for row in rows {
+pub inline fn Totals.of(pool: Pool, measure: M) -> Totals<M> {
+  var named = if pool.rows.size == 1 {
+    ByCustomer.within_row(M.zero)
+  } else {
+    ByCustomer.across_rows(M.zero)
+  }
+
+  for row in pool.rows {
     if row.customers.is_empty() { continue }
     for seen in row.observations {
-      edit total = totals.entry(row, seen) else continue
-      total = add(total, row, seen)
+      edit total = named.entry(row, seen) else continue
+      total = M.plus(total, measure.of(pool, row, seen))
     }
   }
 
-  totals
+  Totals { pool, measure, named }
 }
 
-// Returns the total of this case's customer, if they have a name.
-pub inline fn Totals.get(self, row: Sample, seen: Observation) -> T? {
-  @by_customer[try @index_of(row, seen)]
+// Returns the total of this case's customer.
+pub inline fn Totals.get(self, row: Sample, seen: Observation) -> M.Amount {
+  @named.get(row, seen) else @measure.of(@pool, row, seen)
 }
 
 // Does the same, and leaves zero for their other cases. So a sum over the cases has each total
 // once.
-pub inline fn Totals.collect(edit self, row: Sample, seen: Observation) -> T? {
-  at = try @index_of(row, seen)
-  replace(edit @by_customer[at], @zero)
+pub inline fn Totals.collect(edit self, row: Sample, seen: Observation) -> M.Amount {
+  edit total = @named.get(row, seen) else return @measure.of(@pool, row, seen)
+  replace(edit total, M.zero)
+}
+
+// Returns a case's own amount, and its customer's total.
+pub inline fn Totals.own_and_total(self, row: Sample, seen: Observation) -> (M.Amount, M.Amount) {
+  own = @measure.of(@pool, row, seen)
+  (own, @named.get(row, seen) else own)
 }

@@ -14,7 +14,7 @@ import ./pool { Pool }
 import ./report { Interval }
 import ./rounding { whole_customers }
 import ./sample { Sample }
-import ./totals { Totals }
+import ./totals { Measure, Totals }
 
 // What all the intervals in a report have in common.
 pub data Yardstick {
@@ -42,6 +42,12 @@ data Trial {
   distance: F64 = 0.0,          // From the extreme reward to the furthest of their guesses.
   share: F64 = 0.0,             // Their part of the estimate.
   share_per_weight: F64 = 0.0,  // Their part if each weighed 1.
+}
+
+// What an extreme reward could do through a case, or through all of a customer's cases.
+data Exposure {
+  reach: Reach,
+  missed: Trial,  // Of the cases that didn't agree.
 }
 
 // How far a case, or all of a customer's cases, pull each figure from where the others put it.
@@ -111,12 +117,10 @@ fn Yardstick.margin(self, error: F64, missed: F64) -> F64 {
 // of the sum of the squares of how far each customer pulls it. The gain's pulls are taken case by
 // case, so luck that the table shares with the old rules cancels.
 fn standard_errors(pool: Pool) -> (F64, F64) {
-  var pulls =
-    Totals.of(pool.rows, Pull {}, (total, row, seen) => total.plus(Pull.of(pool, row, seen)))
-  var reward_error = 0.0, gain_error = 0.0
+  var pulls = Totals.of(pool, Pulls {}), reward_error = 0.0, gain_error = 0.0
   for row in pool.rows {
     for seen in row.observations {
-      pull = pulls.collect(row, seen) else Pull.of(pool, row, seen)
+      pull = pulls.collect(row, seen)
       reward_error = reward_error.hypot(pull.reward)
       gain_error = gain_error.hypot(pull.gain)
     }
@@ -125,49 +129,66 @@ fn standard_errors(pool: Pool) -> (F64, F64) {
   (reward_error, gain_error)
 }
 
-inline fn Pull.of(pool: Pool, row: Sample, seen: Observation) -> Pull {
-  case_share = row.share / row.size()
-  guess = pool.guess_for(row, seen)
-  reward = case_share * (guess - pool.reward) + pool.share_of(row, seen) * (seen.reward - guess)
-  Pull { reward, gain: reward - case_share * (seen.reward - pool.logged_reward) }
-}
+data Pulls {}
 
-fn Pull.plus(self, other: Pull) -> Pull {
-  Pull { reward: @reward + other.reward, gain: @gain + other.gain }
+Pulls is Measure {
+  Amount = Pull
+  zero = Pull {}
+
+  fn plus(total: Pull, more: Pull) -> Pull {
+    Pull { reward: total.reward + more.reward, gain: total.gain + more.gain }
+  }
+
+  inline fn of(self, pool: Pool, row: Sample, seen: Observation) -> Pull {
+    case_share = row.share / row.size()
+    guess = pool.guess_for(row, seen)
+    reward = case_share * (guess - pool.reward) + pool.share_of(row, seen) * (seen.reward - guess)
+    Pull { reward, gain: reward - case_share * (seen.reward - pool.logged_reward) }
+  }
 }
 
 // Returns how far what the log may have missed could move an estimate toward an extreme reward.
 // It's as far as any customer could, or a fluke would leave a narrow interval around its own
 // reward. The rows are taken together, since they may all have missed the same kind of case.
 fn reach_toward(extreme: F64, pool: Pool) -> Reach {
-  reaches = Totals.of(pool.rows, Reach {}, (total, row, seen) => {
-    total.plus(Reach.of(Trial.of(extreme, pool, row, seen), pool, row, seen))
-  })
-
-  // Cases that share their luck are missed together.
-  missed = Totals.of(pool.rows, Trial {}, (total, row, seen) => {
-    if seen.agrees or not row.shares_luck(seen) { return total }
-    total.plus(Trial.of(extreme, pool, row, seen))
-  })
-
+  exposures = Totals.of(pool, Exposures { extreme })
   var most = 0.0, most_logged = 0.0, untried = List<Stake>()
   for row in pool.rows {
     for seen in row.observations {
-      own = Trial.of(extreme, pool, row, seen)
-      customer = reaches.get(row, seen) else Reach.of(own, pool, row, seen)
-      most = max(most, customer.reward)
-      most_logged = max(most_logged, customer.logged_reward)
+      (own, customer) = exposures.own_and_total(row, seen)
+      most = max(most, customer.reach.reward)
+      most_logged = max(most_logged, customer.reach.logged_reward)
       if seen.agrees { continue }
 
-      draw = if row.shares_luck(seen) and missed.get(row, seen) is some(all) { all } else { own }
-      weighted = draw.weighted(seen.chance)
+      // Cases that share their luck are missed together.
+      missed = if row.shares_luck(seen) { customer.missed } else { own.missed }
+      weighted = missed.weighted(seen.chance)
       if weighted > most {
-        untried.push(Stake { weighted, alone: own.alone(pool, row) })
+        untried.push(Stake { weighted, alone: own.missed.alone(pool, row) })
       }
     }
   }
 
   Reach { reward: max(most, missable_stake(untried)), logged_reward: most_logged }
+}
+
+data Exposures { extreme: F64 }
+
+Exposures is Measure {
+  Amount = Exposure
+  zero = Exposure { reach: Reach {}, missed: Trial {} }
+
+  fn plus(total: Exposure, more: Exposure) -> Exposure {
+    Exposure { reach: total.reach.plus(more.reach), missed: total.missed.plus(more.missed) }
+  }
+
+  inline fn of(self, pool: Pool, row: Sample, seen: Observation) -> Exposure {
+    trial = Trial.of(@extreme, pool, row, seen)
+    Exposure {
+      reach: Reach.of(trial, pool, row, seen),
+      missed: if seen.agrees { Trial {} } else { trial },
+    }
+  }
 }
 
 fn Trial.of(extreme: F64, pool: Pool, row: Sample, seen: Observation) -> Trial {

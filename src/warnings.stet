@@ -1,5 +1,6 @@
 // Reasons to distrust an estimate.
 import math
+import ./by_customer { ByCustomer }
 import ./due_intervals { has_shrunk }
 import ./groups { Group, Observation }
 import ./pool { Pool }
@@ -8,7 +9,6 @@ import ./report { Warning }
 import ./roster { CustomerNumber }
 import ./rounding { is_over, whole_customers }
 import ./sample { Sample }
-import ./totals { Totals }
 
 // Weights are taken to be off if they're this many standard deviations from the number of cases.
 const surprising_deviations = 3.0
@@ -36,11 +36,8 @@ pub data Doubts { warnings: List<Warning>, dominant_customer: CustomerNumber? }
 // Returns how many equally weighted customers would give as steady an estimate (Kish's formula).
 pub fn effective_cases(pool: Pool) -> F64 {
   var shares = pool.shares()
-  squares = pool.rows.sum(row => math.sum_of(row.observations, seen => {
-    (shares.collect(row, seen) else pool.share_of(row, seen)).powi(2)
-  }))
-
-  1.0 / squares
+  1.0
+    / pool.rows.sum(row => math.sum_of(row.observations, seen => shares.collect(row, seen).powi(2)))
 }
 
 // Returns how far leaving out the rows that were never tried has shrunk the gain, if it matters.
@@ -88,7 +85,7 @@ pub fn doubts_about(
 // has none of its unlikely cases, or one too many, so small rows are judged together. But one that
 // its own chances can't explain is kept apart, where another's opposite fault can't cancel it.
 fn weight_mismatch(rows: [Sample]) -> F64 {
-  var gaps = 0.0, together = Tally {}, luck_together = Totals.across_rows(0.0)
+  var gaps = 0.0, together = Tally {}, luck_together = ByCustomer.across_rows(0.0)
   for row in rows {
     if row.share >= large_share {
       gaps += Tally.of(row, 1.0, 1.0).gap()
@@ -123,13 +120,13 @@ fn variance_of(weight: F64) -> F64 { weight * (weight - 1.0) }
 
 // Returns the variance of a row's total, given each case's own.
 fn variance_within(row: Sample, own: fn(Observation) -> F64) -> F64 {
-  var so_far = Totals.within_row(0.0)
+  var so_far = ByCustomer.within_row(0.0)
   math.sum_of(row.observations, seen => added_variance(edit so_far, row, seen, own(seen)))
 }
 
 // Returns what one more case adds to the variance of a total. That's its own, unless it shares a
 // customer's luck. Then its standard deviation adds to that of their other cases.
-fn added_variance(edit so_far: Totals<F64>, row: Sample, seen: Observation, own: F64) -> F64 {
+fn added_variance(edit so_far: ByCustomer<F64>, row: Sample, seen: Observation, own: F64) -> F64 {
   if not row.shares_luck(seen) or own <= 0.0 { return own }
   edit variance = so_far.entry(row, seen) else panic("only a named customer's cases share luck")
 
