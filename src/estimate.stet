@@ -7,7 +7,7 @@ import ./promises { capping_in, disclosed, names_cap, owns_up, projects, warns_i
 import ./report { Capping, Estimate, Figure, Finding, Interval, Projection }
 import ./sample { estimated_cases }
 import ./uncertainty { Yardstick, can_trust_range }
-import ./warnings { doubts_about, effective_cases, harmful_shrinkage }
+import ./warnings { doubts_about, harmful_shrinkage }
 
 // `refused` counts the cases that are in none of these rows, but that a complete estimate would
 // have to speak for. `names` has those of the whole log's customers, and `offered` counts all of
@@ -70,7 +70,7 @@ fn estimate_for(
   // A gain's interval would shrink with it, and be narrowest when none of the gain is left.
   shrinkage = harmful_shrinkage(groups, uncapped)
   gain_interval = if shrinkage is none { intervals?.gain } else { none }
-  effective = effective_cases(pool)
+  effective = pool.effective_cases()
   doubts = doubts_about(pool, uncapped, effective, shrinkage, options.min_effective_cases)
   cases = estimated_cases(groups)
   gain = figure(pool.reward - pool.logged_reward, gain_interval)

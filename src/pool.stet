@@ -27,9 +27,9 @@ pub data Pool {
 }
 
 // A case's part of the estimate's weight, or of its weighted rewards, ignoring their signs.
-pub type Part = of_weight | of_rewards
+type Part = of_weight | of_rewards
 
-pub Part is Measure {
+Part is Measure {
   Amount = F64
   zero = 0.0
 
@@ -74,7 +74,17 @@ pub fn Pool.share_of(self, row: Sample, seen: Observation) -> F64 {
 }
 
 // Adds up the parts of each customer's cases.
-pub fn Pool.shares(self) -> Totals<Part> { Totals.of(self, Part.of_weight) }
+fn Pool.shares(self) -> Totals<Part> { Totals.of(self, Part.of_weight) }
+
+// Returns how many equally weighted customers would give as steady an estimate (Kish's formula).
+pub fn Pool.effective_cases(self) -> F64 {
+  var shares = @shares()
+  squares = @rows.sum(row => {
+    math.sum_of(row.observations, seen => shares.collect(row, seen).powi(2))
+  })
+
+  1.0 / squares
+}
 
 spec fn Pool.customers_share(self, row: Sample, seen: Observation) -> F64 {
   @shares().get(row, seen)
