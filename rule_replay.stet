@@ -5,6 +5,7 @@ pub module
 
 import ./src/acceptance { is_sound_setup, is_usable, setup_has }
 import ./src/cases
+import ./src/due_intervals { has_every_due_interval }
 import ./src/options
 import ./src/promises
 import ./src/replay
@@ -58,7 +59,7 @@ pub fn evaluate(proposal: RuleTable, log: [Case], chosen: Options = Options {}) 
     promises.warns_where_thin(result, chosen.min_effective_cases)
   }
 
-  claim if succeeds { replay.has_every_due_interval(result, proposal, chosen, log) }
+  claim if succeeds { has_every_due_interval(result, proposal, chosen, log) }
   claim if succeeds { promises.discloses_cap(result, proposal, chosen, log) }
   claim if succeeds {
     promises.projects_every_gain(result, chosen.expected_cases, log)

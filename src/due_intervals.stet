@@ -1,10 +1,13 @@
 // The terms in which the claims say which figures have intervals. They're never compiled. A
 // report needn't show an estimate's heaviest share or its shrinkage, so they ask `Pool` for those.
+import ./bookkeeping { copies_row, tells_customers_apart }
+import ./cases { Case }
 import ./groups { Group }
 import ./options { Options }
 import ./pool { Pool }
 import ./promises { estimate_of, rounded_half_up, tie_width }
 import ./report { Finding, Interval, Report }
+import ./rules { RuleTable }
 
 // Whether an estimate can go by the report's range: always if it was given, and else just if the
 // estimate has enough customers, counting 1 over the heaviest one's share.
@@ -46,4 +49,34 @@ pub spec fn gives_due_intervals(report: Report, groups: [Group], options: Option
       has_due_intervals(line.finding, groups[row..row + 1], report.reward_range, options)
     })
     and has_due_intervals(report.finding, groups, report.reward_range, options)
+}
+
+// Each figure has an interval just if it's due one, going by the log's supported cases and their
+// customers, row by row.
+pub spec fn has_every_due_interval(
+  report: Report,
+  rules: RuleTable,
+  options: Options,
+  log: [Case],
+) -> Bool {
+  opaque
+  any groups: List<Group> {
+    any names: Set<Text> {
+      copies_log(groups, names, rules, options, log)
+        and gives_due_intervals(report, groups, options)
+    }
+  }
+}
+
+pub spec fn copies_log(
+  groups: [Group],
+  names: Set<Text>,
+  rules: RuleTable,
+  options: Options,
+  log: [Case],
+) -> Bool {
+  every row, group in groups {
+    copies_row(group.observations, rules, options, row, log)
+      and tells_customers_apart(group, names, log)
+  }
 }

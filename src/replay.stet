@@ -2,8 +2,11 @@
 part proofs/customers, proofs/replay
 
 import ./acceptance { is_sound_setup, is_usable, setup_has }
+import ./bookkeeping { copies_row, holds_customers, holds_names, holds_row, tells_customers_apart }
 import ./cases { Case, InvalidCase }
-import ./due_intervals { gives_due_intervals, has_due_intervals }
+import ./due_intervals {
+  copies_log, gives_due_intervals, has_due_intervals, has_every_due_interval,
+}
 import ./estimate { finding_for }
 import ./groups { Group, Observation, counts_of }
 import ./options { InvalidSetup, Options, check_setup }
@@ -54,106 +57,6 @@ pub type Replay {
   } else {
     accepted_rewards(@log, @rules, @options).size == 0
   }
-
-spec fn holds_row(group: Group, rules: RuleTable, options: Options, row: Int, log: [Case]) -> Bool {
-  group.observations.size + group.unsupported.size
-      == log.count(case => belongs(case, rules, options, row))
-    and group.agreed() == log.count(case => is_agreed(case, rules, options, row))
-    and lists_unsupported(group.unsupported, rules, options, row, log)
-}
-
-// Whether these are a row's supported cases, each once and in order, just as the log has them.
-spec fn copies_row(
-  observations: [Observation],
-  rules: RuleTable,
-  options: Options,
-  row: Int,
-  log: [Case],
-) -> Bool {
-  observations.map(seen => seen.position)
-      == positions_of(log, case => is_supported(case, rules, options, row))
-    and every seen in observations {
-      seen.position < log.size and copies(seen, log[seen.position], proposed_action(rules, row))
-    }
-}
-
-spec fn copies(seen: Observation, case: Case, proposed: Text) -> Bool {
-  case.probabilities.get(proposed) is some(chance)
-    and identical(seen.chance, chance)
-    and identical(seen.reward, case.reward)
-    and seen.agrees == (case.action == proposed)
-}
-
-// Whether a roster has just the customers of the accepted cases.
-spec fn holds_names(roster: Roster<Text>, rules: RuleTable, options: Options, log: [Case]) -> Bool {
-  opaque
-  roster.named.size + roster.unnamed == customers_in(log, case => is_usable(case, rules, options))
-    and every name: Text {
-      roster.named.has(name) == has_customer(log, name, case => is_usable(case, rules, options))
-    }
-}
-
-// Whether a roster has just the customers of a row's cases, by their places in `names`.
-spec fn holds_customers(
-  roster: Roster<CustomerNumber>,
-  names: Set<Text>,
-  rules: RuleTable,
-  options: Options,
-  row: Int,
-  log: [Case],
-) -> Bool {
-  opaque
-  roster.named.size + roster.unnamed
-      == customers_in(log, case => belongs(case, rules, options, row))
-    and every number: CustomerNumber {
-      roster.named.has(number)
-        == (Int(number) < names.size
-          and has_customer(
-            log,
-            names.key_at(Int(number)),
-            case => belongs(case, rules, options, row),
-          ))
-    }
-}
-
-// Whether each case that a row keeps leads to its own customer's name, or to none if it has none.
-spec fn tells_customers_apart(group: Group, names: Set<Text>, log: [Case]) -> Bool {
-  opaque
-  every seen in group.observations {
-    seen.position < log.size
-      and leads_to(seen.customer, group.customers.named, names, log[seen.position].customer)
-  }
-}
-
-// Each figure has an interval just if it's due one, going by the log's supported cases and their
-// customers, row by row.
-pub spec fn has_every_due_interval(
-  report: Report,
-  rules: RuleTable,
-  options: Options,
-  log: [Case],
-) -> Bool {
-  opaque
-  any groups: List<Group> {
-    any names: Set<Text> {
-      copies_log(groups, names, rules, options, log)
-        and gives_due_intervals(report, groups, options)
-    }
-  }
-}
-
-spec fn copies_log(
-  groups: [Group],
-  names: Set<Text>,
-  rules: RuleTable,
-  options: Options,
-  log: [Case],
-) -> Bool {
-  every row, group in groups {
-    copies_row(group.observations, rules, options, row, log)
-      and tells_customers_apart(group, names, log)
-  }
-}
 
 pub fn Replay.new(take rules: RuleTable, options: Options = Options {}) -> Replay
     fails InvalidSetup {
