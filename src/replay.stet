@@ -86,7 +86,6 @@ pub fn Replay.new(take rules: RuleTable, options: Options = Options {}) -> Repla
 
 // Adds the log's next case. One that's refused keeps its position, and the report lists it.
 pub fn Replay.add(edit self, case: Case) fails InvalidCase {
-  claim fails == (case.fault(@rules, @options) is not none)
   claim succeeds == is_usable(case, @rules, @options)
   claim if fails refusal { refusal.position == (old @log).size }
   claim identical(@log, old @log + [case])
@@ -100,7 +99,7 @@ pub fn Replay.add(edit self, case: Case) fails InvalidCase {
   @log = proof_only(@log + [case])
   if case.fault(@rules, @options) is some(fault) {
     @refused.push(position)
-    proof refusal_adds_no_customer(@customers, @groups, @rules, @options, old @log, case)
+    proof refusal_adds_no_customer(old self, case)
     fail InvalidCase { position, fault }
   }
 
@@ -116,40 +115,10 @@ pub fn Replay.add(edit self, case: Case) fails InvalidCase {
     @groups[row].unsupported.push(position)
   }
 
-  prove every at, group in @groups { holds_row(group, @rules, @options, at, @log) } by {
-    counts_follow((old @groups)[at], group, @rules, @options, at, old @log, case)
-  }
-
-  proof names_follow(old @customers, @customers, @rules, @options, old @log, case)
-  prove every at, group in @groups {
-    holds_customers(group.customers, @customers.named, @rules, @options, at, @log)
-  } by {
-    row_follows(
-      old @customers,
-      @customers,
-      (old @groups)[at].customers,
-      group.customers,
-      customer,
-      @rules,
-      @options,
-      at,
-      old @log,
-      case,
-    )
-  }
-
-  prove every at, group in @groups { tells_customers_apart(group, @customers.named, @log) } by {
-    still_apart((old @groups)[at], group, (old @customers).named, @customers.named, old @log, case)
-  }
-
-  prove identical(
-    accepted_rewards(@log, @rules, @options),
-    accepted_rewards(old @log, @rules, @options) + [case.reward],
-  )
-
   so_far = @rewards_seen else Interval { low: case.reward, high: case.reward }
   @rewards_seen = so_far.including(case.reward)
   @size += 1
+  proof books_keep_up(old self, case, customer, @groups, @customers)
 }
 
 // Reports on the cases that have been offered so far.

@@ -1,26 +1,16 @@
 // Lemmas that show that the rosters keep up with the log, as each case is added to it.
 part of replay
 
-proof fn refusal_adds_no_customer(
-  whole: Roster<Text>,
-  groups: [Group],
-  rules: RuleTable,
-  options: Options,
-  log: [Case],
-  case: Case,
-) {
-  require not is_usable(case, rules, options), holds_names(whole, rules, options, log)
-  require every row, group in groups {
-    holds_customers(group.customers, whole.named, rules, options, row, log)
+proof fn refusal_adds_no_customer(before: Replay, case: Case) {
+  require not is_usable(case, before.rules, before.options)
+
+  spec log = before.log + [case]
+  claim holds_names(before.customers, before.rules, before.options, log)
+  claim every row, group in before.groups {
+    holds_customers(group.customers, before.customers.named, before.rules, before.options, row, log)
   }
 
-  require every group in groups { tells_customers_apart(group, whole.named, log) }
-  claim holds_names(whole, rules, options, log + [case])
-  claim every row, group in groups {
-    holds_customers(group.customers, whole.named, rules, options, row, log + [case])
-  }
-
-  claim every group in groups { tells_customers_apart(group, whole.named, log + [case]) }
+  claim every group in before.groups { tells_customers_apart(group, before.customers.named, log) }
 }
 
 spec fn name_of(case: Case) -> Text? {
