@@ -1,13 +1,8 @@
 // A logged decision, and what makes one unusable.
 import ./acceptance { as_counted, has_sound_probabilities, has_tested_facts, is_usable }
-import ./options { Options, largest_number }
+import ./options { Options, reward_limit }
+import ./rounding { as_chance, misses_one }
 import ./rules { Facts, RuleTable }
-
-// Lets 0.33 + 0.33 + 0.33 count as 0.01 from 1, though in an F64 it's a little further.
-const rounding_slack = 1e-9
-
-// A probability that's nearer to 0 than this is only left over by rounding, and counts as 0.
-const least_chance = 1e-12
 
 pub data Case {
   facts: Facts,
@@ -34,7 +29,7 @@ pub InvalidCase is Shown {
     reason = match @fault {
       :missing_fact(fact) => "the table tests \"{fact}\", which the case doesn't have"
       :wrong_kind_of_fact(fact) => "\"{fact}\" isn't the kind of value that the table tests it as"
-      :bad_reward(reward) => "the reward is {reward}, and has to be within {largest_number} of 0"
+      :bad_reward(reward) => "the reward is {reward}, and has to be within {reward_limit} of 0"
       :reward_out_of_range(reward) => "the reward is {reward}, which is outside reward_range"
       :bad_probability(action) => "the probability of \"{action}\" isn't from 0 to 1"
       :bad_total(total) => "the probabilities add up to {total}, not 1 (see probability_tolerance)"
@@ -48,15 +43,11 @@ pub InvalidCase is Shown {
 // Returns 0 for an action that's absent, or whose probability is less than 1e-12 from 0.
 pub fn Case.chance_of(self, action: Str) -> F64 { as_chance(@probabilities.get(action) else 0.0) }
 
-fn as_chance(probability: F64) -> F64 {
-  if probability.abs() < least_chance { 0.0 } else { probability }
-}
-
 // Returns the reason that a case can't be used to judge a table, if there is one.
 pub fn Case.fault(self, rules: RuleTable, options: Options) -> CaseFault? {
   claim (result is none) == is_usable(self, rules, options)
 
-  if not (@reward.abs() <= largest_number) { return :bad_reward(@reward) }
+  if not (@reward.abs() <= reward_limit) { return :bad_reward(@reward) }
   if options.reward_range is some(range) and not (range.low <= @reward <= range.high) {
     return :reward_out_of_range(@reward)
   }
@@ -81,7 +72,7 @@ fn Case.probability_fault(self, tolerance: F64) -> CaseFault? {
   }
 
   // If some of the probability is missing, an absent action may have had a chance after all.
-  if (total - 1.0).abs() > tolerance + rounding_slack { return :bad_total(total) }
+  if misses_one(total, tolerance) { return :bad_total(total) }
   if @chance_of(@action) == 0.0 { return :impossible_action(@action) }
   none
 }

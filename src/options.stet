@@ -4,7 +4,7 @@ import ./report { Interval }
 import ./rules { RuleTable }
 
 // Rewards are multiplied by weights and squared. Up to this size, that can't overflow an F64.
-pub const largest_number = 1e100
+pub const reward_limit = 1e100
 
 // How the old rules drew their actions: afresh for each case, or once for each customer.
 pub type Drawn = per_case | per_customer
@@ -46,7 +46,7 @@ pub InvalidSetup is Shown {
       :bad_bound(row) => "the row \"{row}\" compares a fact with NaN"
       :bad_weight_cap => "weight_cap has to be at least 1, since every weight is"
       :bad_confidence => "confidence has to be more than 0 and less than 1"
-      :bad_reward_range => "reward_range has to go from low to high, within {largest_number} of 0"
+      :bad_reward_range => "reward_range has to go from low to high, within {reward_limit} of 0"
       :bad_tolerance => "probability_tolerance has to be at least 0 and less than 1"
       :bad_expected_cases => "expected_cases has to be at least 1"
     }
@@ -64,7 +64,7 @@ pub fn check_setup(rules: RuleTable, options: Options) fails InvalidSetup {
   if options.weight_cap is some(cap) and not (cap >= 1.0) { fail :bad_weight_cap }
   if not (0.0 < options.confidence < 1.0) { fail :bad_confidence }
   if options.reward_range is some(range)
-      and not (-largest_number <= range.low < range.high <= largest_number) {
+      and not (-reward_limit <= range.low < range.high <= reward_limit) {
     fail :bad_reward_range
   }
 
