@@ -81,6 +81,9 @@ fn dominant_in(estimate: Estimate) -> (Size, F64)? {
   none
 }
 
+// A half rounds up, and so does a count that's within about 1e-9 of being one.
+fn nearest_whole(count: F64) -> F64 { (count + count * 2.0.powi(-30)).round() }
+
 // What a case puts into an estimate is measured here by letting it alone earn anything.
 test "a case is named just if it's over half of an estimate that isn't already called thin" (
   seed: Int,
@@ -101,7 +104,7 @@ test "a case is named just if it's over half of an estimate that isn't already c
     sizes = alone.map(findings => estimate_in(findings[line]).reward.value.abs())
     largest = sizes.max() else panic("an estimate has cases")
     estimate = estimate_in(finding)
-    is_thin = estimate.effective_cases.round() < F64(options.min_effective_cases)
+    is_thin = nearest_whole(estimate.effective_cases) < F64(options.min_effective_cases)
     expected = if is_thin or not (largest > sizes.sum() / 2.0) { none } else { sizes.find(largest) }
     expect dominant_in(estimate)?.0 == expected
     if dominant_in(estimate) is some((_, part)) { expect is_close(part, largest / sizes.sum()) }

@@ -149,7 +149,7 @@ test "the printed report has two more columns, and says how many cases are expec
     """
 }
 
-test "without the option, the report prints as it always did" {
+test "without the option, the printed report has no projected columns, and no note of them" {
   expect "{evaluate(coupons_for_all(0), guests(), zero_to_ten)}" == """
     Row        Action  Cases  Agreed  Unsupported  Logged  Estimate  95% interval  Gain  95% interval
     (default)  coupon    400     100            0     3.8       6.0    5.0 to 7.0   2.3    1.4 to 3.1
