@@ -2,7 +2,7 @@
 // neatly.
 import random
 import rule_replay { Case, Estimate, Figure, Interval, Options, evaluate }
-import ./helpers { coupons_for_all, estimate_in, interval_of, logged, shrinkage_in }
+import ./helpers { coupons_for_all, estimates_in, interval_of, logged, shrinkage_in }
 
 const rows = 6
 const chances = [0.0, 1e-9, 0.013, 0.1, 0.3, 0.7, 0.99, 1.0]
@@ -29,9 +29,7 @@ fn draw_log(seed: Int) -> List<Case> {
 }
 
 fn estimates_for(log: [Case], options: Options) -> List<Estimate> {
-  report = evaluate(coupons_for_all(rows), log, options)
-  findings = report.rows.map(row => row.finding) + [report.finding]
-  findings.filter(finding => finding is not :no_evidence(_)).map(estimate_in)
+  estimates_in(evaluate(coupons_for_all(rows), log, options))
 }
 
 test "a reward and its interval stay inside the range of rewards" (seed: Int) {

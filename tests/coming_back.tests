@@ -1,8 +1,9 @@
 // What has to be true of customers who come back, whatever the formulas.
 import rule_replay { Drawn, Estimate, Figure, Options, Warning }
-import ./drawn_logs { any_options, draw_log, estimates_in, report_for }
+import ./drawn_logs { any_options, draw_log, report_for }
 import ./helpers {
-  holds, interval_of, is_close, logged, named, shrinkage_in, width_of, without_names,
+  doubts_in, estimates_in, holds, interval_of, is_close, logged, named, shrinkage_in, width_of,
+  without_names,
 }
 
 // Returns every number in an estimate but its counts and lists of cases, each with a label.
@@ -60,10 +61,6 @@ test "if no two cases share a customer, names change no figure or warning" (seed
   estimates = estimates_in(report_for(log, options))
   expect estimates.map(estimate => Estimate { ..estimate, dominant_customer: none })
     == estimates_in(report_for(unnamed, Options { ..options, drawn: :per_case }))
-}
-
-fn doubts_in(estimate: Estimate) -> List<Warning> {
-  estimate.warnings.filter(warning => warning is :weights_dont_add_up(_))
 }
 
 test "names move no row's own reward or gain, nor the whole's if each case had its own draw" (

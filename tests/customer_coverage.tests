@@ -3,7 +3,8 @@
 import random
 import rule_replay { Case, Drawn, Estimate, Options }
 import ./helpers {
-  drawn_once, holds, kind, logged, named, overall_for, width_of, without_names, zero_to_one,
+  doubts_weights, drawn_once, holds, kind, logged, named, overall_for, width_of, without_names,
+  zero_to_one,
 }
 
 // How the overall estimates of many logs did.
@@ -22,7 +23,7 @@ fn Score.add(edit self, estimate: Estimate, true_reward: F64, true_gain: F64) {
   @total_width += width_of(estimate.reward)
   if holds(estimate.reward, true_reward) { @rewards_held += 1 }
   if holds(estimate.gain, true_gain) { @gains_held += 1 }
-  if estimate.warnings.any(warning => warning is :weights_dont_add_up(_)) { @weights_doubted += 1 }
+  if doubts_weights(estimate) { @weights_doubted += 1 }
 }
 
 fn Score.rate(self, count: Int) -> F64 { F64(count) / F64(@logs) }

@@ -1,15 +1,14 @@
 // Logs in which a customer can have several cases.
-import rule_replay { Case, Drawn, Interval, Options, Replay, Report, evaluate }
+import rule_replay { Case, Drawn, Interval, Options, Report, evaluate }
 import ./helpers {
   coupons_for_all, drawn_once, estimate_in, expect_figure, interval_of, is_close, logged, named,
-  offers, overall_for, shrinkage_in, width_of, without_names, zero_to_one,
+  offers, overall_for, shrinkage_in, skipping_refused, width_of, without_names, zero_to_one,
 }
 
 // The first two are for the row, and the second of those earned too much to be accepted.
 fn eight_cases() -> Report {
   options = Options { reward_range: Interval { low: 0.0, high: 100.0 }, weight_cap: 5.0 }
-  var replay = Replay.new(coupons_for_all(1), options)
-  for case in [
+  log: List<Case> = [
     named("ann", logged("0", 0.5, "coupon", 10.0)),
     named("bob", logged("0", 0.5, "coupon", 500.0)),
     named("Ann", logged("other", 0.5, "coupon", 10.0)),
@@ -18,11 +17,9 @@ fn eight_cases() -> Report {
     named("", logged("other", 0.5, "nothing", 0.0)),
     named("ann", logged("other", 0.1, "coupon", 20.0)),
     named("ann", logged("other", 0.5, "coupon", 20.0)),
-  ] {
-    replay.add(case) catch _ {}
-  }
+  ]
 
-  replay.report()
+  skipping_refused(coupons_for_all(1), log, options).0
 }
 
 test "a customer counts once in each of their rows and once in the whole, unless they're refused" {

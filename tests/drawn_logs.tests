@@ -1,7 +1,7 @@
 // Random logs and options, for the tests of rules that hold whatever the formulas.
 import random
-import rule_replay { Case, Drawn, Estimate, Finding, Options, Report, evaluate }
-import ./helpers { coupons_for_all, estimate_in, logged, named, zero_to_one }
+import rule_replay { Case, Drawn, Options, Report, evaluate }
+import ./helpers { coupons_for_all, logged, named, zero_to_one }
 
 const rows = 6
 const chances = [0.0, 1e-9, 0.013, 0.1, 0.3, 0.7, 0.99, 1.0]
@@ -35,10 +35,4 @@ pub fn any_options(drawn: Drawn) -> Options {
 
 pub fn report_for(log: [Case], options: Options) -> Report {
   evaluate(coupons_for_all(rows), log, options)
-}
-
-// Returns those of the rows that have one, and then the whole's.
-pub fn estimates_in(report: Report) -> List<Estimate> {
-  findings: List<Finding> = report.rows.map(row => row.finding) + [report.finding]
-  findings.filter(finding => finding is not :no_evidence(_)).map(estimate_in)
 }

@@ -1,9 +1,7 @@
 // However finely a table is divided, its estimate mustn't lean, look surer than the log allows, or
 // carry the wrong warning.
-import rule_replay { Case, Estimate, evaluate }
-import ./helpers {
-  coupons_for_all, estimate_in, holds, is_close, logged, shoppers, shrinkage_in, zero_to_one,
-}
+import rule_replay { Case, Estimate }
+import ./helpers { doubts_weights, holds, is_close, logged, overall_for, shoppers, shrinkage_in }
 
 // The old rules roll a four-sided die, and give a coupon on this many of its sides.
 type Sides = Int where 1 <= it <= 4
@@ -35,10 +33,8 @@ fn every_run(stores: [Store]) -> List<List<Case>> {
   List.filled_by(stores.size * runs, row => one_run(stores[row / runs], row, "{row}"))
 }
 
-fn overall_for(rows: [List<Case>]) -> Estimate {
-  estimate_in(
-    evaluate(coupons_for_all(rows.size), rows.flat_map(cases => cases), zero_to_one).finding
-  )
+fn overall_of_rows(rows: [List<Case>]) -> Estimate {
+  overall_for(rows.size, rows.flat_map(cases => cases))
 }
 
 test "with no noise, the overall estimate is what the covered cases would earn" (
@@ -53,7 +49,7 @@ test "with no noise, the overall estimate is what the covered cases would earn" 
     }
   }
 
-  overall = overall_for(rows)
+  overall = overall_of_rows(rows)
   expect overall.cases == covered
 
   // It may be off by as much as one row is worth, since that fades as rows are added.
@@ -78,7 +74,7 @@ test "with no noise, a gain has an interval just if it's within a twentieth of t
     }
   }
 
-  overall = overall_for(rows)
+  overall = overall_of_rows(rows)
   true_gain = F64(sides_missed) / 4.0 / F64(overall.cases)
   expect (overall.gain.interval is not none) == (overall.gain.value >= 0.95 * true_gain - 1e-9)
   expect (overall.gain.interval is none) == (shrinkage_in(overall) is not none)
@@ -87,17 +83,13 @@ test "with no noise, a gain has an interval just if it's within a twentieth of t
   }
 }
 
-fn doubts_weights(estimate: Estimate) -> Bool {
-  estimate.warnings.any(warning => warning is :weights_dont_add_up(_))
-}
-
 test "with no noise, the weights are doubted only if the probabilities are wrong" (store: Store) {
   var rows = every_run([store])
-  expect not doubts_weights(overall_for(rows))
+  expect not doubts_weights(overall_of_rows(rows))
 
   // Now each row also has three cases that are said to be coin tosses, and all got a coupon.
   for row, edit cases in rows { cases += shoppers("{row}", 3, 0.5, "coupon", 0) }
-  expect doubts_weights(overall_for(rows))
+  expect doubts_weights(overall_of_rows(rows))
 }
 
 type Few = Int where 0 <= it <= 5
@@ -118,7 +110,7 @@ test "the intervals allow for anything that untried cases might earn, however th
     log += shoppers("{row}", chain.untried, 1e-6, "nothing", 0)
   }
 
-  overall = estimate_in(evaluate(coupons_for_all(rows), log, zero_to_one).finding)
+  overall = overall_for(rows, log)
   untried = F64(log.count(case => case.action == "nothing")) / F64(log.size)
   for gain in [0.0, untried] {
     expect holds(overall.reward, overall.logged_reward + gain) and holds(overall.gain, gain)

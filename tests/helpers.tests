@@ -1,7 +1,8 @@
-// A table and cases that the other tests share.
+// The tables, cases and ways of reading a report that the other tests share.
 import random
 import rule_replay {
-  Case, Estimate, Figure, Finding, Interval, Options, Projection, Row, RuleTable, Value, evaluate,
+  Case, Estimate, Figure, Finding, Interval, InvalidCase, Options, Projection, Replay, Report, Row,
+  RuleTable, Value, Warning, evaluate,
 }
 
 pub const zero_to_one = Options { reward_range: Interval { low: 0.0, high: 1.0 } }
@@ -58,6 +59,11 @@ pub fn buyers(tier: Str, cases: Size, chance: F64, action: Str, sales: Size) -> 
     .map(case => Case { ..case, reward: case.reward * 10.0 })
 }
 
+// A coupon for them all would earn 6, and gain 2.25.
+pub fn guests() -> List<Case> {
+  buyers("guest", 100, 0.25, "coupon", 60) + buyers("guest", 300, 0.25, "nothing", 90)
+}
+
 // A shopper buys with one probability if given a coupon, and with another if not.
 pub data Kind { coupon_chance: F64, buys_with: F64, buys_without: F64 }
 
@@ -74,6 +80,30 @@ pub fn Kind.visit(self, tier: Str, edit rng: random.Rng) -> Case {
   }
 
   logged(tier, @coupon_chance, action, if rng.chance(buys) { 1.0 } else { 0.0 })
+}
+
+// Replays a log as a caller would who carries on after each refusal.
+pub fn skipping_refused(
+  rules: RuleTable,
+  log: [Case],
+  options: Options,
+) -> (Report, List<InvalidCase>) {
+  var replay = Replay.new(rules, options), refusals = List<InvalidCase>()
+  for case in log {
+    replay.add(case) catch refusal { refusals.push(refusal) }
+  }
+
+  (replay.report(), refusals)
+}
+
+// Returns each row's finding, and then the whole's.
+pub fn findings_in(report: Report) -> List<Finding> {
+  report.rows.map(row => row.finding) + [report.finding]
+}
+
+// Returns those of the rows that have one, and then the whole's.
+pub fn estimates_in(report: Report) -> List<Estimate> {
+  findings_in(report).filter(finding => finding is not :no_evidence(_)).map(estimate_in)
 }
 
 pub fn estimate_in(finding: Finding) -> Estimate {
@@ -100,6 +130,13 @@ pub fn shrinkage_in(estimate: Estimate) -> F64? {
   none
 }
 
+// The warnings that an estimate's weights don't add up.
+pub fn doubts_in(estimate: Estimate) -> List<Warning> {
+  estimate.warnings.filter(warning => warning is :weights_dont_add_up(_))
+}
+
+pub fn doubts_weights(estimate: Estimate) -> Bool { not doubts_in(estimate).is_empty() }
+
 pub fn interval_of(figure: Figure) -> Interval { figure.interval else panic("there's no interval") }
 
 pub fn holds(figure: Figure, truth: F64) -> Bool {
@@ -110,9 +147,17 @@ pub fn width_of(figure: Figure) -> F64 { interval_of(figure).high - interval_of(
 
 pub fn is_close(a: F64, b: F64) -> Bool { (a - b).abs() <= 1e-9 * max(1.0, b.abs()) }
 
-// The interval's ends are given to three places.
+// How far a number may be from one that's given to three places.
+pub const three_places = 0.0005
+
+pub fn expect_rounded(figure: Figure, value: F64, low: F64, high: F64, tolerance: F64) {
+  expect figure.value.is_near(value, tolerance)
+  expect interval_of(figure).low.is_near(low, tolerance)
+  expect interval_of(figure).high.is_near(high, tolerance)
+}
+
+// The value is exact, and the interval's ends are given to three places.
 pub fn expect_figure(figure: Figure, value: F64, low: F64, high: F64) {
   expect is_close(figure.value, value)
-  expect interval_of(figure).low.is_near(low, 0.0005)
-  expect interval_of(figure).high.is_near(high, 0.0005)
+  expect_rounded(figure, value, low, high, three_places)
 }

@@ -1,7 +1,7 @@
 // The weights may be even, and one reward still be most of an estimate.
 import random
 import rule_replay { Case, Estimate, Finding, Options, evaluate }
-import ./helpers { coupons_for_all, estimate_in, is_close, logged }
+import ./helpers { coupons_for_all, estimate_in, findings_in, is_close, logged }
 
 // Half of 2,000 shoppers got a coupon. Apart from the first, a hundred of those spent 20.
 fn orders(first_chance: F64, first_reward: F64) -> List<Case> {
@@ -67,10 +67,8 @@ fn draw_log(seed: Int) -> List<Case> {
   log
 }
 
-// Returns each row's finding, and then the whole's.
 fn findings_for(log: [Case], options: Options) -> List<Finding> {
-  report = evaluate(coupons_for_all(3), log, options)
-  report.rows.map(row => row.finding) + [report.finding]
+  findings_in(evaluate(coupons_for_all(3), log, options))
 }
 
 fn dominant_in(estimate: Estimate) -> (Size, F64)? {

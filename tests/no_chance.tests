@@ -1,36 +1,25 @@
 // A probability that's less than 1e-12 from 0 counts as 0.
 import random
-import rule_replay { Case, Drawn, InvalidCase, Options, Replay, Report }
+import rule_replay { Case, Drawn, Report }
 import ./drawn_logs { any_options }
 import ./helpers {
-  buyers, coupons_for_all, estimate_in, interval_of, logged, named, offers, zero_to_ten,
+  buyers, coupons_for_all, estimate_in, expect_rounded, logged, named, offers, skipping_refused,
+  three_places, zero_to_ten,
 }
 
 // A thousand ordinary cases come first.
 fn report_with(last: [Case]) -> Report {
-  var replay = Replay.new(coupons_for_all(0), zero_to_ten)
   log = buyers("any", 500, 0.5, "coupon", 300) + buyers("any", 500, 0.5, "nothing", 200) + last
-  for case in log {
-    replay.add(case) catch _ {}
-  }
-
-  replay.report()
+  skipping_refused(coupons_for_all(0), log, zero_to_ten).0
 }
 
 fn forty_at(chance: F64) -> List<Case> { buyers("any", 40, chance, "nothing", 0) }
-
-// The three are given to three places.
-fn expect_gain(report: Report, value: F64, low: F64, high: F64) {
-  gain = estimate_in(report.finding).gain
-  expect gain.value.is_near(value, 0.0005)
-  expect interval_of(gain).low.is_near(low, 0.0005) and interval_of(gain).high.is_near(high, 0.0005)
-}
 
 test "a chance that's only left over by rounding gives no support" {
   report = report_with(forty_at(1.0 - 0.7 - 0.3))
   expect report.rows[0].unsupported_cases == List.filled_by(40, i => 1000 + i)
   expect report.finding is :partial(_) and report == report_with(forty_at(0.0))
-  expect_gain(report, 1.0, 0.677, 1.319)
+  expect_rounded(estimate_in(report.finding).gain, 1.0, 0.677, 1.319, three_places)
 }
 
 test "a chance that rounding took below 0 isn't refused" {
@@ -46,7 +35,7 @@ test "an action can't have been taken at a chance that counts as 0" {
 test "a chance of just 1e-12 is a chance" {
   report = report_with(forty_at(1e-12))
   expect report.finding is :complete(_)
-  expect_gain(report, 1.192, 0.378, 1.803)
+  expect_rounded(estimate_in(report.finding).gain, 1.192, 0.378, 1.803, three_places)
 }
 
 const actions: List<Text> = ["coupon", "nothing", "mail"]
@@ -64,15 +53,6 @@ fn draw_case(edit rng: random.Rng) -> Case {
   case
 }
 
-fn outcome_of(log: [Case], options: Options) -> (Report, List<InvalidCase>) {
-  var replay = Replay.new(offers(), options), refusals = List<InvalidCase>()
-  for case in log {
-    replay.add(case) catch refusal { refusals.push(refusal) }
-  }
-
-  (replay.report(), refusals)
-}
-
 test "a probability that counts as 0 gives the same report and the same refusals as 0" (seed: Int) {
   var rng = random.new(seed)
   exact = List.filled_by(rng.below(60), _ => draw_case(edit rng))
@@ -88,5 +68,5 @@ test "a probability that counts as 0 gives the same report and the same refusals
   }
 
   options = any_options(each(Drawn.all))
-  expect outcome_of(rounded, options) == outcome_of(exact, options)
+  expect skipping_refused(offers(), rounded, options) == skipping_refused(offers(), exact, options)
 }

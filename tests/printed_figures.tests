@@ -1,7 +1,8 @@
 // Reads the figures back from a printed report, and compares them with the report's own.
 import rule_replay { Case, Estimate, Figure, Interval, Options, Report, evaluate }
-import ./drawn_logs { estimates_in }
-import ./helpers { coupons_for_all, estimate_in, projection_in, shoppers, width_of }
+import ./helpers {
+  coupons_for_all, estimate_in, estimates_in, findings_in, projection_in, shoppers, width_of,
+}
 
 type Digit = Int where 0 <= it <= 3
 
@@ -52,7 +53,7 @@ test "rounding hides nothing that a reader could go by" (crowds: [Crowd; 3]) {
   report = evaluate(coupons_for_all(3), log)
   text = "{report}"
   lines = text.lines()
-  findings = report.rows.map(row => row.finding) + [report.finding]
+  findings = findings_in(report)
   has_any_intervals = findings.any(finding => {
     finding is not :no_evidence(_) and estimate_in(finding).reward.interval is not none
   })
@@ -76,7 +77,7 @@ test "projected figures are as readable, and leave the rest of the report as it 
   report = evaluate(coupons_for_all(3), log, Options { expected_cases })
   (text, plain_text) = ("{report}", "{evaluate(coupons_for_all(3), log)}")
   (lines, plain) = (text.lines(), plain_text.lines())
-  findings = report.rows.map(row => row.finding) + [report.finding]
+  findings = findings_in(report)
   below = findings.size + 1
   expect lines.size == plain.size + 1
   expect lines[below..].filter(line => not line.contains(" expected, ")) == plain[below..]

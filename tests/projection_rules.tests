@@ -1,7 +1,7 @@
 // What has to be true of every projection, on drawn logs.
 import rule_replay { Drawn, Estimate, Finding, Options }
-import ./drawn_logs { any_options, draw_log, estimates_in, report_for }
-import ./helpers { holds, interval_of, is_close }
+import ./drawn_logs { any_options, draw_log, report_for }
+import ./helpers { estimates_in, holds, interval_of, is_close }
 
 fn unprojected(finding: Finding) -> Finding {
   match finding {

@@ -1,15 +1,11 @@
 // What the table would gain over a period with a given number of cases.
 import rule_replay { Case, Finding, Options, Replay, Report, evaluate }
 import ./helpers {
-  buyers, coupons_for_all, estimate_in, interval_of, is_close, logged, named, projection_in,
-  shrinkage_in, zero_to_ten,
+  buyers, coupons_for_all, estimate_in, expect_rounded, guests, is_close, logged, named,
+  projection_in, shrinkage_in, zero_to_ten,
 }
 
 fn expecting(cases: Int) -> Options { Options { ..zero_to_ten, expected_cases: cases } }
-
-fn guests() -> List<Case> {
-  buyers("guest", 100, 0.25, "coupon", 60) + buyers("guest", 300, 0.25, "nothing", 90)
-}
 
 fn members() -> List<Case> {
   buyers("0", 600, 0.5, "coupon", 240) + buyers("0", 600, 0.5, "nothing", 300)
@@ -21,9 +17,7 @@ fn six_cases() -> List<Case> {
 
 // The three are given to the nearest whole number.
 fn expect_projected(finding: Finding, value: F64, low: F64, high: F64) {
-  gain = projection_in(finding).gain
-  expect gain.value.is_near(value, 0.5)
-  expect interval_of(gain).low.is_near(low, 0.5) and interval_of(gain).high.is_near(high, 0.5)
+  expect_rounded(projection_in(finding).gain, value, low, high, 0.5)
 }
 
 test "a default alone has all of the expected cases" {

@@ -1,21 +1,14 @@
 // A caller may skip the cases that `Replay.add` refuses, and carry on.
 import random
 import rule_replay {
-  Capping, Case, Counts, Estimate, Finding, Interval, Options, Replay, Report, RuleTable, evaluate,
+  Capping, Case, Counts, Estimate, Finding, Interval, InvalidCase, Options, evaluate,
 }
 import ./helpers {
-  coupons_for_all, estimate_in, interval_of, is_close, logged, projection_in, shoppers, zero_to_one,
+  coupons_for_all, estimate_in, findings_in, interval_of, is_close, logged, projection_in, shoppers,
+  skipping_refused, zero_to_one,
 }
 
-// Returns the report, and the position that each refusal gave.
-fn skipping(rules: RuleTable, log: [Case], options: Options) -> (Report, List<Size>) {
-  var replay = Replay.new(rules, options), refusals = List<Size>()
-  for case in log {
-    replay.add(case) catch refusal { refusals.push(refusal.position) }
-  }
-
-  (replay.report(), refusals)
-}
+fn positions_of(refusals: [InvalidCase]) -> List<Size> { refusals.map(refusal => refusal.position) }
 
 test "positions count the cases that were refused" {
   log: List<Case> = [
@@ -28,8 +21,8 @@ test "positions count the cases that were refused" {
   ]
 
   options = Options { reward_range: Interval { low: 0.0, high: 100.0 }, weight_cap: 5.0 }
-  (report, refusals) = skipping(coupons_for_all(0), log, options)
-  expect refusals == [1, 2] and report.refused_cases == [1, 2]
+  (report, refusals) = skipping_refused(coupons_for_all(0), log, options)
+  expect positions_of(refusals) == [1, 2] and report.refused_cases == [1, 2]
   expect report.counts == Counts { cases: 4, agreed: 2, disagreed: 1, unsupported: 1 }
   expect report.rows[0].unsupported_cases == [3]
 
@@ -40,7 +33,7 @@ test "positions count the cases that were refused" {
 
 test "a refused case makes the overall estimate partial, and no row's" {
   log = [logged("any", 1.0, "coupon", 500.0)] + shoppers("any", 100, 1.0, "coupon", 50)
-  (report, _) = skipping(coupons_for_all(0), log, zero_to_one)
+  (report, _) = skipping_refused(coupons_for_all(0), log, zero_to_one)
   expect report.rows[0].finding is :complete(_)
 
   :partial(overall) = report.finding else panic("not partial")
@@ -59,7 +52,8 @@ test "a refused case makes the overall estimate partial, and no row's" {
 }
 
 test "a report with nothing but refusals has no evidence, and still tells of them" {
-  (report, _) = skipping(coupons_for_all(0), [logged("any", 1.0, "coupon", 500.0)], zero_to_one)
+  (report, _) =
+    skipping_refused(coupons_for_all(0), [logged("any", 1.0, "coupon", 500.0)], zero_to_one)
   expect report.finding == :no_evidence(:no_cases) and report.refused_cases == [0]
   expect "{report}".contains("\nThe counts leave out 1 refused case.\n")
 }
@@ -71,7 +65,7 @@ test "the overall note gives refusals beside its other reasons, and a row's note
     logged("any", 0.0, "nothing", 0.0),
   ]
 
-  text = "{skipping(coupons_for_all(1), log, zero_to_one).0}"
+  text = "{skipping_refused(coupons_for_all(1), log, zero_to_one).0}"
   expect text.contains("* (default): Covers only 1 of 2 cases, leaving out 1 unsupported.\n")
   expect text.contains(
     "* (overall): Covers only 1 of 7 cases, leaving out 4 refused and 1 unsupported and 1 in"
@@ -158,12 +152,12 @@ test "refusals move positions, make the whole partial and scale projections, and
     expected_cases: each(none, some(1000)),
   }
 
-  (report, refusals) = skipping(rules, log, options)
-  expect (refusals + good).sorted() == List.filled_by(log.size, at => at)
+  (report, refusals) = skipping_refused(rules, log, options)
+  expect (positions_of(refusals) + good).sorted() == List.filled_by(log.size, at => at)
 
   accepted = F64(good.size) / F64(log.size)
   var expected = evaluate(rules, good.map(at => log[at]), options)
-  expected.refused_cases = refusals
+  expected.refused_cases = positions_of(refusals)
   expected.finding = expected_finding(expected.finding, good, refusals.is_empty())
   expected.finding = projected_as(expected.finding, report.finding, accepted)
   for number, edit row in expected.rows {
@@ -181,8 +175,8 @@ test "if the same log is expected again, a projection is over just the cases tha
 ) {
   (log, _) = draw_log(seed)
   if log.is_empty() { return }
-  (report, _) = skipping(coupons_for_all(2), log, Options { expected_cases: log.size })
-  for finding in report.rows.map(row => row.finding) + [report.finding] {
+  (report, _) = skipping_refused(coupons_for_all(2), log, Options { expected_cases: log.size })
+  for finding in findings_in(report) {
     if finding is :no_evidence(_) { continue }
     (estimate, projection) = (estimate_in(finding), projection_in(finding))
     expect is_close(projection.cases, F64(estimate.cases))

@@ -1,9 +1,9 @@
 // A row is left out if no case in it agreed. In those that remain, the old rules did more like the
 // table than they usually would, so the gain over them shrinks.
 import random
-import rule_replay { Case, Estimate, RuleTable, evaluate }
+import rule_replay { Case, RuleTable, evaluate }
 import ./helpers {
-  coupons_for_all, estimate_in, expect_figure, holds, is_close, kind, logged, offers, shoppers,
+  coupons_for_all, expect_figure, holds, is_close, kind, logged, offers, overall_for, shoppers,
   zero_to_one,
 }
 
@@ -13,10 +13,6 @@ fn two_thousand_shoppers() -> List<Case> {
     (action, sales) = if i < 1000 { ("coupon", 700) } else { ("nothing", 200) }
     logged("{i}", 0.5, action, if i % 1000 < sales { 1.0 } else { 0.0 })
   })
-}
-
-fn overall_for(rows: Size, log: [Case]) -> Estimate {
-  estimate_in(evaluate(coupons_for_all(rows), log, zero_to_one).finding)
 }
 
 test "with a row for each shopper, the gain is lost, and doesn't look sure" {

@@ -2,8 +2,10 @@
 // leaves each figure where it was, but rounds it differently.
 import random
 import rule_replay { Case, Estimate, Options }
-import ./drawn_logs { estimates_in, report_for }
-import ./helpers { buyers, interval_of, logged, named, overall_for, zero_to_ten }
+import ./drawn_logs { report_for }
+import ./helpers {
+  buyers, doubts_weights, estimates_in, interval_of, logged, named, overall_for, zero_to_ten,
+}
 
 fn with_own_names(log: [Case]) -> List<Case> {
   List.filled_by(log.size, at => named("{at}", log[at]))
@@ -120,8 +122,7 @@ test "the weights are doubted as exact arithmetic would, on either limit and nex
       )
 
       for times in [1, 2, 3, 7] {
-        warnings = repeated(log, times, Options {}).warnings
-        expect warnings.any(warning => warning is :weights_dont_add_up(_))
+        expect doubts_weights(repeated(log, times, Options {}))
           == (Trial { ..tie, coupons }.excess() > 0)
       }
     }
@@ -140,7 +141,7 @@ fn draw_small_log(edit rng: random.Rng) -> List<Case> {
 }
 
 // Says which intervals and warnings an estimate has, without their figures.
-fn findings_in(estimate: Estimate) -> List<Text> {
+fn verdicts_in(estimate: Estimate) -> List<Text> {
   [estimate.reward, estimate.gain].map(figure => "interval: {figure.interval is not none}")
     + estimate.warnings.map(warning => copy "{warning}".cut('(').0)
 }
@@ -155,8 +156,8 @@ test "drawn once, repeating a log adds or removes no interval or warning" (seed:
     drawn: :per_customer,
   }
 
-  expect estimates_in(report_for(times_over(log, each(2..=12)), options)).map(findings_in)
-    == estimates_in(report_for(log, options)).map(findings_in)
+  expect estimates_in(report_for(times_over(log, each(2..=12)), options)).map(verdicts_in)
+    == estimates_in(report_for(log, options)).map(verdicts_in)
 }
 
 test "a figure that's a hundred-millionth past a limit isn't taken to be on it" {

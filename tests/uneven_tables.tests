@@ -3,7 +3,9 @@
 // from the shoppers' odds, and owe nothing to the package's formulas.
 import random
 import rule_replay { Case, Estimate, Options, evaluate }
-import ./helpers { Kind, coupons_for_all, estimate_in, holds, kind, width_of, zero_to_one }
+import ./helpers {
+  Kind, coupons_for_all, doubts_weights, estimate_in, holds, kind, width_of, zero_to_one,
+}
 
 // A row of the table. Each of its shoppers is of any of the kinds, with even odds.
 data Store { cases: Size, kinds: List<Kind> }
@@ -108,7 +110,7 @@ fn run_trials(world: [Store], options: Options = zero_to_one) -> Trials {
     run.overall.push(outcome_of(overall, total_of(truths.values()), leaves_out_rows))
     if report.finding is :partial(_) { run.partial += 1 }
     if overall.capping is not none { run.capped += 1 }
-    if overall.warnings.any(warning => warning is :weights_dont_add_up(_)) { run.doubted += 1 }
+    if doubts_weights(overall) { run.doubted += 1 }
     for row, truth in truths {
       estimate = estimate_in(report.rows[row].finding)
       if options.reward_range is none and estimate.reward.interval is none {

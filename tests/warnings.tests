@@ -1,5 +1,7 @@
 import rule_replay { Case, Drawn, Estimate, Options, evaluate }
-import ./helpers { coupons_for_all, estimate_in, is_close, logged, named, offers }
+import ./helpers {
+  coupons_for_all, doubts_weights, estimate_in, is_close, logged, named, offers, overall_for,
+}
 
 fn overall(log: [Case], options: Options = Options {}) -> Estimate {
   estimate_in(evaluate(offers(), log, options).finding)
@@ -86,34 +88,32 @@ test "old rules that tried just one case in ten in every row aren't doubted" {
   expect estimate_in(evaluate(coupons_for_all(200), log).finding).warnings == []
 }
 
-fn doubts_weights(log: [Case], rows: Size = 0, drawn: Drawn = :per_case) -> Bool {
-  estimate = estimate_in(evaluate(coupons_for_all(rows), log, Options { drawn }).finding)
-  estimate.warnings.any(warning => warning is :weights_dont_add_up(_))
+fn is_doubted(log: [Case], rows: Size = 0, drawn: Drawn = :per_case) -> Bool {
+  doubts_weights(overall_for(rows, log, Options { drawn }))
 }
 
 // Each coupon weighs 4, and adds 4 * 3 to the variance. So 294 of them are 176 cases off, where
 // three standard deviations are 178.2, and 295 are 180 off, where they're 178.5.
 test "weights are doubted from three standard deviations, in either direction" {
-  doubted = [212, 213, 294, 295].map(coupons => doubts_weights(batch("0", 1000, 0.25, coupons)))
+  doubted = [212, 213, 294, 295].map(coupons => is_doubted(batch("0", 1000, 0.25, coupons)))
   expect doubted == [true, false, false, true]
 }
 
 test "in a large log, they also have to be over 5% off" {
-  doubted =
-    [4740, 4760, 5240, 5260].map(coupons => doubts_weights(batch("0", 10_000, 0.5, coupons)))
+  doubted = [4740, 4760, 5240, 5260].map(coupons => is_doubted(batch("0", 10_000, 0.5, coupons)))
   expect doubted == [true, false, false, true]
 }
 
 test "a row is judged alone from a quarter of the cases, and below that shares the others' luck" {
   var log = batch("0", 125, 1.0, 125) + batch("0", 125, 0.0001, 0)
   for row in 1..=5 { log += batch("{row}", 150, 1.0 / 150.0, 1) }
-  expect doubts_weights(log, 6)
-  expect not doubts_weights(log + batch("1", 1, 1.0, 1), 6)
+  expect is_doubted(log, 6)
+  expect not is_doubted(log + batch("1", 1, 1.0, 1), 6)
 }
 
 test "one fluke in a small row isn't blamed on the probabilities" {
   log = batch("0", 1000, 0.5, 500) + batch("1", 9, 1.0, 9) + batch("1", 1, 0.001, 1)
-  expect not doubts_weights(log, 2)
+  expect not is_doubted(log, 2)
 }
 
 // A thousand customers come ten times each, and the first few always get a coupon.
@@ -127,11 +127,11 @@ fn regulars(rows: Size, coupons: Size) -> List<Case> {
 test "drawn once, those limits go by customers, whether they keep to one row or visit ten" {
   rows = each(1, 10)
   doubted = [212, 213, 294, 295].map(coupons => {
-    doubts_weights(regulars(rows, coupons), rows, :per_customer)
+    is_doubted(regulars(rows, coupons), rows, :per_customer)
   })
 
   expect doubted == [true, false, false, true]
-  expect doubts_weights(regulars(rows, 294), rows, :per_case)
+  expect is_doubted(regulars(rows, 294), rows, :per_case)
 }
 
 // 75 coupons are 90 cases off, which is just three standard deviations.
@@ -141,8 +141,8 @@ test "coming back doesn't break a tie at three standard deviations" {
   })
 
   log = List.filled_by(210 * each(1..8), at => once[at % 210])
-  expect not doubts_weights(log, 0, :per_customer)
-  expect doubts_weights(log.filter(case => case.customer != "209"), 0, :per_customer)
+  expect not is_doubted(log, 0, :per_customer)
+  expect is_doubted(log.filter(case => case.customer != "209"), 0, :per_customer)
 }
 
 // Each row has five customers who were sure of a coupon, and five who had one chance in ten. One of
@@ -158,5 +158,5 @@ test "drawn once, a small row's luck isn't blamed on it, however often its custo
     )
   })
 
-  expect not doubts_weights(log, 20, :per_customer)
+  expect not is_doubted(log, 20, :per_customer)
 }

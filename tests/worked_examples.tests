@@ -1,46 +1,21 @@
 // Small logs whose answers were worked out in full. Each brings several rules together.
-import rule_replay { Case, CaseFault, Options, Replay, Row, RuleTable, Value, evaluate }
-import ./helpers { estimate_in, expect_figure, is_close, named, zero_to_ten }
-
-// Proposes the offer for everyone, with a row for each of the tiers "0", "1" and so on.
-fn offer_to_all(rows: Size) -> RuleTable {
-  RuleTable {
-    rows: List.filled_by(rows, row => Row {
-      name: "{row}",
-      when: [:equals("tier", "{row}")],
-      action: "offer",
-    }),
-    default_action: "offer",
-  }
-}
-
-fn visit(tier: Str, offer_chance: F64, action: Str, reward: F64 = 0.0) -> Case {
-  Case {
-    facts: Map.of_pairs([("tier", Value.text(tier))]),
-    action,
-    reward,
-    probabilities: Map.of_pairs([("offer", offer_chance), ("nothing", 1.0 - offer_chance)]),
-  }
-}
-
-fn guests() -> List<Case> {
-  List.filled(60, visit("guest", 0.25, "offer", 10.0))
-    + List.filled(40, visit("guest", 0.25, "offer"))
-    + List.filled(90, visit("guest", 0.25, "nothing", 10.0))
-    + List.filled(210, visit("guest", 0.25, "nothing"))
+import rule_replay { Case, CaseFault, Options, Replay, Row, evaluate }
+import ./helpers {
+  coupons_for_all, estimate_in, expect_figure, guests, is_close, logged, named, skipping_refused,
+  zero_to_ten,
 }
 
 test "customers, refusals, a cap and a projection are all printed in their places" {
   options = Options { ..zero_to_ten, weight_cap: 2.0, expected_cases: 1000 }
-  var replay = Replay.new(offer_to_all(0), options)
+  var replay = Replay.new(coupons_for_all(0), options)
   for at, case in guests() { replay.add(named("{at / 2}", case)) }
   for at in 400..500 {
-    expect replay.add(named("{at / 2}", visit("guest", 0.25, "offer", 11.0))) fails _
+    expect replay.add(named("{at / 2}", logged("guest", 0.25, "coupon", 11.0))) fails _
   }
 
   expect "{replay.report()}" == """
     Row          Action  Cases  Customers  Agreed  Unsupported  Logged  Estimate  95% interval  Gain  95% interval  Projected gain  95% interval
-    (default) *  offer     400        200     100            0     3.8       6.0    4.5 to 7.4   2.3    0.9 to 3.5            1800   745 to 2812
+    (default) *  coupon    400        200     100            0     3.8       6.0    4.5 to 7.4   2.3    0.9 to 3.5            1800   745 to 2812
     (overall) *            400        200     100            0     3.8       6.0    4.5 to 7.4   2.3    0.9 to 3.5            1800   745 to 2812
 
     * (default): The cap cut 100 cases, and 50.0% of the weight. Uncapped, the estimate is 6.0.
@@ -56,7 +31,7 @@ test "customers, refusals, a cap and a projection are all printed in their place
 
 test "a report partway through a log leaves the next one as if the log had been given whole" {
   log = guests()
-  var replay = Replay.new(offer_to_all(0), zero_to_ten)
+  var replay = Replay.new(coupons_for_all(0), zero_to_ten)
   for case in log[..100] { replay.add(case) }
   early = estimate_in(replay.report().finding)
   expect is_close(early.reward.value, 6.0) and early.warnings == [:weights_dont_add_up(3.0)]
@@ -65,18 +40,18 @@ test "a report partway through a log leaves the next one as if the log had been 
   for case in log[100..] { replay.add(case) }
   late = estimate_in(replay.report().finding)
   expect_figure(late.gain, 2.25, 1.351, 3.123)
-  expect late.warnings == [] and replay.report() == evaluate(offer_to_all(0), log, zero_to_ten)
+  expect late.warnings == [] and replay.report() == evaluate(coupons_for_all(0), log, zero_to_ten)
 }
 
 test "if customers tie, a warning names the one whose row comes first" {
   log = [
-    named("ann", visit("other", 0.5, "offer", 10.0)),
-    named("ann", visit("other", 0.5, "nothing")),
-    named("bob", visit("0", 0.5, "offer")),
-    named("bob", visit("0", 0.5, "nothing")),
+    named("ann", logged("other", 0.5, "coupon", 10.0)),
+    named("ann", logged("other", 0.5, "nothing", 0.0)),
+    named("bob", logged("0", 0.5, "coupon", 0.0)),
+    named("bob", logged("0", 0.5, "nothing", 0.0)),
   ]
 
-  report = evaluate(offer_to_all(1), log, zero_to_ten)
+  report = evaluate(coupons_for_all(1), log, zero_to_ten)
   overall = estimate_in(report.finding)
   expect is_close(overall.reward.value, 5.0) and is_close(overall.effective_cases, 2.0)
   expect overall.warnings is [:few_cases_dominate(2, share)] and is_close(share, 0.5)
@@ -87,9 +62,10 @@ test "if customers tie, a warning names the one whose row comes first" {
 }
 
 test "warnings come in order: a few cases, then the weights, then the shrinkage" {
-  log = List.filled_by(28, at => visit("{at / 4}", 0.5, "offer", 10.0))
-    + List.filled(4, visit("other", 0.5, "nothing"))
-  :partial(overall) = evaluate(offer_to_all(7), log, zero_to_ten).finding else panic("not partial")
+  log = List.filled_by(28, at => logged("{at / 4}", 0.5, "coupon", 10.0))
+    + List.filled(4, logged("other", 0.5, "nothing", 0.0))
+  :partial(overall) =
+    evaluate(coupons_for_all(7), log, zero_to_ten).finding else panic("not partial")
   expect overall.cases == 28 and overall.gain.interval is none
 
   [:few_cases_dominate(_, share), :weights_dont_add_up(mismatch), :gain_understated(shrinkage)] =
@@ -100,26 +76,25 @@ test "warnings come in order: a few cases, then the weights, then the shrinkage"
 
 // Returns the reason that a table with this many rows refuses a case, if it does.
 fn fault_in(case: Case, rows: Size) -> CaseFault? {
-  var replay = Replay.new(offer_to_all(rows), zero_to_ten)
-  replay.add(case) catch refusal { return refusal.fault }
-  none
+  (_, refusals) = skipping_refused(coupons_for_all(rows), [case], zero_to_ten)
+  refusals.first()?.fault
 }
 
 test "a case is refused for its reward, then its probabilities, then its action, then its facts" {
-  var case = Case { ..visit("", 0.0, "offer", 11.0), facts: Map() }
+  var case = Case { ..logged("", 0.0, "coupon", 11.0), facts: Map() }
   case.probabilities["nothing"] = 0.5
   expect fault_in(case, 1) == :reward_out_of_range(11.0)
   case.reward = 10.0
   expect fault_in(case, 1) == :bad_total(0.5)
   case.probabilities["nothing"] = 1.0
-  expect fault_in(case, 1) == :impossible_action("offer")
+  expect fault_in(case, 1) == :impossible_action("coupon")
   case.action = "nothing"
   expect fault_in(case, 1) == :missing_fact("tier")
 }
 
 test "a probability that's over 1 by any amount is refused, and one just under it isn't" {
-  expect fault_in(visit("any", 1.0 + 1e-13, "offer", 10.0), 0) == :bad_probability("offer")
+  expect fault_in(logged("any", 1.0 + 1e-13, "coupon", 10.0), 0) == :bad_probability("coupon")
 
-  just_under = visit("any", 1.0 - 1e-13, "offer", 10.0)
-  expect evaluate(offer_to_all(0), [just_under], zero_to_ten).counts.agreed == 1
+  just_under = logged("any", 1.0 - 1e-13, "coupon", 10.0)
+  expect evaluate(coupons_for_all(0), [just_under], zero_to_ten).counts.agreed == 1
 }
