@@ -9,7 +9,7 @@ const chances = [0.0, 1e-9, 0.013, 0.1, 0.3, 0.7, 0.99, 1.0]
 const range = Interval { low: 0.1, high: 0.7 }
 
 // In two logs of three, every reward is at one end of the range, where rounding could cross it.
-fn draw_log(seed: Int) -> List<Case> {
+fn draw_log_at_range_ends(seed: Int) -> List<Case> {
   var rng = random.new(seed), log = List<Case>()
   style = rng.below(3)
   for _ in 0..rng.below(60) {
@@ -34,7 +34,7 @@ fn estimates_for(log: [Case], options: Options) -> List<Estimate> {
 
 test "a reward and its interval stay inside the range of rewards" (seed: Int) {
   options = Options { reward_range: range, weight_cap: each(none, some(3.0)) }
-  for estimate in estimates_for(draw_log(seed), options) {
+  for estimate in estimates_for(draw_log_at_range_ends(seed), options) {
     interval = interval_of(estimate.reward)
     expect range.low <= interval.low <= estimate.reward.value <= interval.high <= range.high
     expect range.low <= estimate.logged_reward <= range.high
@@ -49,7 +49,7 @@ test "rounding doesn't take a mean past the end of the range" {
 }
 
 test "an estimate is among the rewards that agreed, however wide the range is" (seed: Int) {
-  log = draw_log(seed)
+  log = draw_log_at_range_ends(seed)
   agreed = log.filter(case => case.action == "coupon").map(case => case.reward)
   (least, most) = (agreed.min() else return, agreed.max() else return)
   options = Options {
@@ -64,7 +64,7 @@ test "an estimate is among the rewards that agreed, however wide the range is" (
 }
 
 test "every interval has some width, and a cap only ever stretches it" (seed: Int) {
-  log = draw_log(seed)
+  log = draw_log_at_range_ends(seed)
   plain = estimates_for(log, Options { reward_range: range })
   capped = estimates_for(log, Options { reward_range: range, weight_cap: each(1.0, 3.0, 50.0) })
   expect capped.size == plain.size
@@ -88,7 +88,7 @@ test "every interval has some width, and a cap only ever stretches it" (seed: In
 test "a cap changes nothing that doesn't tell of it, and one that's told of removed some weight" (
   seed: Int,
 ) {
-  log = draw_log(seed)
+  log = draw_log_at_range_ends(seed)
   plain = estimates_for(log, Options { reward_range: range })
   barely_cutting = chances[1..7].map(chance => F64.from_bits((1.0 / chance).bits() - 1))
   weight_cap = each(barely_cutting + [1.0, 3.0, 50.0])

@@ -1,6 +1,6 @@
 // What has to be true of customers who come back, whatever the formulas.
 import rule_replay { Drawn, Estimate, Figure, Options, Warning }
-import ./drawn_logs { any_options, draw_log, report_for }
+import ./drawn_logs { any_options, draw_named_log, report_for }
 import ./helpers {
   doubts_in, estimates_in, holds, interval_of, is_close, logged, named, shrinkage_in, width_of,
   without_names,
@@ -37,7 +37,7 @@ fn figure_in(warning: Warning) -> (Text, F64) {
 }
 
 test "drawn once, repeating the whole log changes only counts and lists of cases" (seed: Int) {
-  (log, options) = (draw_log(seed, 100), any_options(:per_customer))
+  (log, options) = (draw_named_log(seed, 100), any_options(:per_customer))
   repeated = List.filled(3, log).flat_map(cases => cases)
   (before, after) = (report_for(log, options), report_for(repeated, options))
   expect after.customers == before.customers and after.counts.cases == 3 * before.counts.cases
@@ -52,7 +52,7 @@ test "drawn once, repeating the whole log changes only counts and lists of cases
 }
 
 test "if no two cases share a customer, names change no figure or warning" (seed: Int) {
-  unnamed = without_names(draw_log(seed, 100))
+  unnamed = without_names(draw_named_log(seed, 100))
   log = List.filled_by(
     unnamed.size,
     at => named(if at % 3 == 0 { "" } else { "{at}" }, unnamed[at]),
@@ -66,7 +66,7 @@ test "if no two cases share a customer, names change no figure or warning" (seed
 test "names move no row's own reward or gain, nor the whole's if each case had its own draw" (
   seed: Int,
 ) {
-  (log, options) = (draw_log(seed, 100), any_options(each(Drawn.all)))
+  (log, options) = (draw_named_log(seed, 100), any_options(each(Drawn.all)))
   unnamed = estimates_in(report_for(without_names(log), options))
   for at, estimate in estimates_in(report_for(log, options)) {
     if options.drawn == :per_case or at < unnamed.size - 1 {
@@ -83,7 +83,7 @@ test "names move no row's own reward or gain, nor the whole's if each case had i
 
 // Five customers can't rule out that a third of all customers earn the least, or the most.
 test "a few customers never look certain" (seed: Int) {
-  (log, options) = (draw_log(seed, 5), any_options(each(Drawn.all)))
+  (log, options) = (draw_named_log(seed, 5), any_options(each(Drawn.all)))
   for estimate in estimates_in(report_for(log, options)) {
     expect estimate.effective_cases <= 5.0 + 1e-9
     if options.min_effective_cases == 30 {

@@ -1,17 +1,11 @@
 // Draws many logs from worlds whose true answers are known, and counts the intervals that miss.
 import random
 import rule_replay { Case, evaluate }
-import ./helpers { Kind, coupons_for_all, estimate_in, holds, kind, width_of, zero_to_one }
+import ./helpers { Kind, coupons_for_all, estimate_in, kind, zero_to_one }
+import ./scores { Score }
 
 // In each row, each shopper is of any of the kinds, with even odds.
 data World { rows: Size, cases_per_row: Size, kinds: List<Kind> }
-
-data Score {
-  reward_misses: Int = 0,
-  gain_misses: Int = 0,
-  mean_reward: F64 = 0.0,
-  mean_width: F64 = 0.0,
-}
 
 const trials = 200
 
@@ -28,17 +22,14 @@ fn World.score(self) -> Score {
 
   var rng = random.new(1), score = Score {}
   for _ in 0..trials {
-    estimate = estimate_in(evaluate(rules, @draw_log(edit rng), zero_to_one).finding)
-    if not holds(estimate.reward, true_reward) { score.reward_misses += 1 }
-    if not holds(estimate.gain, true_gain) { score.gain_misses += 1 }
-    score.mean_reward += estimate.reward.value / F64(trials)
-    score.mean_width += width_of(estimate.reward) / F64(trials)
+    estimate = estimate_in(evaluate(rules, @draw_even_log(edit rng), zero_to_one).finding)
+    score.add(estimate, true_reward, true_gain)
   }
 
   score
 }
 
-fn World.draw_log(self, edit rng: random.Rng) -> List<Case> {
+fn World.draw_even_log(self, edit rng: random.Rng) -> List<Case> {
   var log = List<Case>()
   for i in 0..@rows * @cases_per_row {
     shopper = @kinds[rng.below(@kinds.size)]
@@ -52,9 +43,9 @@ test "with plenty of evidence, estimates center on the truth, and intervals are 
   set_time_limit(120s)
   kinds: List<Kind> = [kind(0.8, 0.7, 0.6), kind(0.25, 0.3, 0.1)]
   score = World { rows: 2, cases_per_row: 500, kinds }.score()
-  expect score.mean_reward.is_near(0.5, 0.005)  // With no reweighting, it would be 0.605.
+  expect score.mean_reward().is_near(0.5, 0.005)  // With no reweighting, it would be 0.605.
   expect 1 <= score.reward_misses <= most_misses and 1 <= score.gain_misses <= most_misses
-  expect score.mean_width < 0.115  // The textbook interval's is 0.10.
+  expect score.mean_width() < 0.115  // The textbook interval's is 0.10.
 }
 
 test "intervals stay honest where the evidence is thin" {
@@ -77,7 +68,7 @@ test "with many small rows, estimates center on the truth, and intervals are hon
   (rows, cases_per_row) = each((100, 10), (300, 10), (100, 100))
   kinds: List<Kind> = [kind(0.95, 0.9, 0.3), kind(0.05, 0.1, 0.4)]
   score = World { rows, cases_per_row, kinds }.score()
-  expect score.mean_reward.is_near(0.5, 0.03)
+  expect score.mean_reward().is_near(0.5, 0.03)
   expect score.reward_misses <= most_misses and score.gain_misses <= most_misses
 }
 

@@ -1,32 +1,9 @@
 // Draws many logs whose customers come back, and scores the intervals against the odds that the
 // logs were drawn with.
 import random
-import rule_replay { Case, Drawn, Estimate, Options }
-import ./helpers {
-  doubts_weights, drawn_once, holds, kind, logged, named, overall_for, width_of, without_names,
-  zero_to_one,
-}
-
-// How the overall estimates of many logs did.
-data Score {
-  logs: Int = 0,
-  rewards_held: Int = 0,
-  gains_held: Int = 0,
-  weights_doubted: Int = 0,
-  total_reward: F64 = 0.0,
-  total_width: F64 = 0.0,
-}
-
-fn Score.add(edit self, estimate: Estimate, true_reward: F64, true_gain: F64) {
-  @logs += 1
-  @total_reward += estimate.reward.value
-  @total_width += width_of(estimate.reward)
-  if holds(estimate.reward, true_reward) { @rewards_held += 1 }
-  if holds(estimate.gain, true_gain) { @gains_held += 1 }
-  if doubts_weights(estimate) { @weights_doubted += 1 }
-}
-
-fn Score.rate(self, count: Int) -> F64 { F64(count) / F64(@logs) }
+import rule_replay { Case, Drawn, Options }
+import ./helpers { drawn_once, kind, logged, named, overall_for, without_names, zero_to_one }
+import ./scores { Score }
 
 fn visit(customer: Int, row: Int, chance: F64, is_given: Bool, is_sale: Bool) -> Case {
   action = if is_given { "coupon" } else { "nothing" }
@@ -59,10 +36,10 @@ test "an offer that does nothing seldom shows a gain or a loss, though customers
     unnamed.add(overall_for(10, without_names(log), options), 0.25, 0.0)
   }
 
-  expect score.rate(score.rewards_held) >= 0.93 and score.rate(score.gains_held) >= 0.93
-  expect score.rate(score.weights_doubted) <= 0.03
-  expect score.total_width / F64(score.logs) <= widest
-  expect unnamed.rate(unnamed.rewards_held).is_near(held_unnamed, 0.07)
+  expect score.rewards_held() >= 0.93 and score.gains_held() >= 0.93
+  expect score.doubted() <= 0.03
+  expect score.mean_width() <= widest
+  expect unnamed.rewards_held().is_near(held_unnamed, 0.07)
 }
 
 // Each row has ten customers of five cases. A coupon for all would earn 0.4, and gain -0.0875.
@@ -89,9 +66,9 @@ test "drawn once, thin rows don't make the overall estimate lean" {
     unnamed.add(overall_for(200, without_names(log), drawn_once), 0.4, -0.0875)
   }
 
-  expect (score.total_reward / F64(score.logs)).is_near(0.4, 0.02)
-  expect (unnamed.total_reward / F64(unnamed.logs)).is_near(0.49, 0.01)
-  expect score.rate(score.rewards_held) >= 0.93 and score.rate(score.gains_held) >= 0.93
+  expect score.mean_reward().is_near(0.4, 0.02)
+  expect unnamed.mean_reward().is_near(0.49, 0.01)
+  expect score.rewards_held() >= 0.93 and score.gains_held() >= 0.93
 }
 
 data Shape { customers: Int, rows: Int, regulars_chance: F64 }
@@ -132,5 +109,5 @@ test "the intervals are honest when customers differ in their visits, chances an
     score.add(overall_for(rows, log, options), true_reward, true_gain)
   }
 
-  expect score.rate(score.rewards_held) >= 0.93 and score.rate(score.gains_held) >= 0.93
+  expect score.rewards_held() >= 0.93 and score.gains_held() >= 0.93
 }

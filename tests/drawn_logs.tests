@@ -8,7 +8,7 @@ const chances = [0.0, 1e-9, 0.013, 0.1, 0.3, 0.7, 0.99, 1.0]
 
 // Every case names one of up to this many customers. Their chances and actions vary from case to
 // case, and in some logs the probabilities are wrong.
-pub fn draw_log(seed: Int, most_customers: Size) -> List<Case> {
+pub fn draw_named_log(seed: Int, most_customers: Size) -> List<Case> {
   var rng = random.new(seed), log = List<Case>()
   (customers, is_honest) = (1 + rng.below(most_customers), rng.chance(0.5))
   for _ in 0..rng.below(200) {

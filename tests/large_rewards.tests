@@ -55,7 +55,7 @@ test "no reward dominates if there are none" {
 }
 
 // The rows have uneven sizes and weights, and the rewards have a long tail on both sides of 0.
-fn draw_log(seed: Int) -> List<Case> {
+fn draw_long_tailed_log(seed: Int) -> List<Case> {
   var rng = random.new(seed), log = List<Case>()
   for _ in 0..rng.below(30) {
     chance = [0.0, 0.05, 0.3, 0.9, 1.0][rng.below(5)]
@@ -86,7 +86,7 @@ fn nearest_whole(count: F64) -> F64 { (count + count * 2.0.powi(-30)).round() }
 test "a case is named just if it's over half of an estimate that isn't already called thin" (
   seed: Int,
 ) {
-  log = draw_log(seed)
+  log = draw_long_tailed_log(seed)
   options = Options { weight_cap: each(none, some(2.0)), min_effective_cases: each(0, 4) }
   alone = List.filled_by(log.size, earner => {
     changed = List.filled_by(log.size, at => Case {

@@ -1,6 +1,6 @@
 // What has to be true of every projection, on drawn logs.
 import rule_replay { Drawn, Estimate, Finding, Options }
-import ./drawn_logs { any_options, draw_log, report_for }
+import ./drawn_logs { any_options, draw_named_log, report_for }
 import ./helpers { estimates_in, holds, interval_of, is_close }
 
 fn unprojected(finding: Finding) -> Finding {
@@ -12,7 +12,7 @@ fn unprojected(finding: Finding) -> Finding {
 }
 
 test "asking for a projection changes no other figure, count or warning" (seed: Int) {
-  (log, options) = (draw_log(seed, 100), any_options(each(Drawn.all)))
+  (log, options) = (draw_named_log(seed, 100), any_options(each(Drawn.all)))
   var report = report_for(log, options)
   expect report.expected_cases == options.expected_cases
   report.expected_cases = none
@@ -25,7 +25,7 @@ test "expecting twice as many cases doubles each projected gain and its interval
   seed: Int,
   more: u32,
 ) {
-  (log, options, cases) = (draw_log(seed, 100), any_options(each(Drawn.all)), Int(more) + 1)
+  (log, options, cases) = (draw_named_log(seed, 100), any_options(each(Drawn.all)), Int(more) + 1)
   once = estimates_in(report_for(log, Options { ..options, expected_cases: cases }))
   twice = estimates_in(report_for(log, Options { ..options, expected_cases: 2 * cases }))
   expect twice.size == once.size
@@ -44,7 +44,7 @@ test "expecting twice as many cases doubles each projected gain and its interval
 test "more cases with no evidence never make a projection larger, or a gain look surer" (
   seed: Int,
 ) {
-  log = draw_log(seed, 100)
+  log = draw_named_log(seed, 100)
   unsupported = log.filter(case => case.probabilities["coupon"] == 0.0)
   options = Options { ..any_options(each(Drawn.all)), expected_cases: 1000 }
   before = estimates_in(report_for(log, options))

@@ -84,7 +84,7 @@ fn bad_cases() -> List<Case> {
 }
 
 // Returns a log, and the positions of its good cases.
-fn draw_log(seed: Int) -> (List<Case>, List<Size>) {
+fn draw_log_with_bad_cases(seed: Int) -> (List<Case>, List<Size>) {
   var rng = random.new(seed), log = List<Case>(), good = List<Size>()
   bad = bad_cases()
   bad_rate = [0.03, 0.3, 0.9][rng.below(3)]
@@ -144,7 +144,7 @@ fn projected_as(finding: Finding, other: Finding, part: F64) -> Finding {
 test "refusals move positions, make the whole partial and scale projections, and nothing else" (
   seed: Int,
 ) {
-  (log, good) = draw_log(seed)
+  (log, good) = draw_log_with_bad_cases(seed)
   rules = coupons_for_all(2)
   options = Options {
     weight_cap: each(none, some(3.0)),
@@ -173,7 +173,7 @@ test "refusals move positions, make the whole partial and scale projections, and
 test "if the same log is expected again, a projection is over just the cases that were covered" (
   seed: Int,
 ) {
-  (log, _) = draw_log(seed)
+  (log, _) = draw_log_with_bad_cases(seed)
   if log.is_empty() { return }
   (report, _) = skipping_refused(coupons_for_all(2), log, Options { expected_cases: log.size })
   for finding in findings_in(report) {

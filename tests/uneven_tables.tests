@@ -44,7 +44,7 @@ fn truth_for(shoppers: [Kind]) -> Truth {
 }
 
 // Returns a log, and the truth for each row in which a coupon was given.
-fn draw_log(world: [Store], edit rng: random.Rng) -> (List<Case>, Map<Int, Truth>) {
+fn draw_log_and_truths(world: [Store], edit rng: random.Rng) -> (List<Case>, Map<Int, Truth>) {
   var log = List<Case>(), truths = Map<Int, Truth>()
   for row, store in world {
     var shoppers = List<Kind>(), is_tried = false
@@ -101,7 +101,7 @@ fn run_trials(world: [Store], options: Options = zero_to_one) -> Trials {
   rules = coupons_for_all(world.size)
   var rng = random.new(1), run = Trials { rows: List.filled(world.size, List<Outcome>()) }
   for _ in 0..trials {
-    (log, truths) = draw_log(world, edit rng)
+    (log, truths) = draw_log_and_truths(world, edit rng)
     if truths.is_empty() { continue }
 
     report = evaluate(rules, log, options)

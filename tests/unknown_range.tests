@@ -2,7 +2,8 @@
 // needn't say anything about what the proposed action earns.
 import random
 import rule_replay { Case, Estimate, Interval, evaluate }
-import ./helpers { coupons_for_all, estimate_in, holds, logged }
+import ./helpers { coupons_for_all, estimate_in, logged }
+import ./scores { Score }
 
 // A row's rewards are spread evenly over one range with a coupon, and over another without.
 data Store { coupon_chance: F64, with_coupon: Interval, without: Interval }
@@ -18,25 +19,21 @@ fn Store.visit(self, tier: Str, edit rng: random.Rng) -> Case {
 
 fn middle(range: Interval) -> F64 { (range.low + range.high) / 2.0 }
 
-// How the intervals of one row, or of the whole, did over many logs.
-data Score { given: Int = 0, reward_misses: Int = 0, gain_misses: Int = 0 }
-
-fn Score.add(edit self, estimate: Estimate, stores: [Store]) {
+// Only an estimate that was given intervals is scored.
+fn score_if_given(edit score: Score, estimate: Estimate, stores: [Store]) {
   if estimate.reward.interval is none { return }
   reward = stores.sum(store => middle(store.with_coupon)) / F64(stores.size)
   gain = stores.sum(store => {
     (1.0 - store.coupon_chance) * (middle(store.with_coupon) - middle(store.without))
   })
 
-  @given += 1
-  if not holds(estimate.reward, reward) { @reward_misses += 1 }
-  if not holds(estimate.gain, gain / F64(stores.size)) { @gain_misses += 1 }
+  score.add(estimate, reward, gain / F64(stores.size))
 }
 
 // Allows the misses that 95% does, and three standard deviations more.
-fn Score.expect_honest(self) {
-  expected = F64(@given) * 0.05
-  expect F64(max(@reward_misses, @gain_misses)) <= expected + 3.0 * (expected * 0.95).sqrt()
+fn expect_honest(score: Score) {
+  (expected, misses) = (F64(score.logs) * 0.05, max(score.reward_misses, score.gain_misses))
+  expect F64(misses) <= expected + 3.0 * (expected * 0.95).sqrt()
 }
 
 const trials = 200
@@ -52,8 +49,8 @@ fn scores_for(stores: [Store]) -> (Score, Score) {
 
     report = evaluate(coupons_for_all(stores.size), log)
     if report.rows[0].finding is :no_evidence(_) { continue }
-    first.add(estimate_in(report.rows[0].finding), stores[..1])
-    overall.add(estimate_in(report.finding), stores)
+    score_if_given(edit first, estimate_in(report.rows[0].finding), stores[..1])
+    score_if_given(edit overall, estimate_in(report.finding), stores)
   }
 
   (first, overall)
@@ -79,7 +76,7 @@ test "an interval that's given is honest, however few cases agreed and whatever 
     scores_for([store])
   }
 
-  first.expect_honest()
-  overall.expect_honest()
-  if store.coupon_chance == 0.5 { expect first.given == trials and overall.given == trials }
+  expect_honest(first)
+  expect_honest(overall)
+  if store.coupon_chance == 0.5 { expect first.logs == trials and overall.logs == trials }
 }
