@@ -2,7 +2,10 @@
 // neatly.
 import random
 import rule_replay { Case, Estimate, Figure, Interval, Options, evaluate }
-import ./helpers { coupons_for_all, estimates_in, interval_of, logged, shrinkage_in }
+import ./helpers {
+  coupons_for_all, estimate_in, estimates_in, interval_of, is_close, logged, offers, shrinkage_in,
+}
+import ./sketches { Sketch, Style }
 
 const rows = 6
 const chances = [0.0, 1e-9, 0.013, 0.1, 0.3, 0.7, 0.99, 1.0]
@@ -99,5 +102,40 @@ test "a cap changes nothing that doesn't tell of it, and one that's told of remo
     } else {
       expect estimate == plain[i]
     }
+  }
+}
+
+test "neither order nor an unsupported case's reward moves an estimate" (
+  sketches: List<Sketch>,
+  seed: Int,
+) {
+  style = each(Style.all)
+  (visits, options) = (style.visits(sketches), Options { drawn: style.drawn })
+  if not visits.any(visit => visit.agrees()) { return }
+  var changed = visits.map(visit => {
+    if visit.chance() == 0.0 { Case { ..visit.case(), reward: 1e9 } } else { visit.case() }
+  })
+
+  var rng = random.new(seed)
+  rng.shuffle(edit changed)
+
+  before = estimate_in(evaluate(offers(), visits.map(visit => visit.case()), options).finding)
+  after = estimate_in(evaluate(offers(), changed, options).finding)
+  expect is_close(after.reward.value, before.reward.value)
+  expect is_close(after.gain.value, before.gain.value)
+}
+
+test "the most extreme cases that are accepted still give finite figures" {
+  log = List.filled(3, logged("gold", each(1e-12, 1.0), "coupon", each(1e100, -1e100, 5e-324)))
+    + List.filled(3, logged(each("gold", "blue"), 0.5, "coupon", each(1e100, -1e100, 0.0)))
+    + [logged("gold", each(5e-324, 1e-12), "nothing", 1e-300)]
+  reward_range = evaluate(offers(), log).reward_range
+  options = Options { weight_cap: each(1.0, 1e300), reward_range }
+  estimate = estimate_in(evaluate(offers(), log, options).finding)
+  expect 0.999 <= estimate.effective_cases <= 6.001
+  for figure in [estimate.reward, estimate.gain] {
+    interval = interval_of(figure)
+    expect -3e100 <= interval.low <= figure.value <= interval.high <= 3e100
+    expect interval.low < interval.high
   }
 }

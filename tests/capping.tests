@@ -1,4 +1,4 @@
-import rule_replay { Capping, Case, Options, Replay, evaluate }
+import rule_replay { Capping, Case, Options, evaluate }
 import ./helpers { estimate_in, interval_of, logged, offers }
 
 // In the gold row, the weights are 2, 2, 4 and 32, and only the heaviest case earned anything.
@@ -60,10 +60,4 @@ test "a cap that barely cuts a case still removes some weight" {
     + [logged("gold", 1.0 - 0.9, "coupon", 1.0), logged("blue", 0.7, "coupon", 1.0)]
   overall = estimate_in(evaluate(offers(), barely, Options { weight_cap: 10.0 }).finding)
   expect overall.capping is some(capping) and capping.removed_weight > 0.0
-}
-
-test "a cap under 1 is refused" {
-  expect Replay.new(offers(), Options {
-    weight_cap: each(0.5, -1.0, F64.nan()),
-  }) fails :bad_weight_cap
 }

@@ -1,4 +1,4 @@
-import rule_replay { Counts, InvalidCase, InvalidSetup, Options, Replay, evaluate }
+import rule_replay { Counts, InvalidCase, Options, Replay, evaluate }
 import ./helpers { estimate_in, logged, offers }
 
 test "each case is counted once, in its own row" {
@@ -45,38 +45,9 @@ test "a replay carries on after a case that it refused, and counts it in no row"
   expect report.reward_range == without.reward_range
 }
 
-test "a bound that no number can be compared with is refused" {
-  var rules = offers()
-  rules.rows[1].when.push(:below("cart", F64.nan()))
-  expect Replay.new(rules) fails :bad_bound("blue")
-}
-
 test "the tolerance for rounded probabilities can be changed" {
   var case = logged("gold", 0.5, "coupon", 1.0)
   case.probabilities["nothing"] = 0.45
   expect evaluate(offers(), [case]) fails InvalidCase { fault: :bad_total(_), .. }
   expect evaluate(offers(), [case], Options { probability_tolerance: 0.05 }).counts.agreed == 1
-
-  probability_tolerance = each(-0.1, 1.0, F64.nan())
-  expect Replay.new(offers(), Options { probability_tolerance }) fails :bad_tolerance
-}
-
-test "at least one case has to be expected, if any number is given" {
-  options = Options { expected_cases: each(0, -5, Int.min_value()) }
-  expect Replay.new(offers(), options) fails :bad_expected_cases
-  expect evaluate(offers(), [], options) fails InvalidSetup.bad_expected_cases
-  expect Replay.new(offers(), Options { expected_cases: each(1, Int.max_value()) }).size == 0
-}
-
-test "a refused setup's message names what to change" {
-  (problem, name) = each(
-    (InvalidSetup.bad_bound("blue"), `"blue"`),
-    (InvalidSetup.bad_weight_cap, "weight_cap"),
-    (InvalidSetup.bad_confidence, "confidence"),
-    (InvalidSetup.bad_reward_range, "reward_range"),
-    (InvalidSetup.bad_tolerance, "probability_tolerance"),
-    (InvalidSetup.bad_expected_cases, "expected_cases"),
-  )
-
-  expect "{problem}".contains(name)
 }

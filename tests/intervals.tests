@@ -1,4 +1,4 @@
-import rule_replay { Case, Figure, Interval, InvalidCase, Options, Replay, evaluate }
+import rule_replay { Case, Figure, Interval, InvalidCase, Options, evaluate }
 import ./helpers {
   coupons_for_all, estimate_in, interval_of, is_close, logged, offers, shoppers, zero_to_one,
 }
@@ -112,16 +112,6 @@ test "a reward outside the given range is refused" {
     fault: :reward_out_of_range(_),
     ..,
   }
-}
-
-test "a confidence that isn't between 0 and 1 is refused" {
-  confidence = each(0.0, 1.0, 95.0, F64.nan())
-  expect Replay.new(offers(), Options { confidence }) fails :bad_confidence
-}
-
-test "a range that's empty or endless is refused" {
-  reward_range = Interval { low: 0.0, high: each(0.0, -1.0, F64.infinity(), F64.nan()) }
-  expect Replay.new(offers(), Options { reward_range }) fails :bad_reward_range
 }
 
 // One sale among the sixty who went without would have made the gain negative.

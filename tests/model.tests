@@ -1,68 +1,10 @@
 // Compares the package with a slow, plain model on generated logs. The model shares no code with
 // it.
-import random
-import rule_replay { Case, Counts, Drawn, Finding, Interval, Options, evaluate }
+import rule_replay { Counts, Finding, Interval, Options, evaluate }
 import ./helpers {
-  estimate_in, interval_of, is_close, logged, named, offers, projection_in, shrinkage_in, width_of,
+  estimate_in, interval_of, is_close, offers, projection_in, shrinkage_in, width_of,
 }
-
-type Tier = gold | blue | red
-
-table Odds     | coupon: F64 {
-  never_given  | 0.0
-  seldom       | 0.0625
-  half         | 0.5
-  mostly       | 0.75
-  always_given | 1.0
-}
-
-type Name = nobody | ann | bob | cat
-
-data Sketch { tier: Tier, odds: Odds, is_lucky: Bool, reward: i8, name: Name }
-
-// Visits have the same `customer` if they're from one, and the same `draw` if they share their
-// luck.
-data Visit {
-  tier: Tier,
-  odds: Odds,
-  is_lucky: Bool,
-  reward: i8,
-  name: Name,
-  customer: Int,
-  draw: Int,
-}
-
-table Style    | has_names: Bool | drawn: Drawn {
-  unnamed      | false           | :per_case
-  drawn_afresh | true            | :per_case
-  drawn_once   | true            | :per_customer
-}
-
-fn Style.visits(self, sketches: [Sketch]) -> List<Visit> {
-  List.filled_by(sketches.size, at => {
-    Sketch { tier, odds, is_lucky, reward, name: given } = sketches[at]
-    name = if @has_names { given } else { :nobody }
-    customer = if name == :nobody { at } else { -Int(name) }
-    draw = if @drawn == :per_customer { customer } else { at }
-    Visit { tier, odds, is_lucky, reward, name, customer, draw }
-  })
-}
-
-fn Visit.got_coupon(self) -> Bool { @odds.coupon == 1.0 or (@odds.coupon > 0.0 and @is_lucky) }
-
-fn Visit.case(self) -> Case {
-  action = if @got_coupon() { "coupon" } else { "nothing" }
-  named(
-    if @name == :nobody { "" } else { @name.name },
-    logged(@tier.name, @odds.coupon, action, F64(@reward)),
-  )
-}
-
-fn Visit.chance(self) -> F64 {
-  if @tier == :red { 1.0 - @odds.coupon } else { @odds.coupon }
-}
-
-fn Visit.agrees(self) -> Bool { @got_coupon() == (@tier != :red) }
+import ./sketches { Name, Sketch, Style, Tier, Visit }
 
 fn Visit.weight(self, cap: F64) -> F64 {
   if @agrees() { min(1.0 / @chance(), cap) } else { 0.0 }
@@ -499,41 +441,6 @@ test "with plenty of evidence, the intervals are at most a tenth wider than the 
   averaged = rows_intervals(all)
   for i, figure in [estimate.reward, estimate.gain] {
     expect width_of(figure) <= 1.1 * (averaged[i].high - averaged[i].low)
-  }
-}
-
-test "neither order nor an unsupported case's reward moves an estimate" (
-  sketches: List<Sketch>,
-  seed: Int,
-) {
-  style = each(Style.all)
-  (visits, options) = (style.visits(sketches), Options { drawn: style.drawn })
-  if covered(visits).is_empty() { return }
-  var changed = visits.map(visit => {
-    if visit.chance() == 0.0 { Case { ..visit.case(), reward: 1e9 } } else { visit.case() }
-  })
-
-  var rng = random.new(seed)
-  rng.shuffle(edit changed)
-
-  before = estimate_in(evaluate(offers(), visits.map(visit => visit.case()), options).finding)
-  after = estimate_in(evaluate(offers(), changed, options).finding)
-  expect is_close(after.reward.value, before.reward.value)
-  expect is_close(after.gain.value, before.gain.value)
-}
-
-test "the most extreme cases that are accepted still give finite figures" {
-  log = List.filled(3, logged("gold", each(1e-12, 1.0), "coupon", each(1e100, -1e100, 5e-324)))
-    + List.filled(3, logged(each("gold", "blue"), 0.5, "coupon", each(1e100, -1e100, 0.0)))
-    + [logged("gold", each(5e-324, 1e-12), "nothing", 1e-300)]
-  range = evaluate(offers(), log).reward_range
-  options = Options { weight_cap: each(1.0, 1e300), reward_range: range }
-  estimate = estimate_in(evaluate(offers(), log, options).finding)
-  expect 0.999 <= estimate.effective_cases <= 6.001
-  for figure in [estimate.reward, estimate.gain] {
-    interval = interval_of(figure)
-    expect -3e100 <= interval.low <= figure.value <= interval.high <= 3e100
-    expect interval.low < interval.high
   }
 }
 

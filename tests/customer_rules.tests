@@ -1,4 +1,4 @@
-// What has to be true of customers who come back, whatever the formulas.
+// What has to be true of customers who come back, on drawn logs and whatever the formulas.
 import rule_replay { Drawn, Estimate, Figure, Options, Warning }
 import ./drawn_logs { any_options, draw_named_log, report_for }
 import ./helpers {

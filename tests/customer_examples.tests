@@ -1,4 +1,4 @@
-// Logs in which a customer can have several cases.
+// Logs in which a customer can have several cases, with their answers worked out.
 import rule_replay { Case, Drawn, Interval, Options, Report, evaluate }
 import ./helpers {
   coupons_for_all, drawn_once, estimate_in, expect_figure, interval_of, is_close, logged, named,
