@@ -12,10 +12,9 @@ import ./groups { Group, Observation, counts_of }
 import ./options { InvalidSetup, Options, check_setup }
 import ./promises {
   accepted_rewards, adds_up, are_totals, belongs, capping_in, counts_customers, counts_every_case,
-  counts_row, coverable, customers_in, disclosed, discloses_cap, has_customer, hides_no_gap,
-  is_agreed, is_over_cap, is_supported, is_unsupported, lists_unsupported, names_cap,
-  names_every_row, names_row, owns_up, positions_of, projects, projects_every_gain, proposed_action,
-  spans, states_range, warns_if_thin, warns_where_thin,
+  counts_row, coverable, customers_in, disclosed, discloses_cap, hides_no_gap, is_agreed,
+  is_over_cap, is_supported, is_unsupported, names_cap, names_every_row, names_row, owns_up,
+  positions_of, projects, projects_every_gain, spans, states_range, warns_if_thin, warns_where_thin,
 }
 import ./report { Interval, Report, RowReport }
 import ./roster {
