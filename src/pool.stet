@@ -172,6 +172,8 @@ fn Pool.adjusted_sum(self, amount: fn(Observation) -> F64) -> F64 {
 // what its row's estimate would be if all of its own draw had agreed, and had earned the overall
 // reward.
 pub fn Pool.guess_for(self, row: Sample, seen: Observation) -> F64 {
+  if row.is_alone { return row.reward }  // The blend would give just this, more slowly.
+
   draw = row.draw_of(seen)
   reliance = draw.reliance_on(row.total_weight)
   from_row = reliance * (row.reward - @reward)
