@@ -45,9 +45,3 @@ pub inline fn Totals.collect(edit self, row: Sample, seen: Observation) -> M.Amo
   edit total = @named.get(row, seen) else return @measure.of(@pool, row, seen)
   replace(edit total, M.zero)
 }
-
-// Returns a case's own amount, and its customer's total.
-pub inline fn Totals.own_and_total(self, row: Sample, seen: Observation) -> (M.Amount, M.Amount) {
-  own = @measure.of(@pool, row, seen)
-  (own, @named.get(row, seen) else own)
-}

@@ -44,12 +44,6 @@ data Trial {
   share_per_weight: F64 = 0.0,  // Their part if each weighed 1.
 }
 
-// What an extreme reward could do through a case, or through all of a customer's cases.
-data Exposure {
-  reach: Reach,
-  missed: Trial,  // Of the cases that didn't agree.
-}
-
 // How far a case, or all of a customer's cases, pull each figure from where the others put it.
 data Pull { reward: F64 = 0.0, gain: F64 = 0.0 }
 
@@ -151,20 +145,21 @@ Pulls is Measure {
 // It's as far as any customer could, or a fluke would leave a narrow interval around its own
 // reward. The rows are taken together, since they may all have missed the same kind of case.
 fn reach_toward(extreme: F64, pool: Pool) -> Reach {
-  exposures = Totals.of(pool, Exposures { extreme })
+  reaches = Totals.of(pool, Reaches { extreme })
+  missed = Totals.of(pool, MissedTogether { extreme })
   var most = 0.0, most_logged = 0.0, untried = List<Stake>()
   for row in pool.rows {
     for seen in row.observations {
-      (own, customer) = exposures.own_and_total(row, seen)
-      most = max(most, customer.reach.reward)
-      most_logged = max(most_logged, customer.reach.logged_reward)
+      customer = reaches.get(row, seen)
+      most = max(most, customer.reward)
+      most_logged = max(most_logged, customer.logged_reward)
       if seen.agrees { continue }
 
-      // Cases that share their luck are missed together.
-      missed = if row.shares_luck(seen) { customer.missed } else { own.missed }
-      weighted = missed.weighted(seen.chance)
+      own = Trial.of(extreme, pool, row, seen)
+      draw = if row.shares_luck(seen) { missed.get(row, seen) } else { own }
+      weighted = draw.weighted(seen.chance)
       if weighted > most {
-        untried.push(Stake { weighted, alone: own.missed.alone(pool, row) })
+        untried.push(Stake { weighted, alone: own.alone(pool, row) })
       }
     }
   }
@@ -172,22 +167,42 @@ fn reach_toward(extreme: F64, pool: Pool) -> Reach {
   Reach { reward: max(most, missable_stake(untried)), logged_reward: most_logged }
 }
 
-data Exposures { extreme: F64 }
+data Reaches { extreme: F64 }
 
-Exposures is Measure {
-  Amount = Exposure
-  zero = Exposure { reach: Reach {}, missed: Trial {} }
+Reaches is Measure {
+  Amount = Reach
+  zero = Reach {}
 
-  fn plus(total: Exposure, more: Exposure) -> Exposure {
-    Exposure { reach: total.reach.plus(more.reach), missed: total.missed.plus(more.missed) }
+  fn plus(total: Reach, more: Reach) -> Reach {
+    Reach {
+      reward: total.reward + more.reward,
+      logged_reward: total.logged_reward + more.logged_reward,
+    }
   }
 
-  inline fn of(self, pool: Pool, row: Sample, seen: Observation) -> Exposure {
-    trial = Trial.of(@extreme, pool, row, seen)
-    Exposure {
-      reach: Reach.of(trial, pool, row, seen),
-      missed: if seen.agrees { Trial {} } else { trial },
+  inline fn of(self, pool: Pool, row: Sample, seen: Observation) -> Reach {
+    Reach.of(Trial.of(@extreme, pool, row, seen), pool, row, seen)
+  }
+}
+
+// Cases that share their luck are missed together.
+data MissedTogether { extreme: F64 }
+
+MissedTogether is Measure {
+  Amount = Trial
+  zero = Trial {}
+
+  fn plus(total: Trial, more: Trial) -> Trial {
+    Trial {
+      distance: max(total.distance, more.distance),
+      share: total.share + more.share,
+      share_per_weight: total.share_per_weight + more.share_per_weight,
     }
+  }
+
+  inline fn of(self, pool: Pool, row: Sample, seen: Observation) -> Trial {
+    if seen.agrees or not row.shares_luck(seen) { return Trial {} }
+    Trial.of(@extreme, pool, row, seen)
   }
 }
 
@@ -197,14 +212,6 @@ fn Trial.of(extreme: F64, pool: Pool, row: Sample, seen: Observation) -> Trial {
     distance: (extreme - pool.guess_for(row, seen)).abs(),
     share: share_per_weight / seen.chance,
     share_per_weight,
-  }
-}
-
-fn Trial.plus(self, other: Trial) -> Trial {
-  Trial {
-    distance: max(@distance, other.distance),
-    share: @share + other.share,
-    share_per_weight: @share_per_weight + other.share_per_weight,
   }
 }
 
@@ -227,10 +234,6 @@ fn Reach.of(own: Trial, pool: Pool, row: Sample, seen: Observation) -> Reach {
     reward: if seen.agrees { weighted } else { min(own.alone(pool, row), weighted) },
     logged_reward: if seen.chance < 1.0 { own.distance * (row.share / row.size()) } else { 0.0 },
   }
-}
-
-fn Reach.plus(self, other: Reach) -> Reach {
-  Reach { reward: @reward + other.reward, logged_reward: @logged_reward + other.logged_reward }
 }
 
 // If k cases each had at most one chance in k, they could easily all have been missed, so this is
